@@ -1,0 +1,63 @@
+// Decides whether a tuft grips, slips or is lifted, from nothing but its load and its slant.
+import ./vector { Vector }
+
+pub type Contact = gripping | slipping | lifted
+
+// How many degrees a tuft leans from upright.
+pub const steepest_slant = 45
+pub type Slant = Int where 0 <= it <= steepest_slant
+
+// What a tuft is asked to carry. `down` presses it onto the table, and `sideways` tries to slide
+// its tip. That's measured the way the tuft is combed, so a positive x drives the tip point first.
+pub data Load { down: F64 = 0.0, sideways: Vector = Vector {} }
+
+// An upright tuft holds this much sideways for each unit that presses it down.
+const friction = 0.6
+
+// Each degree of slant adds this much to the friction of a tip that's driven point first, and
+// takes as much from one that's dragged the other way.
+const bite_per_degree = 0.005
+
+// The sideways loads that a tuft can hold make a disc, which its slant moves off center.
+fn center_of_grip(load: Load, slant: Slant) -> Vector {
+  Vector { x: bite_per_degree * F64(slant) * load.down }
+}
+
+pub fn contact_for(load: Load, slant: Slant) -> Contact {
+  spec along = load.sideways.x - 0.005 * F64(slant) * load.down
+  spec across = load.sideways.y
+  spec is_held = (along * along + across * across).sqrt() <= 0.6 * load.down
+  claim (result == :lifted) == not (load.down > 0.0)
+  claim (result == :gripping) == (load.down > 0.0 and is_held)
+  claim (result == :slipping) == (load.down > 0.0 and not is_held)
+
+  if not (load.down > 0.0) { return :lifted }
+  strain = load.sideways - center_of_grip(load, slant)
+  if strain.length() <= friction * load.down { :gripping } else { :slipping }
+}
+
+// How much of the sideways load the table bears. The rest is lost as the tip slides or swings.
+pub fn borne(load: Load, slant: Slant) -> Vector {
+  claim if contact_for(load, slant) == :lifted { result == Vector {} }
+  claim if contact_for(load, slant) == :gripping { identical(result, load.sideways) }
+
+  match contact_for(load, slant) {
+    :gripping => load.sideways
+    :slipping => {
+      center = center_of_grip(load, slant)
+      center + (load.sideways - center).with_length(friction * load.down)
+    }
+    :lifted => Vector {}
+  }
+}
+
+// However it's slanted, a tuft that's pressed down never slips unless something pulls it sideways.
+pub proof fn never_slips_by_itself(down: F64, slant: Slant) {
+  require 0.001 <= down <= 1000.0
+  claim contact_for(Load { down }, slant) == :gripping
+
+  spec along = 0.0 - 0.005 * F64(slant) * down
+  prove along.abs() <= 0.23 * down
+  prove along * along <= 0.06 * down * down
+  prove (along * along + 0.0).sqrt() <= 0.3 * down
+}
