@@ -1,0 +1,26 @@
+// What the tinkerer chooses about a tuft: how long it is, and how it's combed.
+import ./contact { Slant }
+import ./vector { Vector }
+
+// A tuft wakes when the table shakes near its own `hertz`, and a shorter one is quicker.
+// `reach` is how far its tip would swing if it lay flat and were wide awake.
+pub table Length | hertz: F64 | reach: F64 {
+  long           | 2.0        | 22.0
+  medium         | 4.0        | 13.0
+  short          | 8.0        | 8.5
+}
+
+// Degrees clockwise from the tortoise's nose, seen from above.
+pub type Bearing = Int where 0 <= it < 360
+pub const toward_nose = 0
+pub const toward_right = 90
+pub const toward_tail = 180
+pub const toward_left = 270
+
+pub data Cut { length: Length = :long, bearing: Bearing = toward_tail, slant: Slant = 0 }
+
+// The way the tip points, where x is toward the nose and y is toward the tortoise's right.
+pub fn Cut.direction(self) -> Vector { Vector.toward(F64(@bearing).to_radians()) }
+
+// How far the tip swings each way when the tuft is wide awake. An upright one only bobs.
+pub fn Cut.stride(self) -> F64 { @length.reach * F64(@slant).to_radians().sin() }
