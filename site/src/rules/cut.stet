@@ -22,5 +22,8 @@ pub data Cut { length: Length = :long, bearing: Bearing = toward_tail, slant: Sl
 // The way the tip points, where x is toward the nose and y is toward the tortoise's right.
 pub fn Cut.direction(self) -> Vector { Vector.toward(F64(@bearing).to_radians()) }
 
-// How far the tip swings each way when the tuft is wide awake. An upright one only bobs.
-pub fn Cut.stride(self) -> F64 { @length.reach * F64(@slant).to_radians().sin() }
+// How far it leans, from 0 for upright to 1 for flat.
+pub fn Cut.lean(self) -> F64 { F64(@slant).to_radians().sin() }
+
+// How far the tip swings each way when the tuft is wide awake.
+pub fn Cut.stride(self) -> F64 { @length.reach * @lean() }
