@@ -12,10 +12,12 @@ pub table Length | hertz: F64 | reach: F64 {
 
 // Degrees clockwise from the tortoise's nose, seen from above.
 pub type Bearing = Int where 0 <= it < 360
-pub const toward_nose = 0
-pub const toward_right = 90
-pub const toward_tail = 180
-pub const toward_left = 270
+
+const toward_tail = 180
+
+pub fn bearing_of(direction: Vector) -> Bearing {
+  direction.angle().to_degrees().round().to_int_clamped(-180, 180).floor_mod(360)
+}
 
 pub data Cut { length: Length = :long, bearing: Bearing = toward_tail, slant: Slant = 0 }
 

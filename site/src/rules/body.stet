@@ -1,0 +1,52 @@
+// Where a tortoise stands, and the only way that can change: a shove.
+import ./vector { Vector }
+
+// The table inside its fence. Distances everywhere are in these units.
+pub const table_width = 960.0
+pub const table_height = 600.0
+pub const shell_radius = 46.0
+
+// A toy this light doesn't coast. In each step it gives way in proportion to what shoves it.
+const slide_per_force = 1.0 / 16.0
+const turn_per_torque = slide_per_force / 700.0
+
+// A force, with the twist that it gives about the body's center.
+pub data Shove { force: Vector = Vector {}, torque: F64 = 0.0 }
+pub Shove is vector
+
+// `heading` is the way the nose points, in radians. It counts whole turns too.
+pub type Body { pub readonly center: Vector, pub readonly heading: F64 }
+  // The shell is always inside the fence.
+  claim shell_radius <= @center.x <= table_width - shell_radius
+  claim shell_radius <= @center.y <= table_height - shell_radius
+
+pub fn Body.new(center: Vector, heading: F64) -> Body {
+  Body {
+    center: Vector { x: fenced(center.x, table_width), y: fenced(center.y, table_height) },
+    heading,
+  }
+}
+
+// The fence pushes back just hard enough to keep the shell in.
+fn fenced(place: F64, size: F64) -> F64 {
+  place.max_ignoring_nan(shell_radius).min_ignoring_nan(size - shell_radius)
+}
+
+pub fn Body.shoved(self, shove: Shove) -> Body {
+  claim if shove == Shove {} { identical(result, self) }
+
+  if shove == Shove {} { return self }
+  Body(@center + shove.force * slide_per_force, @heading + shove.torque * turn_per_torque)
+}
+
+pub fn Body.facing(self) -> Vector { Vector.toward(@heading) }
+
+// These convert between the table and the body, where x is toward the nose and y to the right.
+pub fn Body.to_table(self, spot: Vector) -> Vector { @center + spot.turned(@facing()) }
+pub fn Body.from_table(self, spot: Vector) -> Vector { (spot - @center).turned_back(@facing()) }
+
+// The shove from a force that acts at a spot on the table.
+pub fn Body.shove_at(self, spot: Vector, force: Vector) -> Shove {
+  if force == Vector {} { return Shove {} }
+  Shove { force, torque: (spot - @center).cross(force) }
+}

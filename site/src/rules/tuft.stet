@@ -1,0 +1,69 @@
+// One tuft of bristles, and what it does to its tortoise in a step.
+import ./body { Body, Shove }
+import ./contact { Contact, Load, borne, contact_for }
+import ./cut { Cut }
+import ./flex { Flex }
+import ./vector { Vector }
+
+// A tuft that's wide awake presses harder than one that's asleep, by this much times its lean. An
+// upright one is too stiff to be squashed, so it only stands there.
+const vigor = 20.0
+
+pub type Tuft {
+  // Where it grows from the belly, with x toward the nose.
+  pub readonly root: Vector,
+  pub readonly cut: Cut,
+  pub readonly flex: Flex,
+  // Where its tip is on the table.
+  pub readonly tip: Vector,
+  pub readonly load: Load,
+  pub readonly contact: Contact,
+  // What it did to the body in the last step.
+  pub readonly shove: Shove,
+}
+  // A tuft has exactly one contact, and it's the one that its load and its slant decide.
+  claim @contact == contact_for(@load, @cut.slant)
+  // A tuft that's off the table does nothing to its tortoise.
+  claim if @contact == :lifted { @shove == Shove {} }
+
+// A tuft that's in the air, and at rest.
+pub fn Tuft.new(root: Vector, cut: Cut, body: Body) -> Tuft {
+  claim result.contact == :lifted and result.cut == cut
+
+  Tuft {
+    root,
+    cut,
+    flex: Flex {},
+    tip: body.to_table(root),
+    load: Load {},
+    contact: :lifted,
+    shove: Shove {},
+  }
+}
+
+// How hard it bears down compared with the other tufts, where a sleeping one has 1.
+pub fn Tuft.pressure(self) -> F64 { max(0.0, 1.0 + vigor * @cut.lean() * @flex.stroke().press) }
+
+// Settles the tuft's contact under the load `down`, and then lets the table shake it.
+pub fn Tuft.step(edit self, body: Body, down: F64, shake: F64) {
+  // A tip that grips stays just where it is on the table.
+  claim if @contact == :gripping { identical(@tip, old @tip) }
+  claim @cut == old @cut
+
+  // The tip is a spring of stiffness 1, so the load on it is how far it's held from its free place.
+  combed = @cut.direction().turned(body.facing())
+  free_tip = body.to_table(@root) + combed * (@cut.stride() * @flex.stroke().splay)
+  @load = Load { down, sideways: (free_tip - @tip).turned_back(combed) }
+  @contact = contact_for(@load, @cut.slant)
+
+  if @contact == :lifted {
+    @tip = free_tip
+    @shove = Shove {}
+  } else {
+    traction = -borne(@load, @cut.slant).turned(combed)
+    if @contact == :slipping { @tip = free_tip + traction }
+    @shove = body.shove_at(free_tip, traction)
+  }
+
+  @flex = @flex.shaken(shake, @cut.length)
+}
