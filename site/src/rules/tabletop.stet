@@ -1,0 +1,67 @@
+// The table and all that stands on it.
+import ./body { Shove }
+import ./pushes { Disc, Hand, head_of, is_inside_fence, shell_of }
+import ./tortoise { Tortoise, traction }
+import ./vector { Vector }
+
+pub data Tabletop { tortoises: List<Tortoise>, pots: List<Disc> = [] }
+
+// The tortoise whose shell or head is at a spot.
+pub fn Tabletop.tortoise_at(self, spot: Vector) -> Int? {
+  finger = Disc { center: spot, radius: 2.0 }
+  @tortoises.find_where(it => finger.touches(shell_of(it.body)) or finger.touches(head_of(it.body)))
+}
+
+// All that the tortoise at `index` could bump into, apart from the fence.
+fn Tabletop.obstacles_for(self, index: Int) -> List<Disc> {
+  var obstacles = @pots
+  for other, tortoise in @tortoises {
+    if other == index { continue }
+    obstacles.push(shell_of(tortoise.body))
+    obstacles.push(head_of(tortoise.body))
+  }
+
+  obstacles
+}
+
+fn Tabletop.push_on(self, index: Int, hand: Hand?) -> Shove {
+  require 0 <= index < @tortoises.size
+
+  body = @tortoises[index].body
+  bumps = pushes.push_from_obstacles(body, @obstacles_for(index)) + pushes.push_from_fence(body)
+  if hand is some(held) and held.tortoise == index {
+    bumps + pushes.push_from_hand(body, held)
+  } else {
+    bumps
+  }
+}
+
+// Whether nothing is touching the tortoise at `index`: no pot, tortoise, fence or hand.
+spec fn Tabletop.is_left_alone(self, index: Int, hand: Hand?) -> Bool {
+  require 0 <= index < @tortoises.size
+
+  (shell, head) = (shell_of(@tortoises[index].body), head_of(@tortoises[index].body))
+  is_bumped = @obstacles_for(index).any(it => shell.touches(it) or head.touches(it))
+  not is_bumped and is_inside_fence(head) and hand?.tortoise != index
+}
+
+pub fn Tabletop.step(edit self, shake: F64, hand: Hand?) {
+  claim @tortoises.size == old @tortoises.size and identical(@pots, old @pots)
+
+  // Each tortoise moves by its tufts' contact and the pushes on it, and by nothing else.
+  claim every i, tortoise in @tortoises {
+    shove = traction(tortoise.tufts) + (old self).push_on(i, hand)
+    identical(tortoise.body, (old @tortoises)[i].body.shoved(shove))
+  }
+
+  // One that nothing touches, and that has no tuft on the table, stays just where it was.
+  claim every i, tortoise in @tortoises {
+    if (old self).is_left_alone(i, hand) and tortoise.tufts.all(it => it.contact == :lifted) {
+      identical(tortoise.body, (old @tortoises)[i].body)
+    }
+  }
+
+  // Every push is worked out before anything moves, so no tortoise gains by its place in the list.
+  felt = List.filled_by(@tortoises.size, i => @push_on(i, hand))
+  for i in 0..@tortoises.size { @tortoises[i].step(shake, felt[i]) }
+}
