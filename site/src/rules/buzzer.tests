@@ -1,0 +1,28 @@
+import ./flex { steps_per_second }
+
+test "each marked rhythm is the one that its tufts wake to" {
+  rhythm = each(Rhythm.all)
+  expect Buzzer { notch: rhythm.notch }.hertz() == rhythm.wakes.hertz
+  expect place_of(rhythm.wakes.hertz) == F64(rhythm.notch)
+}
+
+test "a brisk buzzer shakes the table four times a second" {
+  var buzzer = Buzzer { is_on: true, notch: 15 }, shakes = 0, before = 0.0
+  for _ in 0..3 * steps_per_second {
+    shake = buzzer.step()
+    if before < 0.5 <= shake { shakes += 1 }
+    before = shake
+  }
+
+  expect shakes == 12
+}
+
+test "pressing a rhythm starts it, another takes over, and the same one again stops it" {
+  var buzzer = Buzzer {}
+  buzzer.press(:slow)
+  expect buzzer.is_playing(:slow)
+  buzzer.press(:frantic)
+  expect buzzer.is_playing(:frantic) and not buzzer.is_playing(:slow)
+  buzzer.press(:frantic)
+  expect not buzzer.is_on
+}
