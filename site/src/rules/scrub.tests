@@ -1,0 +1,42 @@
+import math { tau }
+import ./cut { Length }
+import ./flex { Flex, steps_per_second }
+
+// Rubs for three seconds, with the pointer reported 60 times a second, as a browser would. Returns
+// the lengths of tuft that end up well awake.
+fn rub(edit scrub: Scrub, path: fn(F64) -> Vector) -> List<Length> {
+  var flexes = [Flex {}; 3]
+  for step in 0..3 * steps_per_second {
+    if step % 8 == 0 { scrub.pointer = path(F64(step) * step_seconds) }
+    shake = scrub.step()
+    for i, length in Length.all { flexes[i] = flexes[i].shaken(shake, length) }
+  }
+
+  Length.all.filter(length => flexes[Int(length)].wakefulness() > 0.4)
+}
+
+test "rubbing in any direction wakes the tufts whose rhythm it has" {
+  (length, degrees) = (each(Length.all), each(0.0, 45.0, 90.0, 135.0))
+  stroke = Vector.toward(degrees.to_radians()) * 30.0
+  var scrub = Scrub(Vector {})
+  expect rub(edit scrub, time => stroke * (tau * length.hertz * time).sin()) == [length]
+  expect (scrub.hertz() else 0.0).is_near(length.hertz, length.hertz * 0.1)
+}
+
+test "rubbing in circles works too" {
+  var scrub = Scrub(Vector { x: 30.0 })
+  expect rub(edit scrub, time => Vector.toward(tau * 4.0 * time) * 30.0) == [Length.medium]
+}
+
+test "a pointer that's held still or dragged one way has no rhythm, and wakes nothing" {
+  speed = each(0.0, 300.0, -300.0)
+  var scrub = Scrub(Vector {})
+  expect rub(edit scrub, time => Vector { x: speed * time }).is_empty()
+  expect scrub.hertz() is none
+}
+
+test "the rhythm is forgotten when the rubbing stops" {
+  var scrub = Scrub(Vector {})
+  _ = rub(edit scrub, time => Vector { x: 30.0 * (tau * 4.0 * min(time, 2.0)).sin() })
+  expect scrub.hertz() is none
+}
