@@ -1,0 +1,38 @@
+// The tortoises by name, and where each one begins.
+import math { tau }
+import ./body { Body, table_height, table_width }
+import ./styles { hairdo_of }
+import ./tortoise { Hairdo }
+import ./vector { Vector }
+
+pub table Character | label: Str | hue: Int {
+  mabel             | "Mabel"    | 135
+  dizzy             | "Dizzy"    | 350
+  otto              | "Otto"     | 205
+  pip               | "Pip"      | 42
+  fig               | "Fig"      | 290
+  grandpa           | "Grandpa"  | 80
+}
+
+pub data Entrant { character: Character, body: Body, hairdo: Hairdo }
+
+// Between them they show off every gait, and no rhythm moves them all alike.
+fn own_hairdo(character: Character) -> Hairdo {
+  match character {
+    :mabel => hairdo_of(:forward, :spin_right, :backward)
+    :dizzy => hairdo_of(:spin_right, :circle_left, :spin_left)
+    :otto => hairdo_of(:circle_right, :forward, :spin_right)
+    :pip => hairdo_of(:still, :backward, :forward)
+    :fig => hairdo_of(:circle_left, :sidle_right, :circle_right)
+    :grandpa => hairdo_of(:backward, :spin_left, :circle_left)
+  }
+}
+
+// The whole cast, in a ring and facing outward.
+pub fn everyone() -> List<Entrant> {
+  Character.all.map(character => {
+    heading = tau * F64(Int(character)) / F64(Character.all.size)
+    center = Vector { x: table_width, y: table_height } / 2.0 + Vector.toward(heading) * 135.0
+    Entrant { character, body: Body(center, heading), hairdo: own_hairdo(character) }
+  })
+}

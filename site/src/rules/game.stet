@@ -1,0 +1,66 @@
+// Runs the table in real time, and keeps what there is to see of how it has gone.
+import ./buzzer { Buzzer }
+import ./cast { Character, Entrant }
+import ./flex { step_seconds }
+import ./pushes { Hand }
+import ./scrub { Scrub }
+import ./tabletop { Tabletop }
+import ./tortoise { Tortoise }
+import ./vector { Vector }
+
+// A trail gets a new point each time that the tail has moved this far.
+const trail_spacing = 6.0
+pub const longest_trail = 240
+const tail = Vector { x: -40.0 }
+
+// What the pointer is doing on the table.
+pub type Touch = nothing | scrubbing(Scrub) | pushing(Hand)
+
+pub data Game {
+  // These two lists are in the order of the table's tortoises.
+  characters: List<Character>,
+  trails: List<List<Vector>>,
+  top: Tabletop,
+  buzzer: Buzzer = Buzzer {},
+  touch: Touch = :nothing,
+  // The table's motion in the last step, from -1 to 1.
+  shake: F64 = 0.0,
+  // Time that has passed, but isn't yet a whole step.
+  spare_seconds: F64 = 0.0,
+}
+
+pub fn Game.new(entrants: [Entrant]) -> Game {
+  Game {
+    characters: entrants.map(it => it.character),
+    trails: entrants.map(it => [it.body.to_table(tail)]),
+    top: Tabletop { tortoises: entrants.map(it => Tortoise(it.body, it.hairdo)) },
+  }
+}
+
+// The steps are all one length, so a tortoise takes the same path on any screen.
+pub fn Game.advance(edit self, seconds: F64) {
+  @spare_seconds += seconds
+  while @spare_seconds >= step_seconds {
+    @spare_seconds -= step_seconds
+    @step()
+  }
+
+  @extend_trails()
+}
+
+fn Game.step(edit self) {
+  rub = if edit @touch is :scrubbing(scrub) { scrub.step() } else { 0.0 }
+  hand: Hand? = if @touch is :pushing(held) { held } else { none }
+  @shake = (@buzzer.step() + rub).clamp(-1.0, 1.0)
+  @top.step(@shake, hand)
+}
+
+fn Game.extend_trails(edit self) {
+  for i, tortoise in @top.tortoises {
+    spot = tortoise.body.to_table(tail)
+    edit trail = @trails[i]
+    if trail.last() is some(last) and (spot - last).length() < trail_spacing { continue }
+    trail.push(spot)
+    if trail.size > longest_trail { _ = trail.remove(0) }
+  }
+}
