@@ -5,13 +5,13 @@ import ./styles { hairdo_of }
 import ./tortoise { Hairdo }
 import ./vector { Vector }
 
-pub table Character | label: Str | hue: Int {
-  mabel             | "Mabel"    | 135
-  dizzy             | "Dizzy"    | 350
-  otto              | "Otto"     | 205
-  pip               | "Pip"      | 42
-  fig               | "Fig"      | 290
-  grandpa           | "Grandpa"  | 80
+pub table Character | label: Str | hue: Int | saturation: Int {
+  mabel             | "Mabel"    | 130      | 48
+  dizzy             | "Dizzy"    | 352      | 64
+  otto              | "Otto"     | 208      | 62
+  pip               | "Pip"      | 44       | 88
+  fig               | "Fig"      | 300      | 40
+  grandpa           | "Grandpa"  | 24       | 22
 }
 
 pub data Entrant { character: Character, body: Body, hairdo: Hairdo }

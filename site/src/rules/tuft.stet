@@ -44,6 +44,9 @@ pub fn Tuft.new(root: Vector, cut: Cut, body: Body) -> Tuft {
 // How hard it bears down compared with the other tufts, where a sleeping one has 1.
 pub fn Tuft.pressure(self) -> F64 { max(0.0, 1.0 + vigor * @cut.lean() * @flex.stroke().press) }
 
+// How far its tip has swung the way it's combed, if nothing holds it back.
+pub fn Tuft.swing(self) -> F64 { @cut.stride() * @flex.stroke().splay }
+
 // Settles the tuft's contact under the load `down`, and then lets the table shake it.
 pub fn Tuft.step(edit self, body: Body, down: F64, shake: F64) {
   // A tip that grips stays just where it is on the table.
@@ -52,7 +55,7 @@ pub fn Tuft.step(edit self, body: Body, down: F64, shake: F64) {
 
   // The tip is a spring of stiffness 1, so the load on it is how far it's held from its free place.
   combed = @cut.direction().turned(body.facing())
-  free_tip = body.to_table(@root) + combed * (@cut.stride() * @flex.stroke().splay)
+  free_tip = body.to_table(@root) + combed * @swing()
   @load = Load { down, sideways: (free_tip - @tip).turned_back(combed) }
   @contact = contact_for(@load, @cut.slant)
 

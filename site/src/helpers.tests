@@ -1,0 +1,36 @@
+// Ways for a page test to handle the table, and to read back what's drawn on it.
+import test_tabs { BrowserTab, TestColor, css, open_tab }
+import ./paint/scenery { margin, picture_width }
+import ./rules/cast { Character }
+
+// Every frame has to be drawn, so a low rate keeps the tests quick.
+pub fn open_workshop(frames_per_second: Int = 5) -> BrowserTab {
+  tab = open_tab("/")
+  tab.resize(1280, 800)
+  tab.set_frame_rate(frames_per_second)
+  tab
+}
+
+// Converts a spot on the table to pixels in its canvas.
+pub fn table_pixel(tab: BrowserTab, x: F64, y: F64) -> (F64, F64) {
+  scale = tab.bounding_box(css("#table")).width / picture_width
+  ((x + margin) * scale, (y + margin) * scale)
+}
+
+pub fn color_on_table(tab: BrowserTab, x: F64, y: F64) -> TestColor {
+  (across, down) = table_pixel(tab, x, y)
+  tab.color_at(css("#table"), across, down)
+}
+
+pub fn hue_of(color: TestColor) -> Int {
+  (r, g, b) = (F64(color.r), F64(color.g), F64(color.b))
+  angle = (3.0.sqrt() * (g - b)).atan2(2.0 * r - g - b)
+  angle.to_degrees().floor_mod(360.0).to_int_clamped(0, 360)
+}
+
+// Whose shell is drawn at a spot on the table, going by its color.
+pub fn shell_at(tab: BrowserTab, x: F64, y: F64) -> Character? {
+  color = color_on_table(tab, x, y)
+  if color.a < 255 { return none }
+  Character.all.first_where(character => (character.hue - hue_of(color)).abs() <= 5)
+}
