@@ -1,8 +1,10 @@
+import ./buzzer_view { BuzzerView }
 import ./table_view { TableView }
 
 view Page() {
   <main class="dark workshop">
     <header><h1>"Tortoises on Brush Feet"</h1></header>
     <TableView/>
+    <BuzzerView/>
   </main>
 }

@@ -34,3 +34,6 @@ pub fn shell_at(tab: BrowserTab, x: F64, y: F64) -> Character? {
   if color.a < 255 { return none }
   Character.all.first_where(character => (character.hue - hue_of(color)).abs() <= 5)
 }
+
+// The sentence under the dial.
+pub fn report(tab: BrowserTab) -> Text { tab.texts(css(".report")).join("") }

@@ -1,12 +1,16 @@
 // The game in progress, and the things that a player can do to it.
-import ./rules/buzzer { Buzzer }
+import ./rules/buzzer { Buzzer, Notch, Rhythm }
 import ./rules/cast { everyone }
 import ./rules/game { Game }
 
 // A hidden tab gets no frames, and the table waits for it.
 const longest_frame_seconds = 0.25
 
-pub var game = Game { ..Game(everyone()), buzzer: Buzzer { is_on: true } }
+// The page opens in motion, unless its visitor has asked for less of that.
+pub var game = Game {
+  ..Game(everyone()),
+  buzzer: Buzzer { is_on: not Window.matches_media("(prefers-reduced-motion: reduce)") },
+}
 
 task run_table {
   var last_frame = await Window.next_frame()
@@ -15,4 +19,12 @@ task run_table {
     @game.advance(min((now - last_frame) / 1000.0, longest_frame_seconds))
     last_frame = now
   }
+}
+
+pub fn toggle_buzzer() { @game.buzzer.is_on = not @game.buzzer.is_on }
+pub fn press_rhythm(rhythm: Rhythm) { @game.buzzer.press(rhythm) }
+
+pub fn tune_buzzer(notch: Notch) {
+  @game.buzzer.notch = notch
+  @game.buzzer.is_on = true
 }

@@ -4,10 +4,10 @@ import ./vector { Vector }
 
 // A tuft wakes when the table shakes near its own `hertz`, and a shorter one is quicker.
 // `reach` is how far its tip would swing if it lay flat and were wide awake.
-pub table Length | hertz: F64 | reach: F64 {
-  long           | 2.0        | 22.0
-  medium         | 4.0        | 13.0
-  short          | 8.0        | 8.5
+pub table Length | hertz: F64 | reach: F64 | color: Literal {
+  long           | 2.0        | 22.0       | "#ee6a2c"
+  medium         | 4.0        | 13.0       | "#12a5a0"
+  short          | 8.0        | 8.5        | "#9565ee"
 }
 
 // Degrees clockwise from the tortoise's nose, seen from above.

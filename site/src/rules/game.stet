@@ -1,7 +1,8 @@
 // Runs the table in real time, and keeps what there is to see of how it has gone.
 import ./buzzer { Buzzer }
 import ./cast { Character, Entrant }
-import ./flex { step_seconds }
+import ./cut { Length }
+import ./flex { Flex, step_seconds }
 import ./pushes { Hand }
 import ./scrub { Scrub }
 import ./tabletop { Tabletop }
@@ -25,6 +26,8 @@ pub data Game {
   touch: Touch = :nothing,
   // The table's motion in the last step, from -1 to 1.
   shake: F64 = 0.0,
+  // A spare tuft of each length feels the table too, so that the dial can show what's awake.
+  gauges: [Flex; 3] = [Flex {}; 3],
   // Time that has passed, but isn't yet a whole step.
   spare_seconds: F64 = 0.0,
 }
@@ -53,6 +56,11 @@ fn Game.step(edit self) {
   hand: Hand? = if @touch is :pushing(held) { held } else { none }
   @shake = (@buzzer.step() + rub).clamp(-1.0, 1.0)
   @top.step(@shake, hand)
+  for i, length in Length.all { @gauges[i] = @gauges[i].shaken(@shake, length) }
+}
+
+pub fn Game.wakefulness(self, length: Length) -> F64 {
+  min(@gauges[Int(length)].wakefulness(), 1.0)
 }
 
 fn Game.extend_trails(edit self) {

@@ -1,0 +1,71 @@
+// The buzzer's controls, and a dial that shows which tufts each rhythm wakes.
+import icons { Icon }
+import ./play
+import ./rules/buzzer { Rhythm, hertz_at, last_notch }
+import ./rules/cut { Length }
+import ./rules/flex { response }
+import ./wording
+
+const dial_width = 300.0
+const dial_height = 40.0
+
+// The outline of the hump that shows how well each place on the dial wakes one length of tuft.
+fn hump(length: Length) -> Text {
+  points = List.filled_by(121, i => {
+    share = F64(i) / 120.0
+    height = response(length, hertz_at(share * F64(last_notch))) * (dial_height - 2.0)
+    "{(share * dial_width).round_to(1)},{(dial_height - height).round_to(1)}"
+  })
+
+  "0,{dial_height} {points.join(" ")} {dial_width},{dial_height}"
+}
+
+pub view BuzzerView() {
+  live is_on = play.game.buzzer.is_on
+
+  <section class="buzzer" aria-label="Rattle the table">
+    <div class="pads">
+      <button class="pad switch" aria-pressed={@is_on} on.click={play.toggle_buzzer()}>
+        <Icon name={icons.power}/>"Buzzer"
+      </button>
+      for rhythm in Rhythm.all {
+        <button
+          class="pad"
+          style.--tuft={rhythm.wakes.color}
+          aria-label={rhythm.label}
+          aria-pressed={play.game.buzzer.is_playing(rhythm)}
+          on.click={play.press_rhythm(rhythm)}
+        >
+          {rhythm.label}<small>"{rhythm.wakes.name} tufts"</small>
+        </button>
+      }
+    </div>
+    <Dial/>
+    <p class="report">{wording.rattle_report(play.game.buzzer)}</p>
+  </section>
+}
+
+view Dial() {
+  live notch = play.game.buzzer.notch
+
+  <div class="dial">
+    <svg viewBox="0 0 {dial_width} {dial_height}" preserveAspectRatio="none" aria-hidden="true">
+      for length in Length.all {
+        <polygon
+          points={hump(length)}
+          fill={length.color}
+          fill-opacity={(0.3 + 0.7 * play.game.wakefulness(length)).round_to(1)}
+        />
+      }
+    </svg>
+    <input
+      type="range"
+      aria-label="Rhythm"
+      aria-valuetext="{hertz_at(F64(@notch)).to_fixed(1)} times a second"
+      min="0"
+      max={last_notch}
+      value={@notch}
+      on.input={play.tune_buzzer(value)}
+    />
+  </div>
+}
