@@ -43,6 +43,8 @@
 .dial svg { width: calc(100% - 16px); height: 32px; margin: 0 8px -6px }
 .dial input { position: relative; width: 100%; height: 18px; min-height: 0; margin: 0; accent-color: #e9dfc4 }
 
+.needle { stroke: white; stroke-width: 3px; vector-effect: non-scaling-stroke }
+
 .report { margin: 0; color: var(--muted-foreground); font-size: 13px; text-align: center }
 
 @media (max-width: 700px) {

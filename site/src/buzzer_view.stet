@@ -1,7 +1,7 @@
 // The buzzer's controls, and a dial that shows which tufts each rhythm wakes.
 import icons { Icon }
 import ./play
-import ./rules/buzzer { Rhythm, hertz_at, last_notch }
+import ./rules/buzzer { Rhythm, hertz_at, last_notch, place_of }
 import ./rules/cut { Length }
 import ./rules/flex { response }
 import ./wording
@@ -41,7 +41,7 @@ pub view BuzzerView() {
       }
     </div>
     <Dial/>
-    <p class="report">{wording.rattle_report(play.game.buzzer)}</p>
+    <p class="report">{wording.rattle_report(play.game)}</p>
   </section>
 }
 
@@ -56,6 +56,10 @@ view Dial() {
           fill={length.color}
           fill-opacity={(0.3 + 0.7 * play.game.wakefulness(length)).round_to(1)}
         />
+      }
+      if play.game.scrubbing_hertz() is some(hertz) {
+        x = (place_of(hertz) / F64(last_notch)).clamp(0.0, 1.0) * dial_width
+        <line class="needle" x1={x.round()} x2={x.round()} y1="0" y2={dial_height}/>
       }
     </svg>
     <input

@@ -37,3 +37,15 @@ pub fn shell_at(tab: BrowserTab, x: F64, y: F64) -> Character? {
 
 // The sentence under the dial.
 pub fn report(tab: BrowserTab) -> Text { tab.texts(css(".report")).join("") }
+
+pub fn point_on_table(tab: BrowserTab, x: F64, y: F64) {
+  (across, down) = table_pixel(tab, x, y)
+  tab.point_at(css("#table"), across, down)
+}
+
+// Opens the page, and stops the buzzer before anyone has moved.
+pub fn open_still_workshop(frames_per_second: Int = 5) -> BrowserTab {
+  tab = open_workshop(frames_per_second: frames_per_second)
+  tab.click("Buzzer")
+  tab
+}

@@ -2,6 +2,7 @@
 import ./rules/buzzer { Buzzer, Notch, Rhythm }
 import ./rules/cast { everyone }
 import ./rules/game { Game }
+import ./rules/vector { Vector }
 
 // A hidden tab gets no frames, and the table waits for it.
 const longest_frame_seconds = 0.25
@@ -28,3 +29,7 @@ pub fn tune_buzzer(notch: Notch) {
   @game.buzzer.notch = notch
   @game.buzzer.is_on = true
 }
+
+pub fn begin_drag(spot: Vector) { @game.begin_drag(spot) }
+pub fn drag_to(spot: Vector) { @game.drag_to(spot) }
+pub fn end_drag() { @game.touch = :nothing }

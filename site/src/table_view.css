@@ -2,7 +2,11 @@
   position: relative;
   touch-action: none;
   user-select: none;
+  cursor: grab;
 }
+
+.over-tortoise { cursor: pointer }
+.dragging { cursor: grabbing }
 
 .boards {
   position: relative;

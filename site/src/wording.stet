@@ -1,14 +1,16 @@
 // Sentences that the page builds from what's happening.
-import ./rules/buzzer { Buzzer }
 import ./rules/cut { Length }
 import ./rules/flex { response }
+import ./rules/game { Game }
 
 // A tuft that's less awake than this hardly moves its tortoise.
 const stirring = 0.12
 
-pub fn rattle_report(buzzer: Buzzer) -> Text {
-  if not buzzer.is_on { return "The table is still. Scrub it, or start the buzzer." }
-  "Buzzing {rhythm_report(buzzer.hertz())}"
+pub fn rattle_report(game: Game) -> Text {
+  if game.scrubbing_hertz() is some(hertz) { return "Scrubbing {rhythm_report(hertz)}" }
+  if game.touch is :scrubbing(_) { return "Keep scrubbing to and fro, in a steady rhythm." }
+  if game.buzzer.is_on { return "Buzzing {rhythm_report(game.buzzer.hertz())}" }
+  "The table is still. Scrub it, or start the buzzer."
 }
 
 fn rhythm_report(hertz: F64) -> Text {

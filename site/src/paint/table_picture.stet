@@ -16,6 +16,7 @@ pub fn paint_table(pen: Pen, game: Game) {
   for i, trail in game.trails { paint_trail(pen, trail, game.characters[i]) }
   for tortoise in game.top.tortoises { paint_shadow(pen, tortoise.body.center, shell.dome_radius) }
   for i, tortoise in game.top.tortoises { paint_tortoise(pen, tortoise, game.characters[i]) }
+  paint_touch(pen, game)
 }
 
 fn paint_trail(pen: Pen, trail: [Vector], character: Character) {
@@ -49,4 +50,21 @@ fn paint_tortoise(pen: Pen, tortoise: Tortoise, character: Character) {
   shell.paint_eyes(pen)
   shell.paint_dome(pen, character, body.heading)
   pen.restore()
+}
+
+fn paint_touch(pen: Pen, game: Game) {
+  match game.touch {
+    :scrubbing(scrub) => for ring in 1..=3 {
+      circle(pen, scrub.pointer, F64(ring) * (9.0 + 9.0 * game.shake.abs()))
+      stroke(pen, "rgb(110 65 20 / {0.5 / F64(ring)})", 2.5)
+    }
+    :pushing(hand) => {
+      grip = game.top.tortoises[hand.tortoise].body.to_table(hand.grip)
+      line(pen, [grip, hand.target])
+      stroke(pen, "#fffaf0", 3.0)
+      circle(pen, grip, 6.0)
+      fill(pen, "#fffaf0")
+    }
+    :nothing => {}
+  }
 }

@@ -52,15 +52,38 @@ pub fn Game.advance(edit self, seconds: F64) {
 }
 
 fn Game.step(edit self) {
-  rub = if edit @touch is :scrubbing(scrub) { scrub.step() } else { 0.0 }
+  // A hand on the table muffles the buzzer.
+  @shake = if edit @touch is :scrubbing(scrub) { scrub.step() } else { @buzzer.step() }
   hand: Hand? = if @touch is :pushing(held) { held } else { none }
-  @shake = (@buzzer.step() + rub).clamp(-1.0, 1.0)
   @top.step(@shake, hand)
   for i, length in Length.all { @gauges[i] = @gauges[i].shaken(@shake, length) }
 }
 
 pub fn Game.wakefulness(self, length: Length) -> F64 {
   min(@gauges[Int(length)].wakefulness(), 1.0)
+}
+
+// Begins a drag, which pushes the tortoise that it starts on, or else scrubs the table.
+pub fn Game.begin_drag(edit self, spot: Vector) {
+  if @top.tortoise_at(spot) is some(index) {
+    grip = @top.tortoises[index].body.from_table(spot)
+    @touch = :pushing(Hand { tortoise: index, grip, target: spot })
+  } else {
+    @touch = :scrubbing(Scrub(spot))
+    @buzzer.is_on = false
+  }
+}
+
+pub fn Game.drag_to(edit self, spot: Vector) {
+  match edit @touch {
+    :scrubbing(scrub) => scrub.pointer = spot
+    :pushing(hand) => hand.target = spot
+    :nothing => {}
+  }
+}
+
+pub fn Game.scrubbing_hertz(self) -> F64? {
+  if @touch is :scrubbing(scrub) { scrub.hertz() } else { none }
 }
 
 fn Game.extend_trails(edit self) {

@@ -1,0 +1,63 @@
+import test_tabs { BrowserTab, css, wait }
+import ./helpers {
+  open_still_workshop, open_workshop, point_on_table, report, shell_at, table_pixel,
+}
+
+with test_tabs
+
+const still = "The table is still. Scrub it, or start the buzzer."
+
+// Rubs an empty corner of the table to and fro, and leaves the button down.
+fn scrub(tab: BrowserTab, stroke: Duration, times: Int) {
+  point_on_table(tab, 100.0, 100.0)
+  tab.pointer_down()
+  for i in 0..2 * times {
+    for part in 1..=5 {
+      point_on_table(tab, 100.0 + 20.0 * F64(if i % 2 == 0 { part } else { 5 - part }), 100.0)
+      wait(stroke / 5)
+    }
+  }
+}
+
+test "a slow scrub takes over from the buzzer, and walks Mabel forward" {
+  set_time_limit(120s)
+  tab = open_workshop(frames_per_second: 20)
+  tab.click("Frantic")
+  scrub(tab, 250ms, 6)
+  expect report(tab) == "Scrubbing 2.0 times a second wakes the long tufts."
+  expect tab.attribute(css(".needle"), "x1") == "50"
+  expect shell_at(tab, 740.0, 300.0) == :mabel
+  tab.pointer_up()
+  expect report(tab) == still
+}
+
+test "dragging a tortoise pushes it, and it stays where it's let go" {
+  tab = open_still_workshop()
+  point_on_table(tab, 615.0, 300.0)
+  tab.pointer_down()
+  point_on_table(tab, 820.0, 120.0)
+  wait(2s)
+  tab.pointer_up()
+  point_on_table(tab, 820.0, 500.0)
+  wait(1s)
+  expect shell_at(tab, 810.0, 130.0) == :mabel and shell_at(tab, 615.0, 320.0) is none
+}
+
+test "a second finger doesn't take the tortoise from the first" {
+  tab = open_still_workshop()
+  (x, y) = table_pixel(tab, 615.0, 300.0)
+  tab.finger_down(css("#table"), x, y)
+  tab.finger_move(css("#table"), x + 100.0, y)
+  tab.finger_down(css("#table"), 80.0, 80.0, finger: 2)
+  tab.finger_move(css("#table"), 120.0, 80.0, finger: 2)
+  wait(1s)
+  expect shell_at(tab, 720.0, 315.0) == :mabel and report(tab) == still
+}
+
+test "a scrub that the browser cancels is over" {
+  tab = open_still_workshop()
+  scrub(tab, 250ms, 1)
+  expect report(tab) != still
+  tab.fire_event(css("#table"), "pointercancel")
+  expect report(tab) == still
+}
