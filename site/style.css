@@ -17,9 +17,23 @@ html, body { background: #14241d }
   --border: #35543f;
   --muted-foreground: #b3c7b6;
   display: grid;
-  gap: 20px;
-  max-width: 1000px;
+  gap: 12px;
   margin: 0 auto;
   padding: 14px 24px 24px;
   background: none;
+}
+
+/* The table is as wide as it can be while the buzzer below it stays in the window. */
+.floor {
+  display: grid;
+  grid-template-columns: minmax(0, max(620px, (100dvh - 220px) * 1028 / 668)) 340px;
+  gap: 22px;
+  justify-content: center;
+}
+
+.play-area { display: grid; gap: 20px; align-content: start }
+
+@media (max-width: 980px) {
+  .workshop { padding: 10px 10px 20px }
+  .floor { grid-template-columns: minmax(0, 1fr); gap: 14px }
 }

@@ -49,3 +49,21 @@ pub fn open_still_workshop(frames_per_second: Int = 5) -> BrowserTab {
   tab.click("Buzzer")
   tab
 }
+
+// Converts a spot on the belly, with x toward the nose and y toward the tortoise's right, to pixels
+// in the close-up. That's 130 units wide, and shows the tortoise from below with its nose up.
+pub fn belly_pixel(tab: BrowserTab, x: F64, y: F64) -> (F64, F64) {
+  scale = tab.bounding_box(css("#belly")).width / 130.0
+  ((65.0 - y) * scale, (66.0 - x) * scale)
+}
+
+pub fn color_on_belly(tab: BrowserTab, x: F64, y: F64) -> TestColor {
+  (across, down) = belly_pixel(tab, x, y)
+  tab.color_at(css("#belly"), across, down)
+}
+
+pub fn click_on_table(tab: BrowserTab, x: F64, y: F64) {
+  point_on_table(tab, x, y)
+  tab.pointer_down()
+  tab.pointer_up()
+}

@@ -13,6 +13,12 @@ pub var game = Game {
   buzzer: Buzzer { is_on: not Window.matches_media("(prefers-reduced-motion: reduce)") },
 }
 
+// The tortoise that's on the bench.
+pub var chosen = 0
+pub live tortoise = @game.top.tortoises[@chosen]
+pub live character = @game.looks[@chosen].character
+pub live is_flipped = @tortoise.is_flipped
+
 task run_table {
   var last_frame = await Window.next_frame()
   loop {
@@ -33,3 +39,10 @@ pub fn tune_buzzer(notch: Notch) {
 pub fn begin_drag(spot: Vector) { @game.begin_drag(spot) }
 pub fn drag_to(spot: Vector) { @game.drag_to(spot) }
 pub fn end_drag() { @game.touch = :nothing }
+
+pub fn choose(index: Int) { @chosen = index }
+
+pub fn flip(index: Int) {
+  choose(index)
+  @game.top.tortoises[index].flip()
+}

@@ -48,7 +48,11 @@ pub view TableView() {
   }
 
   fn lift(event: PointerEvent) {
-    @pointers.lift(event)
+    is_click = @pointers.lift(event)
+    if is_click and @pressed_at is some(spot) and play.game.top.tortoise_at(spot) is some(index) {
+      play.flip(index)
+    }
+
     let_go()
   }
 

@@ -1,10 +1,13 @@
 // All that moves on the table.
 import browser
+import math { pi }
 import ../rules/cast { Character }
-import ../rules/game { Game, longest_trail }
+import ../rules/game { Game }
+import ../rules/look { Look, longest_trail }
 import ../rules/tortoise { Tortoise }
 import ../rules/vector { Vector }
 import ./shapes { Pen, at, circle, fill, line, stroke }
+import ./belly
 import ./scenery { margin }
 import ./shell
 
@@ -13,9 +16,9 @@ const trail_piece = 20
 
 pub fn paint_table(pen: Pen, game: Game) {
   pen.translate(margin, margin)
-  for i, trail in game.trails { paint_trail(pen, trail, game.characters[i]) }
+  for look in game.looks { paint_trail(pen, look.trail, look.character) }
   for tortoise in game.top.tortoises { paint_shadow(pen, tortoise.body.center, shell.dome_radius) }
-  for i, tortoise in game.top.tortoises { paint_tortoise(pen, tortoise, game.characters[i]) }
+  for i, tortoise in game.top.tortoises { paint_tortoise(pen, tortoise, game.looks[i]) }
   paint_touch(pen, game)
 }
 
@@ -41,14 +44,23 @@ fn paint_shadow(pen: Pen, center: Vector, radius: F64) {
   }
 }
 
-fn paint_tortoise(pen: Pen, tortoise: Tortoise, character: Character) {
+fn paint_tortoise(pen: Pen, tortoise: Tortoise, look: Look) {
   body = tortoise.body
   pen.save()
   pen.translate(body.center.x, body.center.y)
   pen.rotate(body.heading)
-  shell.paint_limbs(pen, tortoise)
-  shell.paint_eyes(pen)
-  shell.paint_dome(pen, character, body.heading)
+
+  // It rises toward us as it rolls over, and past halfway this scale mirrors it.
+  rise = 1.0 + 0.25 * (pi * look.roll).sin()
+  pen.scale(rise, rise * (pi * look.roll).cos())
+  if look.roll > 0.5 {
+    belly.paint_underside(pen, tortoise, look.character)
+  } else {
+    shell.paint_limbs(pen, tortoise)
+    shell.paint_eyes(pen)
+    shell.paint_dome(pen, look.character, body.heading)
+  }
+
   pen.restore()
 }
 

@@ -1,27 +1,22 @@
 // Runs the table in real time, and keeps what there is to see of how it has gone.
 import ./buzzer { Buzzer }
-import ./cast { Character, Entrant }
+import ./cast { Entrant }
 import ./cut { Length }
 import ./flex { Flex, step_seconds }
+import ./look { Look }
 import ./pushes { Hand }
 import ./scrub { Scrub }
 import ./tabletop { Tabletop }
 import ./tortoise { Tortoise }
 import ./vector { Vector }
 
-// A trail gets a new point each time that the tail has moved this far.
-const trail_spacing = 6.0
-pub const longest_trail = 240
-const tail = Vector { x: -40.0 }
-
 // What the pointer is doing on the table.
 pub type Touch = nothing | scrubbing(Scrub) | pushing(Hand)
 
 pub data Game {
-  // These two lists are in the order of the table's tortoises.
-  characters: List<Character>,
-  trails: List<List<Vector>>,
   top: Tabletop,
+  // One for each of the table's tortoises, in their order.
+  looks: List<Look>,
   buzzer: Buzzer = Buzzer {},
   touch: Touch = :nothing,
   // The table's motion in the last step, from -1 to 1.
@@ -34,8 +29,7 @@ pub data Game {
 
 pub fn Game.new(entrants: [Entrant]) -> Game {
   Game {
-    characters: entrants.map(it => it.character),
-    trails: entrants.map(it => [it.body.to_table(tail)]),
+    looks: entrants.map(it => Look(it.character, it.body)),
     top: Tabletop { tortoises: entrants.map(it => Tortoise(it.body, it.hairdo)) },
   }
 }
@@ -48,7 +42,7 @@ pub fn Game.advance(edit self, seconds: F64) {
     @step()
   }
 
-  @extend_trails()
+  for i, tortoise in @top.tortoises { @looks[i].follow(tortoise, seconds) }
 }
 
 fn Game.step(edit self) {
@@ -84,14 +78,4 @@ pub fn Game.drag_to(edit self, spot: Vector) {
 
 pub fn Game.scrubbing_hertz(self) -> F64? {
   if @touch is :scrubbing(scrub) { scrub.hertz() } else { none }
-}
-
-fn Game.extend_trails(edit self) {
-  for i, tortoise in @top.tortoises {
-    spot = tortoise.body.to_table(tail)
-    edit trail = @trails[i]
-    if trail.last() is some(last) and (spot - last).length() < trail_spacing { continue }
-    trail.push(spot)
-    if trail.size > longest_trail { _ = trail.remove(0) }
-  }
 }

@@ -19,15 +19,3 @@ test "the cast begins clear of each other, so nobody stirs until the table does"
   game.advance(2.0)
   expect game.top.tortoises.map(it => it.body) == everyone().map(it => it.body)
 }
-
-test "a trail ends at its tortoise's tail, and doesn't grow without end" {
-  var game = buzzing_game()
-  game.buzzer.press(:frantic)
-  for _ in 0..600 { game.advance(0.1) }
-  for i, trail in game.trails {
-    expect (trail[trail.size - 1] - game.top.tortoises[i].body.to_table(tail)).length()
-      < trail_spacing
-  }
-
-  expect game.trails.map(trail => trail.size).max() == longest_trail
-}

@@ -1,0 +1,39 @@
+// The bench beside the table, where one tortoise is looked at and worked on.
+import icons { Icon }
+import widgets/tabs
+import ./close_up_view { CloseUp }
+import ./play
+
+pub view BenchView() {
+  live characters = play.game.looks.map(look => look.character)
+
+  <section class="bench" aria-label="The bench">
+    <tabs.Tabs
+      id="cast"
+      class="cast"
+      aria-label="Tortoises"
+      items={@characters}
+      selected={play.character}
+      on.select={play.choose(@characters.find(value) else return)}
+    >
+      view label(character) {
+        <span
+          class="token"
+          style.background="hsl({character.hue} {character.saturation}% 47%)"
+        ></span>
+        {character.label}
+      }
+    </tabs.Tabs>
+    <tabs.Panel id="cast" class="work">
+      <CloseUp/>
+      <button class="primary" on.click={play.flip(play.chosen)}>
+        <Icon name={icons.refresh_cw}/>
+        if play.is_flipped {
+          "Set {play.character.label} down"
+        } else {
+          "Flip {play.character.label} over"
+        }
+      </button>
+    </tabs.Panel>
+  </section>
+}
