@@ -1,3 +1,4 @@
+import widgets/tooltips
 import ./bench_view { BenchView }
 import ./buzzer_view { BuzzerView }
 import ./table_view { TableView }
@@ -9,5 +10,6 @@ view Page() {
       <div class="play-area"><TableView/><BuzzerView/></div>
       <BenchView/>
     </div>
+    <tooltips.Tooltips/>
   </main>
 }

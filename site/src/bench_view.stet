@@ -3,6 +3,7 @@ import icons { Icon }
 import widgets/tabs
 import ./close_up_view { CloseUp }
 import ./play
+import ./tools_view { Tools }
 
 pub view BenchView() {
   live characters = play.game.looks.map(look => look.character)
@@ -26,6 +27,7 @@ pub view BenchView() {
     </tabs.Tabs>
     <tabs.Panel id="cast" class="work">
       <CloseUp/>
+      if play.is_flipped { <Tools/> }
       <button class="primary" on.click={play.flip(play.chosen)}>
         <Icon name={icons.refresh_cw}/>
         if play.is_flipped {

@@ -8,9 +8,26 @@
   user-select: none;
 }
 
-canvas {
+canvas, .cover {
   position: absolute;
   inset: 0;
   width: 100%;
   height: 100%;
 }
+
+.cover { cursor: pointer }
+.grooming { overflow: clip; cursor: crosshair; touch-action: none }
+.flipped { background: radial-gradient(closest-side, #6d8f5f, transparent) }
+
+.marker {
+  position: absolute;
+  aspect-ratio: 1;
+  translate: -50% -50%;
+  border-radius: 50%;
+  pointer-events: none;
+}
+
+.reach { border: 2px dashed rgb(40 25 10 / 0.6); background: rgb(255 255 255 / 0.18) }
+
+.tuft { position: absolute; inset: 0; width: 100%; height: 100%; min-height: 0; border-radius: 50% }
+.tuft:focus-visible { outline: 3px solid #14241d }

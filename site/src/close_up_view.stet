@@ -1,8 +1,16 @@
 // The chosen tortoise's belly, close up.
 import browser
-import ./paint/bench_picture { close_up_height, close_up_width, paint_close_up }
+import ./bench
+import ./paint/bench_picture {
+  body_to_close_up, close_up_height, close_up_to_body, close_up_width, mirrored, paint_close_up,
+}
 import ./paint/shapes { fresh_pen }
 import ./play
+import ./rules/cut { Cut, bearing_of }
+import ./rules/grooming { Stroke, tool_reach }
+import ./rules/tortoise { roots }
+import ./rules/vector { Vector }
+import ./wording
 
 fn keep_painted(canvas: HTMLCanvasElement) {
   loop {
@@ -20,5 +28,84 @@ pub view CloseUp() {
       aria-label="{play.character.label}'s belly"
       on.mount={await keep_painted(element)}
     ></canvas>
+    if play.is_flipped {
+      // Choosing another tortoise starts this afresh, so a stroke never carries over to it.
+      <Grooming key={play.character}/>
+    } else {
+      <div class="cover" role="presentation" on.click={play.flip(play.chosen)}></div>
+    }
   </div>
+}
+
+fn belly_spot(event: PointerEvent) -> Vector {
+  close_up_to_body(Vector { x: event.x, y: event.y } * (close_up_width / event.width))
+}
+
+data Drag { pointer: Int, stroke: Stroke, has_changed: Bool = false }
+
+view Grooming() {
+  var drag: Drag? = none
+  var hover: Vector? = none
+
+  fn press(event: PointerEvent) {
+    if event.button != 0 { return }
+    @drag = Drag { pointer: event.id, stroke: Stroke(bench.tool, bench.slant, belly_spot(event)) }
+    move(event)
+  }
+
+  // Only a stroke's first change goes into the history, so Undo takes back the whole stroke.
+  fn move(event: PointerEvent) {
+    @hover = belly_spot(event)
+    if edit @drag is some(drag) and drag.pointer == event.id {
+      hairdo = drag.stroke.move_to(belly_spot(event), play.hairdo)
+      if drag.has_changed { play.restyle(hairdo) } else { drag.has_changed = bench.restyle(hairdo) }
+    }
+  }
+
+  <div
+    class="cover grooming"
+    on.pointerdown={press(event)}
+    on.pointermove={move(event)}
+    on.pointerup={@drag = none}
+    on.pointercancel={@drag = none}
+    on.pointerleave={@hover = none}
+  >
+    for i, cut in play.hairdo key i { <TuftButton index={i} cut={cut}/> }
+    if @hover is some(spot) {
+      <Marker spot={spot} radius={tool_reach(bench.tool)} class="reach"/>
+    }
+  </div>
+}
+
+view Marker(spot: Vector, radius: F64, children: view(), ...div) {
+  center = body_to_close_up(spot)
+  <div
+    class="marker"
+    style.left="{(100.0 * center.x / close_up_width).round_to(1)}%"
+    style.top="{(100.0 * center.y / close_up_height).round_to(1)}%"
+    style.width="{(200.0 * radius / close_up_width).round_to(1)}%"
+    ...
+  >
+    children()
+  </div>
+}
+
+// This lets a keyboard or a screen reader work on one tuft. The arrow keys comb it, and Enter uses
+// the tool in hand, which for the comb turns it by an eighth.
+view TuftButton(index: Int, cut: Cut) {
+  fn comb(x: F64, y: F64) {
+    bench.groom_tuft(index, :comb, bearing_of(mirrored(Vector { x, y })))
+  }
+
+  <Marker spot={roots[index]} radius={9.0}>
+    <button
+      class="plain tuft"
+      aria-label={wording.tuft_report(index, cut)}
+      on.click={bench.groom_tuft(index, bench.tool, (cut.bearing + 315) % 360)}
+      on.keydown.up.prevent={comb(0.0, -1.0)}
+      on.keydown.down.prevent={comb(0.0, 1.0)}
+      on.keydown.left.prevent={comb(-1.0, 0.0)}
+      on.keydown.right.prevent={comb(1.0, 0.0)}
+    ></button>
+  </Marker>
 }

@@ -67,3 +67,22 @@ pub fn click_on_table(tab: BrowserTab, x: F64, y: F64) {
   tab.pointer_down()
   tab.pointer_up()
 }
+
+pub fn point_on_belly(tab: BrowserTab, x: F64, y: F64) {
+  (across, down) = belly_pixel(tab, x, y)
+  tab.point_at(css(".close-up"), across, down)
+}
+
+// Drags the tool in hand through these spots on the belly.
+pub fn stroke_belly(tab: BrowserTab, path: [(F64, F64)]) {
+  for i, (x, y) in path {
+    point_on_belly(tab, x, y)
+    if i == 0 { tab.pointer_down() }
+  }
+
+  tab.pointer_up()
+}
+
+pub fn tuft_label(tab: BrowserTab, number: Int) -> Text {
+  tab.attribute(css(".marker:nth-child({number}) .tuft"), "aria-label") else panic("no such tuft")
+}

@@ -2,6 +2,7 @@
 import ./rules/buzzer { Buzzer, Notch, Rhythm }
 import ./rules/cast { everyone }
 import ./rules/game { Game }
+import ./rules/tortoise { Hairdo }
 import ./rules/vector { Vector }
 
 // A hidden tab gets no frames, and the table waits for it.
@@ -17,6 +18,7 @@ pub var game = Game {
 pub var chosen = 0
 pub live tortoise = @game.top.tortoises[@chosen]
 pub live character = @game.looks[@chosen].character
+pub live hairdo = @tortoise.hairdo()
 pub live is_flipped = @tortoise.is_flipped
 
 task run_table {
@@ -46,3 +48,5 @@ pub fn flip(index: Int) {
   choose(index)
   @game.top.tortoises[index].flip()
 }
+
+pub fn restyle(next: Hairdo) { @game.top.tortoises[@chosen].restyle(next) }

@@ -1,5 +1,5 @@
 // Sentences that the page builds from what's happening.
-import ./rules/cut { Length }
+import ./rules/cut { Cut, Length }
 import ./rules/flex { response }
 import ./rules/game { Game }
 
@@ -27,3 +27,18 @@ fn rhythm_report(hertz: F64) -> Text {
 expect rhythm_report(2.0) == "2.0 times a second wakes the long tufts."
 expect rhythm_report(5.7) == "5.7 times a second wakes the medium and short tufts."
 expect rhythm_report(0.9) == "0.9 times a second wakes no tufts."
+
+const compass = [
+  "nose", "front right", "right", "back right", "tail", "back left", "left", "front left",
+]
+
+pub fn tuft_report(index: Int, cut: Cut) -> Text {
+  toward = compass[(cut.bearing + 22) / 45 % 8]
+  combing = if cut.slant == 0 { "upright" } else { "{cut.slant}° to the {toward}" }
+  "Tuft {index + 1}: {cut.length.name}, {combing}"
+}
+
+expect tuft_report(0, Cut {}) == "Tuft 1: long, upright"
+
+expect tuft_report(11, Cut { length: :short, bearing: 345, slant: 5 })
+  == "Tuft 12: short, 5° to the nose"

@@ -1,0 +1,58 @@
+// The tools, which are out while the chosen tortoise is on its back.
+import icons { Icon }
+import ./bench
+import ./play
+import ./rules/contact { steepest_slant }
+import ./rules/grooming { Tool }
+import ./rules/styles { uncombed }
+
+table advice(tool: Tool) -> Str {
+  :comb   => "Drag across the tufts. Each one pushes away from the way that it's combed."
+  :trim   => "Snip a tuft from long to medium to short. A shorter one wakes to a quicker rhythm."
+  :regrow => "Touch a tuft to make it long again."
+}
+
+pub view Tools() {
+  <div class="tools">
+    <div class="segmented" role="group" aria-label="Tool">
+      <ToolButton tool={:comb}><Icon name={icons.brush_cleaning}/>"Comb"</ToolButton>
+      <ToolButton tool={:trim}><Icon name={icons.scissors}/>"Trim"</ToolButton>
+      <ToolButton tool={:regrow}><Icon name={icons.sprout}/>"Regrow"</ToolButton>
+    </div>
+    <p class="advice">{advice(bench.tool)}</p>
+    <div class="extras">
+      <label for="slant">"Slant {bench.slant}°"</label>
+      <input
+        id="slant"
+        type="range"
+        min="0"
+        max={steepest_slant}
+        step="5"
+        value={bench.slant}
+        on.input={bench.set_slant(value)}
+      />
+      <button
+        class="ghost icon small"
+        aria-label="Undo"
+        data-tip="Undo"
+        disabled={not bench.can_undo}
+        on.click={bench.take_back()}
+      >
+        <Icon name={icons.undo_2}/>
+      </button>
+      <button
+        class="ghost icon small"
+        aria-label="Fresh tufts"
+        data-tip="Fresh tufts, all long and upright"
+        disabled={play.hairdo == uncombed()}
+        on.click={bench.restyle(uncombed())}
+      >
+        <Icon name={icons.eraser}/>
+      </button>
+    </div>
+  </div>
+}
+
+view ToolButton(tool: Tool, children: view()) {
+  <button aria-pressed={bench.tool == tool} on.click={bench.pick_up(tool)}>children()</button>
+}
