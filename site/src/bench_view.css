@@ -28,3 +28,18 @@
 }
 
 .work { display: grid; gap: 10px; margin: 0; padding: 0 }
+
+.forecast { display: grid; grid-template-columns: repeat(3, 1fr); gap: 6px; margin: 0 }
+
+.forecast div {
+  display: block;
+  padding: 5px 0 6px;
+  border-top: 3px solid var(--tuft);
+  border-radius: 0 0 8px 8px;
+  background: color-mix(in srgb, var(--tuft) 16%, transparent);
+  line-height: 1.3;
+  text-align: center;
+}
+
+.forecast dt { color: color-mix(in srgb, var(--tuft) 45%, white); font-size: 12px }
+.forecast dd { margin: 0; font-size: 13px; font-weight: 600 }

@@ -3,6 +3,7 @@ import icons { Icon }
 import widgets/tabs
 import ./close_up_view { CloseUp }
 import ./play
+import ./rules/buzzer { Rhythm }
 import ./tools_view { Tools }
 
 pub view BenchView() {
@@ -28,6 +29,7 @@ pub view BenchView() {
     <tabs.Panel id="cast" class="work">
       <CloseUp/>
       if play.is_flipped { <Tools/> }
+      <Forecast/>
       <button class="primary" on.click={play.flip(play.chosen)}>
         <Icon name={icons.refresh_cw}/>
         if play.is_flipped {
@@ -38,4 +40,15 @@ pub view BenchView() {
       </button>
     </tabs.Panel>
   </section>
+}
+
+view Forecast() {
+  <dl class="forecast" aria-label="What {play.character.label} does at each rhythm">
+    for i, rhythm in Rhythm.all key i {
+      <div style.--tuft={rhythm.wakes.color}>
+        <dt>{rhythm.label}</dt>
+        <dd>{play.paces[i].gait().label}</dd>
+      </div>
+    }
+  </dl>
 }

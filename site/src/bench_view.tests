@@ -1,5 +1,8 @@
 import test_tabs { BrowserTab, TestColor, css, wait }
-import ./helpers { click_on_table, color_on_belly, open_still_workshop, point_on_table, shell_at }
+import ./helpers {
+  click_on_table, color_on_belly, color_on_table, hue_of, stroke_belly, open_still_workshop,
+  point_on_table, shell_at,
+}
 
 with test_tabs
 
@@ -45,4 +48,26 @@ test "neither a drag, a right click nor a click on the bare table flips anyone" 
   point_on_table(tab, 640.0, 300.0)
   tab.pointer_up()
   expect tab.is_visible("Flip Mabel over")
+}
+
+test "the forecast follows the chosen tortoise, and the comb" {
+  tab = open_still_workshop()
+  expect tab.texts(css(".forecast dd")) == ["Plods forward", "Spins right", "Backs away"]
+  tab.click("Pip")
+  expect tab.texts(css(".forecast dd")) == ["Stands still", "Backs away", "Plods forward"]
+  tab.click("Flip Pip over")
+  stroke_belly(tab, [(14.0, 0.0), (-14.0, 0.0)])
+  expect tab.texts(css(".forecast dd")) == ["Plods forward", "Backs away", "Plods forward"]
+}
+
+// Pip faces the left fence, and only her short tufts, which are violet, walk her that way.
+test "a flipped tortoise's forecast is drawn on the table" {
+  tab = open_still_workshop()
+  tab.click("Pip")
+  wait(400ms)
+  expect [100.0, 103.0, 106.0].all(x => color_on_table(tab, x, 300.0).a == 0)
+  tab.click("Flip Pip over")
+  wait(400ms)
+  dots = [100.0, 103.0, 106.0].map(x => color_on_table(tab, x, 300.0)).filter(it => it.a > 200)
+  expect not dots.is_empty() and dots.all(color => 250 < hue_of(color) < 270)
 }

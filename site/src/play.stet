@@ -1,6 +1,7 @@
 // The game in progress, and the things that a player can do to it.
 import ./rules/buzzer { Buzzer, Notch, Rhythm }
 import ./rules/cast { everyone }
+import ./rules/forecast { pace_of }
 import ./rules/game { Game }
 import ./rules/tortoise { Hairdo }
 import ./rules/vector { Vector }
@@ -19,6 +20,7 @@ pub var chosen = 0
 pub live tortoise = @game.top.tortoises[@chosen]
 pub live character = @game.looks[@chosen].character
 pub live hairdo = @tortoise.hairdo()
+pub live paces = Rhythm.all.map(rhythm => pace_of(@hairdo, rhythm))
 pub live is_flipped = @tortoise.is_flipped
 
 task run_table {

@@ -16,7 +16,7 @@ fn keep_scenery_painted(canvas: HTMLCanvasElement) {
 fn keep_table_painted(canvas: HTMLCanvasElement) {
   loop {
     pen = fresh_pen(canvas, picture_width, picture_height) else return
-    paint_table(pen, play.game)
+    paint_table(pen, play.game, play.chosen, play.paces)
     _ = await Window.next_frame()
   }
 }

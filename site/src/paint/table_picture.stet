@@ -2,21 +2,25 @@
 import browser
 import math { pi }
 import ../rules/cast { Character }
+import ../rules/forecast { Pace }
 import ../rules/game { Game }
 import ../rules/look { Look, longest_trail }
 import ../rules/tortoise { Tortoise }
 import ../rules/vector { Vector }
 import ./shapes { Pen, at, circle, fill, line, stroke }
 import ./belly
+import ./forecast_picture { paint_forecast }
 import ./scenery { margin }
 import ./shell
 
 // A trail is drawn in pieces of this many points, each fainter than the one after it.
 const trail_piece = 20
 
-pub fn paint_table(pen: Pen, game: Game) {
+// `paces` is the forecast for the `chosen` tortoise, which is drawn while that's on its back.
+pub fn paint_table(pen: Pen, game: Game, chosen: Int, paces: [Pace]) {
   pen.translate(margin, margin)
   for look in game.looks { paint_trail(pen, look.trail, look.character) }
+  paint_choice(pen, game.top.tortoises[chosen], paces)
   for tortoise in game.top.tortoises { paint_shadow(pen, tortoise.body.center, shell.dome_radius) }
   for i, tortoise in game.top.tortoises { paint_tortoise(pen, tortoise, game.looks[i]) }
   paint_touch(pen, game)
@@ -35,6 +39,12 @@ fn paint_trail(pen: Pen, trail: [Vector], character: Character) {
   }
 
   pen.line_cap = :round
+}
+
+fn paint_choice(pen: Pen, tortoise: Tortoise, paces: [Pace]) {
+  circle(pen, tortoise.body.center, 60.0)
+  fill(pen, "rgb(255 255 255 / 0.4)")
+  if tortoise.is_flipped { paint_forecast(pen, tortoise.body, paces) }
 }
 
 fn paint_shadow(pen: Pen, center: Vector, radius: F64) {
