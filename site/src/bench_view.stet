@@ -2,6 +2,7 @@
 import icons { Icon }
 import widgets/tabs
 import ./close_up_view { CloseUp }
+import ./footfalls_view { FootfallsView }
 import ./play
 import ./rules/buzzer { Rhythm }
 import ./tools_view { Tools }
@@ -28,7 +29,7 @@ pub view BenchView() {
     </tabs.Tabs>
     <tabs.Panel id="cast" class="work">
       <CloseUp/>
-      if play.is_flipped { <Tools/> }
+      if play.is_flipped { <Tools/> } else { <FootfallsView/> }
       <Forecast/>
       <button class="primary" on.click={play.flip(play.chosen)}>
         <Icon name={icons.refresh_cw}/>

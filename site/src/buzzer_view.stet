@@ -20,6 +20,8 @@ fn hump(length: Length) -> Text {
   "0,{dial_height} {points.join(" ")} {dial_width},{dial_height}"
 }
 
+const humps: List<Text> = Length.all.map(hump)
+
 pub view BuzzerView() {
   live is_on = play.game.buzzer.is_on
 
@@ -52,7 +54,7 @@ view Dial() {
     <svg viewBox="0 0 {dial_width} {dial_height}" preserveAspectRatio="none" aria-hidden="true">
       for length in Length.all {
         <polygon
-          points={hump(length)}
+          points={humps[Int(length)]}
           fill={length.color}
           fill-opacity={(0.3 + 0.7 * play.game.wakefulness(length)).round_to(1)}
         />

@@ -4,7 +4,7 @@ import ./bench
 import ./paint/bench_picture {
   body_to_close_up, close_up_height, close_up_to_body, close_up_width, mirrored, paint_close_up,
 }
-import ./paint/shapes { fresh_pen }
+import ./paint/shapes { Pen, keep_painting }
 import ./play
 import ./rules/cut { Cut, bearing_of }
 import ./rules/grooming { Stroke, tool_reach }
@@ -12,13 +12,7 @@ import ./rules/tortoise { roots }
 import ./rules/vector { Vector }
 import ./wording
 
-fn keep_painted(canvas: HTMLCanvasElement) {
-  loop {
-    pen = fresh_pen(canvas, close_up_width, close_up_height) else return
-    paint_close_up(pen, play.tortoise, play.character)
-    _ = await Window.next_frame()
-  }
-}
+fn paint(pen: Pen) { paint_close_up(pen, play.tortoise, play.character) }
 
 pub view CloseUp() {
   <div class="close-up" class.flipped={play.is_flipped}>
@@ -26,7 +20,7 @@ pub view CloseUp() {
       id="belly"
       role="img"
       aria-label="{play.character.label}'s belly"
-      on.mount={await keep_painted(element)}
+      on.mount={await keep_painting(element, close_up_width, close_up_height, paint)}
     ></canvas>
     if play.is_flipped {
       // Choosing another tortoise starts this afresh, so a stroke never carries over to it.

@@ -19,6 +19,7 @@ pub var game = Game {
 pub var chosen = 0
 pub live tortoise = @game.top.tortoises[@chosen]
 pub live character = @game.looks[@chosen].character
+pub live footfalls = @game.looks[@chosen].footfalls
 pub live hairdo = @tortoise.hairdo()
 pub live paces = Rhythm.all.map(rhythm => pace_of(@hairdo, rhythm))
 pub live is_flipped = @tortoise.is_flipped

@@ -1,7 +1,7 @@
 // The table, as two canvases: the scenery, and all that moves over it.
 import browser
 import extra/gestures
-import ./paint/shapes { fresh_pen }
+import ./paint/shapes { Pen, fresh_pen, keep_painting }
 import ./paint/scenery { margin, paint_scenery, picture_height, picture_width }
 import ./paint/table_picture { paint_table }
 import ./play
@@ -13,13 +13,7 @@ fn keep_scenery_painted(canvas: HTMLCanvasElement) {
   }).observe(canvas)
 }
 
-fn keep_table_painted(canvas: HTMLCanvasElement) {
-  loop {
-    pen = fresh_pen(canvas, picture_width, picture_height) else return
-    paint_table(pen, play.game, play.chosen, play.paces)
-    _ = await Window.next_frame()
-  }
-}
+fn paint(pen: Pen) { paint_table(pen, play.game, play.chosen, play.paces) }
 
 // Converts pixels in a picture that's `width` across to a spot on the table.
 fn table_spot(x: F64, y: F64, width: F64) -> Vector {
@@ -90,7 +84,7 @@ pub view TableView() {
         id="table"
         role="img"
         aria-label="The table"
-        on.mount={await keep_table_painted(element)}
+        on.mount={await keep_painting(element, picture_width, picture_height, paint)}
       ></canvas>
     </div>
   </div>

@@ -9,7 +9,9 @@ import ./shapes { Pen, at, fill, line, polygon, stroke }
 const forecast_tenths = 120
 
 pub fn paint_forecast(pen: Pen, body: Body, paces: [Pace]) {
-  for i, rhythm in Rhythm.all { paint_arrow(pen, path_for(paces[i], body, i), rhythm.wakes.color) }
+  for i, rhythm in Rhythm.all {
+    paint_arrow(pen, path_for(paces[i], body, i), rhythm.wakes.color)
+  }
 }
 
 // A spinner's center goes nowhere, so its arrow runs round it, in a lane for each rhythm. An arrow

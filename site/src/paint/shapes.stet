@@ -23,6 +23,14 @@ pub fn fresh_pen(canvas: HTMLCanvasElement, width: F64, height: F64) -> Pen? {
   pen
 }
 
+// Paints a canvas afresh for every frame.
+pub fn keep_painting(canvas: HTMLCanvasElement, width: F64, height: F64, paint: fn(Pen)) {
+  loop {
+    paint(fresh_pen(canvas, width, height) else return)
+    _ = await Window.next_frame()
+  }
+}
+
 pub fn at(x: F64, y: F64) -> Vector { Vector { x, y } }
 
 pub fn hsl(hue: Int, saturation: Int, lightness: Int, opacity: F64 = 1.0) -> Text {

@@ -3,6 +3,7 @@ import ./buzzer { Buzzer }
 import ./cast { Entrant }
 import ./cut { Length }
 import ./flex { Flex, step_seconds }
+import ./footfalls { steps_per_sample }
 import ./look { Look }
 import ./pushes { Hand }
 import ./scrub { Scrub }
@@ -23,6 +24,7 @@ pub data Game {
   shake: F64 = 0.0,
   // A spare tuft of each length feels the table too, so that the dial can show what's awake.
   gauges: [Flex; 3] = [Flex {}; 3],
+  steps: Int = 0,
   // Time that has passed, but isn't yet a whole step.
   spare_seconds: F64 = 0.0,
 }
@@ -51,6 +53,11 @@ fn Game.step(edit self) {
   hand: Hand? = if @touch is :pushing(held) { held } else { none }
   @top.step(@shake, hand)
   for i, length in Length.all { @gauges[i] = @gauges[i].shaken(@shake, length) }
+
+  @steps += 1
+  if @steps % steps_per_sample == 0 {
+    for i, tortoise in @top.tortoises { @looks[i].footfalls.record(tortoise) }
+  }
 }
 
 pub fn Game.wakefulness(self, length: Length) -> F64 {

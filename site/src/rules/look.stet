@@ -1,6 +1,7 @@
 // How a tortoise looks on the table. None of this affects how it moves.
 import ./body { Body }
 import ./cast { Character }
+import ./footfalls { Footfalls }
 import ./tortoise { Tortoise }
 import ./vector { Vector }
 
@@ -12,7 +13,12 @@ const tail = Vector { x: -40.0 }
 const rolling_seconds = 0.3
 
 // `roll` runs from 0, on its feet, to 1, on its back.
-pub data Look { character: Character, trail: List<Vector>, roll: F64 = 0.0 }
+pub data Look {
+  character: Character,
+  trail: List<Vector>,
+  roll: F64 = 0.0,
+  footfalls: Footfalls = Footfalls {},
+}
 
 pub fn Look.new(character: Character, body: Body) -> Look {
   Look { character, trail: [body.to_table(tail)] }
