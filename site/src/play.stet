@@ -1,6 +1,5 @@
 // The game in progress, and the things that a player can do to it.
 import ./rules/buzzer { Buzzer, Notch, Rhythm }
-import ./rules/cast { everyone }
 import ./rules/forecast { pace_of }
 import ./rules/game { Game }
 import ./rules/tortoise { Hairdo }
@@ -11,7 +10,7 @@ const longest_frame_seconds = 0.25
 
 // The page opens in motion, unless its visitor has asked for less of that.
 pub var game = Game {
-  ..Game(everyone()),
+  ..Game(:playpen),
   buzzer: Buzzer { is_on: not Window.matches_media("(prefers-reduced-motion: reduce)") },
 }
 
@@ -49,7 +48,7 @@ pub fn choose(index: Int) { @chosen = index }
 
 pub fn flip(index: Int) {
   choose(index)
-  @game.top.tortoises[index].flip()
+  @game.flip(index)
 }
 
 pub fn restyle(next: Hairdo) { @game.top.tortoises[@chosen].restyle(next) }

@@ -14,7 +14,10 @@ pub table Character | label: Str | hue: Int | saturation: Int {
   grandpa           | "Grandpa"  | 24       | 22
 }
 
-pub data Entrant { character: Character, body: Body, hairdo: Hairdo }
+// Only your own tortoises can be flipped and combed.
+pub type Role = yours | on_loan | asleep
+
+pub data Entrant { character: Character, body: Body, hairdo: Hairdo, role: Role = :yours }
 
 // Between them they show off every gait, and no rhythm moves them all alike.
 fn own_hairdo(character: Character) -> Hairdo {

@@ -1,12 +1,13 @@
 // Runs the table in real time, and keeps what there is to see of how it has gone.
+import ./attempt { Attempt, Cushion }
 import ./buzzer { Buzzer }
-import ./cast { Entrant }
 import ./cut { Length }
 import ./flex { Flex, step_seconds }
 import ./footfalls { steps_per_sample }
 import ./look { Look }
 import ./pushes { Hand }
 import ./scrub { Scrub }
+import ./stages { Stage }
 import ./tabletop { Tabletop }
 import ./tortoise { Tortoise }
 import ./vector { Vector }
@@ -15,7 +16,9 @@ import ./vector { Vector }
 pub type Touch = nothing | scrubbing(Scrub) | pushing(Hand)
 
 pub data Game {
+  stage: Stage,
   top: Tabletop,
+  attempt: Attempt,
   // One for each of the table's tortoises, in their order.
   looks: List<Look>,
   buzzer: Buzzer = Buzzer {},
@@ -29,11 +32,43 @@ pub data Game {
   spare_seconds: F64 = 0.0,
 }
 
-pub fn Game.new(entrants: [Entrant]) -> Game {
+pub fn Game.new(stage: Stage) -> Game {
+  layout = stage.layout()
+  entrants = layout.entrants
+  cushion = entrants
+    .find_where(it => it.role == :asleep)
+    .map(sleeper => { Cushion { sleeper, center: entrants[sleeper].body.center } })
+
   Game {
-    looks: entrants.map(it => Look(it.character, it.body)),
-    top: Tabletop { tortoises: entrants.map(it => Tortoise(it.body, it.hairdo)) },
+    stage,
+    top: Tabletop {
+      tortoises: entrants.map(it => Tortoise(it.body, it.hairdo)),
+      pots: layout.pots,
+    },
+    attempt: Attempt(layout.leaves, cushion),
+    looks: entrants.map(it => Look(it)),
   }
+}
+
+// Lays the table afresh. Each tortoise keeps its hairdo, and stays whichever way up it was.
+pub fn Game.start_over(edit self) {
+  var fresh = Game { ..Game(@stage), buzzer: @buzzer }
+  for i, tortoise in @top.tortoises {
+    fresh.top.tortoises[i] = Tortoise(fresh.top.tortoises[i].body, tortoise.hairdo())
+    if tortoise.is_flipped { fresh.top.tortoises[i].flip() }
+    fresh.looks[i].roll = @looks[i].roll
+  }
+
+  self = fresh
+}
+
+// A puzzle has to be solved with one hairdo, so a flip starts it over.
+pub fn Game.flip(edit self, index: Int) {
+  if @looks[index].role != :yours { return }
+  @top.tortoises[index].flip()
+  if not @stage.is_puzzle() { return }
+  @start_over()
+  if @top.tortoises[index].is_flipped { @buzzer.is_on = false }
 }
 
 // The steps are all one length, so a tortoise takes the same path on any screen.
@@ -52,6 +87,7 @@ fn Game.step(edit self) {
   @shake = if edit @touch is :scrubbing(scrub) { scrub.step() } else { @buzzer.step() }
   hand: Hand? = if @touch is :pushing(held) { held } else { none }
   @top.step(@shake, hand)
+  @judge()
   for i, length in Length.all { @gauges[i] = @gauges[i].shaken(@shake, length) }
 
   @steps += 1
@@ -60,13 +96,21 @@ fn Game.step(edit self) {
   }
 }
 
+// The buzzer stops as a puzzle is decided.
+fn Game.judge(edit self) {
+  if @attempt.outcome != :undecided { return }
+  @attempt.step(@top.tortoises.map(it => it.body), @shake != 0.0)
+  if @attempt.outcome != :undecided { @buzzer.is_on = false }
+}
+
 pub fn Game.wakefulness(self, length: Length) -> F64 {
   min(@gauges[Int(length)].wakefulness(), 1.0)
 }
 
-// Begins a drag, which pushes the tortoise that it starts on, or else scrubs the table.
+// Begins a drag, which pushes the tortoise that it starts on, or else scrubs the table. Pushing
+// would spoil a puzzle, so there every drag scrubs.
 pub fn Game.begin_drag(edit self, spot: Vector) {
-  if @top.tortoise_at(spot) is some(index) {
+  if not @stage.is_puzzle() and @top.tortoise_at(spot) is some(index) {
     grip = @top.tortoises[index].body.from_table(spot)
     @touch = :pushing(Hand { tortoise: index, grip, target: spot })
   } else {

@@ -1,6 +1,5 @@
 // How a tortoise looks on the table. None of this affects how it moves.
-import ./body { Body }
-import ./cast { Character }
+import ./cast { Character, Entrant, Role }
 import ./footfalls { Footfalls }
 import ./tortoise { Tortoise }
 import ./vector { Vector }
@@ -15,13 +14,14 @@ const rolling_seconds = 0.3
 // `roll` runs from 0, on its feet, to 1, on its back.
 pub data Look {
   character: Character,
+  role: Role,
   trail: List<Vector>,
   roll: F64 = 0.0,
   footfalls: Footfalls = Footfalls {},
 }
 
-pub fn Look.new(character: Character, body: Body) -> Look {
-  Look { character, trail: [body.to_table(tail)] }
+pub fn Look.new(entrant: Entrant) -> Look {
+  Look { character: entrant.character, role: entrant.role, trail: [entrant.body.to_table(tail)] }
 }
 
 pub fn Look.follow(edit self, tortoise: Tortoise, seconds: F64) {

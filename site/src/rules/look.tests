@@ -1,8 +1,7 @@
-import ./cast { everyone }
 import ./game { Game }
 
 test "a trail ends at its tortoise's tail, and doesn't grow without end" {
-  var game = Game(everyone())
+  var game = Game(:playpen)
   game.buzzer.press(:frantic)
   for _ in 0..600 { game.advance(0.1) }
   for i, look in game.looks {

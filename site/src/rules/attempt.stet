@@ -1,0 +1,59 @@
+// One try at a puzzle: what has been eaten, how long it has taken, and how it has turned out.
+import ./body { Body }
+import ./pushes { Disc, head_of, shell_of }
+import ./vector { Vector }
+
+pub const leaf_radius = 22.0
+
+// A sleeper wakes once he's been moved this far from the middle of his cushion.
+const deepest_sleep = 24.0
+
+pub type Outcome = undecided | solved | woke_sleeper
+
+pub data Leaf { center: Vector, is_eaten: Bool = false }
+pub data Cushion { sleeper: Int, center: Vector }
+
+pub type Attempt {
+  pub readonly leaves: List<Leaf>,
+  pub readonly cushion: Cushion?,
+  pub readonly steps: Int = 0,
+  pub readonly outcome: Outcome = :undecided,
+}
+  // A puzzle is never won with lettuce left over.
+  claim if @outcome == :solved {
+    every leaf in @leaves { leaf.is_eaten }
+  }
+
+pub fn Attempt.new(leaves: [Vector], cushion: Cushion?) -> Attempt {
+  Attempt { leaves: leaves.map(center => Leaf { center }), cushion }
+}
+
+pub fn Attempt.eaten_count(self) -> Size { @leaves.count(leaf => leaf.is_eaten) }
+
+fn is_reached(leaf: Leaf, bodies: [Body]) -> Bool {
+  lettuce = Disc { center: leaf.center, radius: leaf_radius }
+  bodies.any(body => lettuce.touches(head_of(body)) or lettuce.touches(shell_of(body)))
+}
+
+fn Attempt.is_sleeper_moved(self, bodies: [Body]) -> Bool {
+  cushion = @cushion else return false
+  (bodies[cushion.sleeper].center - cushion.center).length() > deepest_sleep
+}
+
+// The clock starts with the first shake. An attempt with no lettuce, as in the playpen, never ends.
+pub fn Attempt.step(edit self, bodies: [Body], is_shaking: Bool) {
+  // Once it's decided, neither the result nor the time can change.
+  claim if old @outcome != :undecided { identical(self, old self) }
+
+  if @outcome != :undecided or @leaves.is_empty() { return }
+  if is_shaking or @steps > 0 { @steps += 1 }
+  for edit leaf in @leaves {
+    if is_reached(leaf, bodies) { leaf.is_eaten = true }
+  }
+
+  if @is_sleeper_moved(bodies) {
+    @outcome = :woke_sleeper
+  } else if @leaves.all(leaf => leaf.is_eaten) {
+    @outcome = :solved
+  }
+}

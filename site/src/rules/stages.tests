@@ -1,0 +1,83 @@
+// Every puzzle is played here, to show that it can be won, and that its hint is needed.
+import ./attempt { Outcome }
+import ./buzzer { Rhythm }
+import ./cut { Cut }
+import ./game { Game }
+import ./tortoise { Hairdo, tuft_count }
+
+fn game_with(stage: Stage, hairdos: [Hairdo]) -> Game {
+  var game = Game(stage)
+  for i, hairdo in hairdos {
+    game.flip(i)
+    game.top.tortoises[i].restyle(hairdo)
+    game.flip(i)
+  }
+
+  game
+}
+
+fn buzz(edit game: Game, rhythm: Rhythm, seconds: Int) -> ignorable Outcome {
+  game.buzzer.press(rhythm)
+  game.advance(F64(seconds))
+  game.buzzer.is_on = false
+  game.attempt.outcome
+}
+
+fn combed(bearing: Int) -> Hairdo { List.filled(tuft_count, Cut { bearing, slant: 40 }) }
+
+test "no puzzle solves itself at any one rhythm, and nothing begins in a collision" {
+  var game = Game(each(Stage.all))
+  game.advance(1.0)
+  expect game.top.tortoises.map(it => it.body) == game.stage.layout().entrants.map(it => it.body)
+  expect game.attempt.eaten_count() == 0 and game.attempt.steps == 0
+  expect buzz(edit game, each(Rhythm.all), 20) != :solved
+}
+
+test "First steps is won by combing toward the tail" {
+  var game = game_with(:first_steps, [combed(180)])
+  expect buzz(edit game, :slow, 12) == :solved
+}
+
+test "Remote control is won by a player who changes rhythm five times a second at most" {
+  var game = Game(:remote_control)
+  for _ in 0..300 {
+    leaf = game.attempt.leaves.first_where(it => not it.is_eaten) else break
+    off_course = game.top.tortoises[0].body.from_table(leaf.center).angle()
+    rhythm: Rhythm = if off_course < -0.4 {
+      :brisk
+    } else if off_course > 0.4 {
+      :frantic
+    } else {
+      :slow
+    }
+
+    if not game.buzzer.is_playing(rhythm) { game.buzzer.press(rhythm) }
+    game.advance(0.2)
+  }
+
+  expect game.attempt.outcome == :solved
+}
+
+test "There and back is won with two lengths of tuft" {
+  var game = game_with(:there_and_back, [hairdo_of(:forward, :backward, :still)])
+  expect buzz(edit game, :slow, 7) == :undecided and game.attempt.eaten_count() == 1
+  expect buzz(edit game, :brisk, 14) == :solved
+}
+
+test "Roundabout is won by combing one side less steeply" {
+  hairdo = List.filled_by(tuft_count, i => Cut { slant: if i % 2 == 0 { 25 } else { 40 } })
+  var game = game_with(:roundabout, [hairdo])
+  expect buzz(edit game, :slow, 30) == :solved
+}
+
+test "Nap time is lost at the two slower rhythms, and won with short tufts" {
+  var hasty = Game(:nap_time)
+  expect buzz(edit hasty, each(Rhythm.slow, Rhythm.brisk), 15) == :woke_sleeper
+  var careful = game_with(:nap_time, [hairdo_of(:still, :still, :forward)])
+  expect buzz(edit careful, :frantic, 15) == :solved
+}
+
+test "Dinner for three is won by combing each one away from its own leaf" {
+  var game = game_with(:dinner_for_three, [combed(0), combed(90), combed(225)])
+  expect buzz(edit game, :slow, 15) == :solved
+}
