@@ -13,15 +13,23 @@ html, body { background: #14241d }
   --background: #14241d;
   --card: #1d3329;
   --muted: #274135;
+  --secondary: #274135;
+  --popover: #1d3329;
+  --input: #5d806a;
   --accent: #2f4d3f;
   --border: #35543f;
   --muted-foreground: #b3c7b6;
   display: grid;
-  gap: 12px;
+  grid-template-columns: minmax(0, 1fr);
+  gap: 10px;
+  max-width: max(1280px, (100dvh - 220px) * 1028 / 668 + 410px);
   margin: 0 auto;
-  padding: 14px 24px 24px;
+  padding: 12px 24px 14px;
   background: none;
 }
+
+.workshop > header { display: flex; flex-wrap: wrap; gap: 2px 20px; align-items: center; min-width: 0 }
+.workshop h1 { margin: 0; color: #f6ecd0; font-size: 26px; white-space: nowrap }
 
 /* The table is as wide as it can be while the buzzer below it stays in the window. */
 .floor {
@@ -29,9 +37,12 @@ html, body { background: #14241d }
   grid-template-columns: minmax(0, max(620px, (100dvh - 220px) * 1028 / 668)) 340px;
   gap: 22px;
   justify-content: center;
+  margin: 0;
+  padding: 0;
 }
 
-.play-area { display: grid; gap: 20px; align-content: start }
+.play-area { display: grid; gap: 10px; align-content: start }
+.stage { position: relative; margin-bottom: 10px }
 
 @media (max-width: 980px) {
   .workshop { padding: 10px 10px 20px }

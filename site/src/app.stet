@@ -1,15 +1,24 @@
+import widgets/tabs
 import widgets/tooltips
 import ./bench_view { BenchView }
 import ./buzzer_view { BuzzerView }
+import ./stage_view { Brief, StageTabs, Verdict }
 import ./table_view { TableView }
 
 view Page() {
   <main class="dark workshop">
-    <header><h1>"Tortoises on Brush Feet"</h1></header>
-    <div class="floor">
-      <div class="play-area"><TableView/><BuzzerView/></div>
+    <header>
+      <h1>"Tortoises on Brush Feet"</h1>
+      <StageTabs/>
+    </header>
+    <tabs.Panel id="stages" class="floor">
+      <div class="play-area">
+        <Brief/>
+        <div class="stage"><TableView/><Verdict/></div>
+        <BuzzerView/>
+      </div>
       <BenchView/>
-    </div>
+    </tabs.Panel>
     <tooltips.Tooltips/>
   </main>
 }

@@ -5,15 +5,17 @@ import ./rules/cast { Character }
 import ./rules/contact { Slant }
 import ./rules/cut { Bearing, Cut }
 import ./rules/grooming { Tool, groomed }
+import ./rules/stages { Stage }
 import ./rules/tortoise { Hairdo }
 
 pub var tool = Tool.comb
 pub var slant: Slant = 40
 
-// Each tortoise has a history of its own.
-var histories = Map<Character, History<Hairdo>>()
+// Each tortoise has a history of its own in each stage.
+var histories = Map<(Stage, Character), History<Hairdo>>()
 
-pub live can_undo = play.is_flipped and @histories.get(play.character)?.can_undo() == true
+live whose = (play.stage, play.character)
+pub live can_undo = play.is_flipped and @histories.get(@whose)?.can_undo() == true
 
 pub fn pick_up(next: Tool) { @tool = next }
 
@@ -25,7 +27,7 @@ pub fn set_slant(degrees: Slant) {
 // Makes a change that Undo takes back. Returns false if there was nothing to change.
 pub fn restyle(hairdo: Hairdo) -> ignorable Bool {
   if not play.is_flipped or hairdo == play.hairdo { return false }
-  @histories.get_or_insert(play.character, History<Hairdo>.new(max_steps: 100)).record(play.hairdo)
+  @histories.get_or_insert(@whose, History<Hairdo>.new(max_steps: 100)).record(play.hairdo)
   play.restyle(hairdo)
   true
 }
@@ -39,6 +41,6 @@ pub fn groom_tuft(index: Int, with_tool: Tool, bearing: Bearing) {
 pub fn take_back() {
   if not @can_undo { return }
   var hairdo: Hairdo = copy play.hairdo
-  if edit @histories.get(play.character) is some(history) { history.undo(edit hairdo) }
+  if edit @histories.get(@whose) is some(history) { history.undo(edit hairdo) }
   play.restyle(hairdo)
 }

@@ -43,3 +43,5 @@
 
 .forecast dt { color: color-mix(in srgb, var(--tuft) 45%, white); font-size: 12px }
 .forecast dd { margin: 0; font-size: 13px; font-weight: 600 }
+
+.hands-off { margin: 6px 0; color: var(--muted-foreground); font-style: italic; text-align: center }

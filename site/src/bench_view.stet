@@ -31,16 +31,24 @@ pub view BenchView() {
       <CloseUp/>
       if play.is_flipped { <Tools/> } else { <FootfallsView/> }
       <Forecast/>
-      <button class="primary" on.click={play.flip(play.chosen)}>
-        <Icon name={icons.refresh_cw}/>
-        if play.is_flipped {
-          "Set {play.character.label} down"
-        } else {
-          "Flip {play.character.label} over"
-        }
-      </button>
+      match play.role {
+        :yours => <FlipButton/>
+        :on_loan => <p class="hands-off">"{play.character.label} is on loan, so no combing."</p>
+        :asleep => <p class="hands-off">"{play.character.label} is not to be disturbed."</p>
+      }
     </tabs.Panel>
   </section>
+}
+
+view FlipButton() {
+  <button class="primary" on.click={play.flip(play.chosen)}>
+    <Icon name={icons.refresh_cw}/>
+    if play.is_flipped {
+      "Set {play.character.label} down"
+    } else {
+      "Flip {play.character.label} over"
+    }
+  </button>
 }
 
 view Forecast() {

@@ -25,7 +25,7 @@ pub view CloseUp() {
     if play.is_flipped {
       // Choosing another tortoise starts this afresh, so a stroke never carries over to it.
       <Grooming key={play.character}/>
-    } else {
+    } else if play.role == :yours {
       <div class="cover" role="presentation" on.click={play.flip(play.chosen)}></div>
     }
   </div>

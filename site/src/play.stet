@@ -2,6 +2,7 @@
 import ./rules/buzzer { Buzzer, Notch, Rhythm }
 import ./rules/forecast { pace_of }
 import ./rules/game { Game }
+import ./rules/stages { Stage }
 import ./rules/tortoise { Hairdo }
 import ./rules/vector { Vector }
 
@@ -14,10 +15,13 @@ pub var game = Game {
   buzzer: Buzzer { is_on: not Window.matches_media("(prefers-reduced-motion: reduce)") },
 }
 
+pub live stage = @game.stage
+
 // The tortoise that's on the bench.
 pub var chosen = 0
 pub live tortoise = @game.top.tortoises[@chosen]
 pub live character = @game.looks[@chosen].character
+pub live role = @game.looks[@chosen].role
 pub live footfalls = @game.looks[@chosen].footfalls
 pub live hairdo = @tortoise.hairdo()
 pub live paces = Rhythm.all.map(rhythm => pace_of(@hairdo, rhythm))
@@ -30,6 +34,18 @@ task run_table {
     @game.advance(min((now - last_frame) / 1000.0, longest_frame_seconds))
     last_frame = now
   }
+}
+
+pub fn enter(next: Stage) {
+  if next == @stage { return }
+  @game = Game(next)
+  @chosen = 0
+}
+
+// In a puzzle the clock would start again at once, if the buzzer were left on.
+pub fn start_over() {
+  @game.start_over()
+  if @stage.is_puzzle() { @game.buzzer.is_on = false }
 }
 
 pub fn toggle_buzzer() { @game.buzzer.is_on = not @game.buzzer.is_on }

@@ -1,7 +1,26 @@
 // Sentences that the page builds from what's happening.
 import ./rules/cut { Cut, Length }
-import ./rules/flex { response }
+import ./rules/flex { response, steps_per_second }
 import ./rules/game { Game }
+import ./rules/stages { Stage }
+
+pub table brief(stage: Stage) -> Str {
+  :playpen          => "Click a tortoise to flip it over and comb it, or drag one to push it. Scrub the table to and fro, or change the buzzer's rhythm, and see who goes where."
+  :first_steps      => "Mabel's tufts stand upright, so she can't reach her lettuce. Flip her over, comb them toward her tail, set her down and play a slow rhythm."
+  :remote_control   => "Otto is combed already, and does something different at each rhythm. Steer him to all three lettuces by switching between them."
+  :there_and_back   => "A flip starts a puzzle over, so Pip needs two gaits at once. Trim some of her tufts shorter, and comb those the other way."
+  :roundabout       => "Take Fig round the big pot. Tufts with less slant take shorter strides, so try combing one side more gently than the other."
+  :nap_time         => "Get Dizzy to the lettuce without shaking Grandpa out of his place. There's one rhythm that he sleeps through."
+  :dinner_for_three => "Three tortoises face three different ways. Can you comb them so that a single rhythm feeds them all?"
+}
+
+// A puzzle's time, which is rounded down to a tenth of a second.
+pub fn clock(steps: Int) -> Text {
+  tenths = steps * 10 / steps_per_second
+  "{tenths / 10}.{tenths % 10} s"
+}
+
+expect clock(0) == "0.0 s" and clock(479) == "0.9 s" and clock(5904) == "12.3 s"
 
 // A tuft that's less awake than this hardly moves its tortoise.
 const stirring = 0.12

@@ -67,6 +67,14 @@ pub fn paint_eyes(pen: Pen) {
   }
 }
 
+pub fn paint_shut_eyes(pen: Pen) {
+  for side in [-1.0, 1.0] {
+    pen.begin_path()
+    pen.arc(head_reach + 1.5, 5.2 * side, 3.4, -1.2, 1.2)
+    stroke(pen, "#20261c", 1.4)
+  }
+}
+
 // The light stays at the top left of the table, so the gloss needs to know the `heading`.
 pub fn paint_dome(pen: Pen, character: Character, heading: F64) {
   seam = tint(character, 22)

@@ -2,14 +2,17 @@
 import browser
 import math { pi }
 import ../rules/cast { Character }
+import ../rules/flex { step_seconds }
 import ../rules/forecast { Pace }
 import ../rules/game { Game }
 import ../rules/look { Look, longest_trail }
+import ../rules/pushes { head_of }
 import ../rules/tortoise { Tortoise }
 import ../rules/vector { Vector }
-import ./shapes { Pen, at, circle, fill, line, stroke }
+import ./shapes { Pen, circle, fill, line, stroke }
 import ./belly
 import ./forecast_picture { paint_forecast }
+import ./props
 import ./scenery { margin }
 import ./shell
 
@@ -20,9 +23,21 @@ const trail_piece = 20
 pub fn paint_table(pen: Pen, game: Game, chosen: Int, paces: [Pace]) {
   pen.translate(margin, margin)
   for look in game.looks { paint_trail(pen, look.trail, look.character) }
+  if game.attempt.cushion is some(cushion) { props.paint_cushion(pen, cushion.center) }
+  for leaf in game.attempt.leaves { props.paint_lettuce(pen, leaf) }
+  for pot in game.top.pots { props.paint_pot(pen, pot) }
   paint_choice(pen, game.top.tortoises[chosen], paces)
-  for tortoise in game.top.tortoises { paint_shadow(pen, tortoise.body.center, shell.dome_radius) }
-  for i, tortoise in game.top.tortoises { paint_tortoise(pen, tortoise, game.looks[i]) }
+  for tortoise in game.top.tortoises {
+    props.paint_shadow(pen, tortoise.body.center, shell.dome_radius)
+  }
+
+  for i, tortoise in game.top.tortoises {
+    paint_tortoise(pen, tortoise, game.looks[i], game.is_asleep(i))
+    if game.is_asleep(i) {
+      props.paint_snores(pen, head_of(tortoise.body).center, F64(game.steps) * step_seconds)
+    }
+  }
+
   paint_touch(pen, game)
 }
 
@@ -47,14 +62,7 @@ fn paint_choice(pen: Pen, tortoise: Tortoise, paces: [Pace]) {
   if tortoise.is_flipped { paint_forecast(pen, tortoise.body, paces) }
 }
 
-fn paint_shadow(pen: Pen, center: Vector, radius: F64) {
-  for spread in [0.0, 3.0, 6.0] {
-    circle(pen, center + at(4.0, 6.0), radius + spread)
-    fill(pen, "rgb(70 40 10 / 0.1)")
-  }
-}
-
-fn paint_tortoise(pen: Pen, tortoise: Tortoise, look: Look) {
+fn paint_tortoise(pen: Pen, tortoise: Tortoise, look: Look, is_asleep: Bool) {
   body = tortoise.body
   pen.save()
   pen.translate(body.center.x, body.center.y)
@@ -67,7 +75,7 @@ fn paint_tortoise(pen: Pen, tortoise: Tortoise, look: Look) {
     belly.paint_underside(pen, tortoise, look.character)
   } else {
     shell.paint_limbs(pen, tortoise)
-    shell.paint_eyes(pen)
+    if is_asleep { shell.paint_shut_eyes(pen) } else { shell.paint_eyes(pen) }
     shell.paint_dome(pen, look.character, body.heading)
   }
 

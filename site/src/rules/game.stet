@@ -103,6 +103,10 @@ fn Game.judge(edit self) {
   if @attempt.outcome != :undecided { @buzzer.is_on = false }
 }
 
+pub fn Game.is_asleep(self, index: Int) -> Bool {
+  @looks[index].role == :asleep and @attempt.outcome != :woke_sleeper
+}
+
 pub fn Game.wakefulness(self, length: Length) -> F64 {
   min(@gauges[Int(length)].wakefulness(), 1.0)
 }

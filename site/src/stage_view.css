@@ -1,0 +1,56 @@
+.stages { flex: 1 1 0; gap: 0; min-width: 0; border: 0; box-shadow: none; scrollbar-width: none }
+.stages :global([role="tab"]) { flex: none; gap: 4px; padding-inline: 10px; font-size: 13.5px }
+
+.brief { display: flex; gap: 6px 14px; align-items: center; min-height: 40px }
+.brief p { flex: 1; margin: 0; line-height: 1.35 }
+.brief button { flex: none }
+
+.score {
+  display: flex;
+  flex: none;
+  gap: 5px;
+  align-items: center;
+  color: #b9e58a;
+  font-weight: 600;
+  font-variant-numeric: tabular-nums;
+}
+
+.verdict {
+  position: absolute;
+  inset: 0;
+  display: grid;
+  place-items: center;
+  pointer-events: none;
+}
+
+.card {
+  display: grid;
+  gap: 10px;
+  justify-items: center;
+  max-width: min(340px, 90%);
+  padding: 18px 26px;
+  border-radius: 18px;
+  background: var(--card);
+  box-shadow: 0 16px 40px rgb(0 0 0 / 0.4);
+  text-align: center;
+  pointer-events: auto;
+}
+
+.card h2 { margin: 0; font-size: 26px }
+.card p { margin: 0 }
+.card .row { justify-content: center }
+
+@media (prefers-reduced-motion: no-preference) {
+  .card { animation: pop 350ms cubic-bezier(0.3, 1.5, 0.6, 1) }
+}
+
+@keyframes pop { from { opacity: 0; scale: 0.7 } }
+
+@media (max-width: 1150px) {
+  .stages { flex-basis: 100%; order: 1 }
+}
+
+@media (max-width: 700px) {
+  .brief { flex-wrap: wrap; justify-content: space-between }
+  .brief p { flex-basis: 100% }
+}

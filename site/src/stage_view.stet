@@ -1,0 +1,63 @@
+// Choosing a stage, what it asks for, and how it turned out.
+import icons { Icon }
+import widgets/tabs
+import ./play
+import ./rules/stages { Stage }
+import ./wording
+
+pub view StageTabs() {
+  <tabs.Tabs
+    id="stages"
+    class="stages"
+    aria-label="Stages"
+    items={Stage.all}
+    selected={play.stage}
+    on.select={play.enter(value)}
+  >
+    view label(stage) { {stage.title} }
+  </tabs.Tabs>
+}
+
+pub view Brief() {
+  <div class="brief">
+    <p>{wording.brief(play.stage)}</p>
+    if play.stage.is_puzzle() {
+      <span class="score" role="timer">
+        <Icon name={icons.leafy_green}/>
+        "{play.game.attempt.eaten_count()} of {play.game.attempt.leaves.size} · {wording.clock(play.game.attempt.steps)}"
+      </span>
+    }
+    <button class="small" on.click={play.start_over()}>
+      <Icon name={icons.rotate_ccw}/>"Start over"
+    </button>
+  </div>
+}
+
+pub view Verdict() {
+  live outcome = play.game.attempt.outcome
+
+  <div class="verdict" role="status">
+    match @outcome {
+      :undecided => {}
+      :solved => <Victory/>
+      :woke_sleeper => <div class="card">
+        <h2>"You woke Grandpa!"</h2>
+        <p>"Choose him on the bench, and see which rhythm he sleeps through."</p>
+        <button class="primary" autofocus on.click={play.start_over()}>"Try again"</button>
+      </div>
+    }
+  </div>
+}
+
+view Victory() {
+  <div class="card">
+    <h2>"Munch, munch!"</h2>
+    <p>"All eaten in {wording.clock(play.game.attempt.steps)}."</p>
+    <div class="row">
+      <button on.click={play.start_over()}>"Try again"</button>
+      <button class="primary" autofocus on.click={play.enter(play.stage.next() else :playpen)}>
+        if play.stage.next() is none { "Back to the playpen" } else { "Next puzzle" }
+      </button>
+    </div>
+  </div>
+}
