@@ -19,10 +19,15 @@ html, body { background: #14241d }
   --accent: #2f4d3f;
   --border: #35543f;
   --muted-foreground: #b3c7b6;
+
+  /* The table is as wide as it can be while the buzzer below it stays in the window. */
+  --table-width: max(620px, (100dvh - 220px) * 1028 / 668);
+  --bench-width: clamp(340px, 46dvh, 460px);
+
   display: grid;
   grid-template-columns: minmax(0, 1fr);
   gap: 10px;
-  max-width: max(1280px, (100dvh - 220px) * 1028 / 668 + 410px);
+  max-width: max(1180px, var(--table-width) + var(--bench-width) + 70px);
   margin: 0 auto;
   padding: 12px 24px 14px;
   background: none;
@@ -31,10 +36,9 @@ html, body { background: #14241d }
 .workshop > header { display: flex; flex-wrap: wrap; gap: 2px 20px; align-items: center; min-width: 0 }
 .workshop h1 { margin: 0; color: #f6ecd0; font-size: 26px; white-space: nowrap }
 
-/* The table is as wide as it can be while the buzzer below it stays in the window. */
 .floor {
   display: grid;
-  grid-template-columns: minmax(0, max(620px, (100dvh - 220px) * 1028 / 668)) 340px;
+  grid-template-columns: minmax(0, var(--table-width)) var(--bench-width);
   gap: 22px;
   justify-content: center;
   margin: 0;
@@ -46,5 +50,6 @@ html, body { background: #14241d }
 
 @media (max-width: 980px) {
   .workshop { padding: 10px 10px 20px }
-  .floor { grid-template-columns: minmax(0, 1fr); gap: 14px }
+  .floor { grid-template-columns: minmax(0, 1fr); gap: 6px }
+  .bench { width: min(100%, 480px); margin-inline: auto }
 }

@@ -28,14 +28,14 @@ pub view BenchView() {
       }
     </tabs.Tabs>
     <tabs.Panel id="cast" class="work">
-      <CloseUp/>
-      if play.is_flipped { <Tools/> } else { <FootfallsView/> }
-      <Forecast/>
       match play.role {
         :yours => <FlipButton/>
         :on_loan => <p class="hands-off">"{play.character.label} is on loan, so no combing."</p>
         :asleep => <p class="hands-off">"{play.character.label} is not to be disturbed."</p>
       }
+      <CloseUp/>
+      if play.is_flipped { <Tools/> } else { <FootfallsView/> }
+      <Forecast/>
     </tabs.Panel>
   </section>
 }

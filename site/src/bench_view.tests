@@ -65,9 +65,11 @@ test "a flipped tortoise's forecast is drawn on the table" {
   tab = open_still_workshop()
   tab.click("Pip")
   wait(400ms)
-  expect [100.0, 103.0, 106.0].all(x => color_on_table(tab, x, 300.0).a == 0)
+  expect [100.0, 103.0, 106.0, 109.0, 112.0].all(x => color_on_table(tab, x, 300.0).a == 0)
   tab.click("Flip Pip over")
   wait(400ms)
-  dots = [100.0, 103.0, 106.0].map(x => color_on_table(tab, x, 300.0)).filter(it => it.a > 200)
+  dots = [100.0, 103.0, 106.0, 109.0, 112.0]
+    .map(x => color_on_table(tab, x, 300.0))
+    .filter(it => it.a > 200)
   expect not dots.is_empty() and dots.all(color => 250 < hue_of(color) < 270)
 }

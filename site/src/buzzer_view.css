@@ -50,5 +50,4 @@
 @media (max-width: 700px) {
   .buzzer { grid-template-columns: minmax(0, 1fr); gap: 10px }
   .pads { grid-row: auto; grid-template-columns: repeat(4, minmax(0, 1fr)) }
-  .report { min-height: 2.9em }
 }

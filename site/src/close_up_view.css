@@ -1,6 +1,6 @@
 .close-up {
   position: relative;
-  width: min(100%, var(--close-up-width, 300px));
+  width: min(100%, max(270px, 100dvh - 385px));
   aspect-ratio: 130 / 122;
   margin-inline: auto;
   border-radius: 14px;

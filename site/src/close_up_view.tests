@@ -88,3 +88,11 @@ test "a keyboard can comb and trim a tuft" {
   tab.press("enter")
   expect tuft_label(tab, 3) == "Tuft 3: medium, 40° to the front right"
 }
+
+test "the close-up has a pixel for each of the screen's, even at a canvas's default width" {
+  tab = open_still_workshop()
+  tab.resize(1280, 685)
+  wait(400ms)
+  expect (tab.attribute(css("#belly"), "width") else "300") == "300"
+  expect tab.attribute(css("#belly"), "height") == "282"
+}

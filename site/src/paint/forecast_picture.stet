@@ -10,6 +10,8 @@ const forecast_tenths = 120
 
 pub fn paint_forecast(pen: Pen, body: Body, paces: [Pace]) {
   for i, rhythm in Rhythm.all {
+    // Staggering the dots keeps both colors in sight where two paths are the same.
+    pen.line_dash_offset = 5.0 * F64(i)
     paint_arrow(pen, path_for(paces[i], body, i), rhythm.wakes.color)
   }
 }
@@ -34,7 +36,7 @@ fn is_off_table(spot: Vector) -> Bool {
 fn paint_arrow(pen: Pen, path: [Vector], color: Str) {
   [.., before, end] = path else return
   line(pen, path)
-  pen.set_line_dash([0.1, 10.0])
+  pen.set_line_dash([0.1, 14.9])
   stroke(pen, color, 5.5)
   pen.set_line_dash(List<F64>())
 

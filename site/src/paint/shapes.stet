@@ -10,9 +10,10 @@ pub type Pen = CanvasRenderingContext2D
 pub fn fresh_pen(canvas: HTMLCanvasElement, width: F64, height: F64) -> Pen? {
   scale = F64(canvas.client_width) * min(window.device_pixel_ratio, 2.0) / width
   pixels_across = (width * scale).round().to_int_clamped(1, 4096)
-  if canvas.width != pixels_across {
+  pixels_down = (height * scale).round().to_int_clamped(1, 4096)
+  if (canvas.width, canvas.height) != (pixels_across, pixels_down) {
     canvas.width = pixels_across
-    canvas.height = (F64(pixels_across) * height / width).round().to_int_clamped(1, 4096)
+    canvas.height = pixels_down
   }
 
   pen = try canvas.get_context("2d")

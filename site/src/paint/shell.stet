@@ -52,7 +52,7 @@ fn paint_foot(pen: Pen, place: Vector) {
     segment(pen, place, place + Vector.toward(outward + F64(bristle) * 0.21) * 14.5)
   }
 
-  stroke(pen, "#7a4a22", 1.3)
+  stroke(pen, "#a56a32", 1.3)
   oval(pen, place, 9.0, 9.5, angle: outward)
   paint_skin(pen)
 }

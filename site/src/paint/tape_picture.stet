@@ -13,7 +13,7 @@ pub const tape_width = key_width + sample_width * F64(sample_count)
 pub const tape_height = row_height * F64(tuft_count)
 
 pub fn paint_tape(pen: Pen, footfalls: Footfalls, hairdo: Hairdo) {
-  pen.fill_style = contact_color(:lifted)
+  pen.fill_style = "#8a8468"
   pen.fill_rect(0, 0, tape_width, tape_height)
 
   // Tufts of one length wake together, so their rows go together.
