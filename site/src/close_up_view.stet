@@ -50,10 +50,11 @@ view Grooming() {
   // Only a stroke's first change goes into the history, so Undo takes back the whole stroke.
   fn move(event: PointerEvent) {
     @hover = belly_spot(event)
-    if edit @drag is some(drag) and drag.pointer == event.id {
-      hairdo = drag.stroke.move_to(belly_spot(event), play.hairdo)
-      if drag.has_changed { play.restyle(hairdo) } else { drag.has_changed = bench.restyle(hairdo) }
-    }
+    var next = @drag else return
+    if next.pointer != event.id { return }
+    hairdo = next.stroke.move_to(belly_spot(event), play.hairdo)
+    if next.has_changed { play.restyle(hairdo) } else { next.has_changed = bench.restyle(hairdo) }
+    @drag = next
   }
 
   <div

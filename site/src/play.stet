@@ -1,7 +1,9 @@
 // The game in progress, and the things that a player can do to it.
+import storage
 import ./rules/buzzer { Buzzer, Notch, Rhythm }
 import ./rules/forecast { pace_of }
 import ./rules/game { Game }
+import ./rules/notebook { Notebook }
 import ./rules/stages { Stage }
 import ./rules/tortoise { Hairdo }
 import ./rules/vector { Vector }
@@ -9,9 +11,12 @@ import ./rules/vector { Vector }
 // A hidden tab gets no frames, and the table waits for it.
 const longest_frame_seconds = 0.25
 
+live saved = storage.slot("tortoises", Notebook {})
+pub live notebook = @saved.value
+
 // The page opens in motion, unless its visitor has asked for less of that.
 pub var game = Game {
-  ..Game(:playpen),
+  ..Game(:playpen, notebook: @notebook),
   buzzer: Buzzer { is_on: not Window.matches_media("(prefers-reduced-motion: reduce)") },
 }
 
@@ -24,6 +29,7 @@ pub live character = @game.looks[@chosen].character
 pub live role = @game.looks[@chosen].role
 pub live footfalls = @game.looks[@chosen].footfalls
 pub live hairdo = @tortoise.hairdo()
+pub live first_hairdo = @stage.layout().entrants[@chosen].hairdo
 pub live paces = Rhythm.all.map(rhythm => pace_of(@hairdo, rhythm))
 pub live is_flipped = @tortoise.is_flipped
 
@@ -31,14 +37,22 @@ task run_table {
   var last_frame = await Window.next_frame()
   loop {
     now = await Window.next_frame()
-    @game.advance(min((now - last_frame) / 1000.0, longest_frame_seconds))
+    advance(min((now - last_frame) / 1000.0, longest_frame_seconds))
     last_frame = now
   }
 }
 
+fn advance(seconds: F64) {
+  was_solved = @game.attempt.outcome == :solved
+  @game.advance(seconds)
+  if was_solved or @game.attempt.outcome != :solved { return }
+  (won, steps) = (@stage, u32(@game.attempt.steps))
+  @saved.change(it => it.note_win(won, steps))
+}
+
 pub fn enter(next: Stage) {
   if next == @stage { return }
-  @game = Game(next)
+  @game = Game(next, notebook: @notebook)
   @chosen = 0
 }
 
@@ -67,4 +81,9 @@ pub fn flip(index: Int) {
   @game.flip(index)
 }
 
-pub fn restyle(next: Hairdo) { @game.top.tortoises[@chosen].restyle(next) }
+pub fn restyle(next: Hairdo) {
+  if not @is_flipped or next == @hairdo { return }
+  @game.top.tortoises[@chosen].restyle(next)
+  (here, who) = (@stage, @character)
+  @saved.change(it => it.note_hairdo(here, who, next))
+}

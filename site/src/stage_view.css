@@ -1,6 +1,8 @@
 .stages { flex: 1 1 0; gap: 0; min-width: 0; border: 0; box-shadow: none; scrollbar-width: none }
 .stages :global([role="tab"]) { flex: none; gap: 4px; padding-inline: 10px; font-size: 13.5px }
 
+.solved { display: flex; color: #b9e58a }
+
 .brief { display: flex; gap: 6px 14px; align-items: center; min-height: 40px }
 .brief p { flex: 1; margin: 0; line-height: 1.35 }
 .brief button { flex: none }

@@ -14,7 +14,10 @@ pub view StageTabs() {
     selected={play.stage}
     on.select={play.enter(value)}
   >
-    view label(stage) { {stage.title} }
+    view label(stage) {
+      {stage.title}
+      if play.notebook.best(stage) is not none { <span class="solved"><Icon name={icons.check}/></span> }
+    }
   </tabs.Tabs>
 }
 
@@ -53,6 +56,11 @@ view Victory() {
   <div class="card">
     <h2>"Munch, munch!"</h2>
     <p>"All eaten in {wording.clock(play.game.attempt.steps)}."</p>
+    if play.notebook.best(play.stage) is some(best) and best < play.game.attempt.steps {
+      <p class="muted">"Your best is {wording.clock(best)}."</p>
+    } else {
+      <p class="muted">"That's your best yet."</p>
+    }
     <div class="row">
       <button on.click={play.start_over()}>"Try again"</button>
       <button class="primary" autofocus on.click={play.enter(play.stage.next() else :playpen)}>

@@ -15,7 +15,7 @@
 
 .extras {
   display: grid;
-  grid-template-columns: 4.6em minmax(0, 1fr) auto auto;
+  grid-template-columns: 4.6em minmax(0, 1fr) auto auto auto;
   gap: 4px;
   align-items: center;
 }

@@ -1,10 +1,12 @@
 // The tools, which are out while the chosen tortoise is on its back.
 import icons { Icon }
 import ./bench
+import ./icon_button { IconButton }
 import ./play
 import ./rules/contact { steepest_slant }
 import ./rules/grooming { Tool }
 import ./rules/styles { uncombed }
+import ./rules/tortoise { Hairdo }
 
 table advice(tool: Tool) -> Str {
   :comb   => "Drag across the tufts. Each one pushes away from the way that it's combed."
@@ -31,28 +33,17 @@ pub view Tools() {
         value={bench.slant}
         on.input={bench.set_slant(value)}
       />
-      <button
-        class="ghost icon small"
-        aria-label="Undo"
-        data-tip="Undo"
-        disabled={not bench.can_undo}
-        on.click={bench.take_back()}
-      >
-        <Icon name={icons.undo_2}/>
-      </button>
-      <button
-        class="ghost icon small"
-        aria-label="Fresh tufts"
-        data-tip="Fresh tufts, all long and upright"
-        disabled={play.hairdo == uncombed()}
-        on.click={bench.restyle(uncombed())}
-      >
-        <Icon name={icons.eraser}/>
-      </button>
+      <IconButton label="Undo" disabled={not bench.can_undo} on.click={bench.take_back()}><Icon name={icons.undo_2}/></IconButton>
+      <RestyleButton label="Fresh tufts" hairdo={uncombed()}><Icon name={icons.eraser}/></RestyleButton>
+      <RestyleButton label="Original tufts" hairdo={play.first_hairdo}><Icon name={icons.history}/></RestyleButton>
     </div>
   </div>
 }
 
 view ToolButton(tool: Tool, children: view()) {
   <button aria-pressed={bench.tool == tool} on.click={bench.pick_up(tool)}>children()</button>
+}
+
+view RestyleButton(label: Str, hairdo: Hairdo, children: view()) {
+  <IconButton label={label} disabled={play.hairdo == hairdo} on.click={bench.restyle(hairdo)}>children()</IconButton>
 }

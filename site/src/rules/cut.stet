@@ -1,4 +1,5 @@
 // What the tinkerer chooses about a tuft: how long it is, and how it's combed.
+import json { Json }
 import ./contact { Slant }
 import ./vector { Vector }
 
@@ -20,6 +21,7 @@ pub fn bearing_of(direction: Vector) -> Bearing {
 }
 
 pub data Cut { length: Length = :long, bearing: Bearing = toward_tail, slant: Slant = 0 }
+pub Cut is Json
 
 // The way the tip points, where x is toward the nose and y is toward the tortoise's right.
 pub fn Cut.direction(self) -> Vector { Vector.toward(F64(@bearing).to_radians()) }

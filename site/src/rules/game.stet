@@ -5,6 +5,7 @@ import ./cut { Length }
 import ./flex { Flex, step_seconds }
 import ./footfalls { steps_per_sample }
 import ./look { Look }
+import ./notebook { Notebook }
 import ./pushes { Hand }
 import ./scrub { Scrub }
 import ./stages { Stage }
@@ -32,9 +33,15 @@ pub data Game {
   spare_seconds: F64 = 0.0,
 }
 
-pub fn Game.new(stage: Stage) -> Game {
+// Your own tortoises wear the hairdos that the notebook has for them.
+pub fn Game.new(stage: Stage, notebook: Notebook = Notebook {}) -> Game {
   layout = stage.layout()
-  entrants = layout.entrants
+  var entrants = copy layout.entrants
+  for edit entrant in entrants {
+    if entrant.role != :yours { continue }
+    if notebook.hairdo(stage, entrant.character) is some(hairdo) { entrant.hairdo = hairdo }
+  }
+
   cushion = entrants
     .find_where(it => it.role == :asleep)
     .map(sleeper => { Cushion { sleeper, center: entrants[sleeper].body.center } })
