@@ -4,12 +4,14 @@ import ./bench_view { BenchView }
 import ./buzzer_view { BuzzerView }
 import ./stage_view { Brief, StageTabs, Verdict }
 import ./table_view { TableView }
+import ./toolbar_view { Toolbar }
 
 view Page() {
   <main class="dark workshop">
     <header>
       <h1>"Tortoises on Brush Feet"</h1>
       <StageTabs/>
+      <Toolbar/>
     </header>
     <tabs.Panel id="stages" class="floor">
       <div class="play-area">

@@ -1,5 +1,6 @@
 // The game in progress, and the things that a player can do to it.
 import storage
+import ./options
 import ./rules/buzzer { Buzzer, Notch, Rhythm }
 import ./rules/forecast { pace_of }
 import ./rules/game { Game }
@@ -37,7 +38,7 @@ task run_table {
   var last_frame = await Window.next_frame()
   loop {
     now = await Window.next_frame()
-    advance(min((now - last_frame) / 1000.0, longest_frame_seconds))
+    advance(min((now - last_frame) / 1000.0, longest_frame_seconds) * options.speed)
     last_frame = now
   }
 }

@@ -16,7 +16,9 @@ pub view StageTabs() {
   >
     view label(stage) {
       {stage.title}
-      if play.notebook.best(stage) is not none { <span class="solved"><Icon name={icons.check}/></span> }
+      if play.notebook.best(stage) is not none {
+        <span class="solved"><Icon name={icons.check}/></span>
+      }
     }
   </tabs.Tabs>
 }

@@ -1,6 +1,7 @@
 // The table, as two canvases: the scenery, and all that moves over it.
 import browser
 import extra/gestures
+import ./options
 import ./paint/shapes { Pen, fresh_pen, keep_painting }
 import ./paint/scenery { margin, paint_scenery, picture_height, picture_width }
 import ./paint/table_picture { paint_table }
@@ -13,7 +14,9 @@ fn keep_scenery_painted(canvas: HTMLCanvasElement) {
   }).observe(canvas)
 }
 
-fn paint(pen: Pen) { paint_table(pen, play.game, play.chosen, play.paces) }
+fn paint(pen: Pen) {
+  paint_table(pen, play.game, play.chosen, play.paces, options.is_see_through)
+}
 
 // Converts pixels in a picture that's `width` across to a spot on the table.
 fn table_spot(x: F64, y: F64, width: F64) -> Vector {

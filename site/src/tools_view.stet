@@ -33,9 +33,15 @@ pub view Tools() {
         value={bench.slant}
         on.input={bench.set_slant(value)}
       />
-      <IconButton label="Undo" disabled={not bench.can_undo} on.click={bench.take_back()}><Icon name={icons.undo_2}/></IconButton>
-      <RestyleButton label="Fresh tufts" hairdo={uncombed()}><Icon name={icons.eraser}/></RestyleButton>
-      <RestyleButton label="Original tufts" hairdo={play.first_hairdo}><Icon name={icons.history}/></RestyleButton>
+      <IconButton label="Undo" disabled={not bench.can_undo} on.click={bench.take_back()}>
+        <Icon name={icons.undo_2}/>
+      </IconButton>
+      <RestyleButton label="Fresh tufts" hairdo={uncombed()}>
+        <Icon name={icons.eraser}/>
+      </RestyleButton>
+      <RestyleButton label="Original tufts" hairdo={play.first_hairdo}>
+        <Icon name={icons.history}/>
+      </RestyleButton>
     </div>
   </div>
 }
@@ -45,5 +51,7 @@ view ToolButton(tool: Tool, children: view()) {
 }
 
 view RestyleButton(label: Str, hairdo: Hairdo, children: view()) {
-  <IconButton label={label} disabled={play.hairdo == hairdo} on.click={bench.restyle(hairdo)}>children()</IconButton>
+  <IconButton label={label} disabled={play.hairdo == hairdo} on.click={bench.restyle(hairdo)}>
+    children()
+  </IconButton>
 }

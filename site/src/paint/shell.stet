@@ -75,6 +75,12 @@ pub fn paint_shut_eyes(pen: Pen) {
   }
 }
 
+pub fn paint_glass_dome(pen: Pen, character: Character) {
+  circle(pen, Vector {}, dome_radius - 1.0)
+  fill(pen, tint(character, 85, opacity: 0.8))
+  stroke(pen, tint(character, 40), 3.5)
+}
+
 // The light stays at the top left of the table, so the gloss needs to know the `heading`.
 pub fn paint_dome(pen: Pen, character: Character, heading: F64) {
   seam = tint(character, 22)

@@ -20,7 +20,7 @@ import ./shell
 const trail_piece = 20
 
 // `paces` is the forecast for the `chosen` tortoise, which is drawn while that's on its back.
-pub fn paint_table(pen: Pen, game: Game, chosen: Int, paces: [Pace]) {
+pub fn paint_table(pen: Pen, game: Game, chosen: Int, paces: [Pace], is_see_through: Bool) {
   pen.translate(margin, margin)
   for look in game.looks { paint_trail(pen, look.trail, look.character) }
   if game.attempt.cushion is some(cushion) { props.paint_cushion(pen, cushion.center) }
@@ -32,7 +32,7 @@ pub fn paint_table(pen: Pen, game: Game, chosen: Int, paces: [Pace]) {
   }
 
   for i, tortoise in game.top.tortoises {
-    paint_tortoise(pen, tortoise, game.looks[i], game.is_asleep(i))
+    paint_tortoise(pen, tortoise, game.looks[i], game.is_asleep(i), is_see_through)
     if game.is_asleep(i) {
       props.paint_snores(pen, head_of(tortoise.body).center, F64(game.steps) * step_seconds)
     }
@@ -62,7 +62,7 @@ fn paint_choice(pen: Pen, tortoise: Tortoise, paces: [Pace]) {
   if tortoise.is_flipped { paint_forecast(pen, tortoise.body, paces) }
 }
 
-fn paint_tortoise(pen: Pen, tortoise: Tortoise, look: Look, is_asleep: Bool) {
+fn paint_tortoise(pen: Pen, tortoise: Tortoise, look: Look, is_asleep: Bool, is_see_through: Bool) {
   body = tortoise.body
   pen.save()
   pen.translate(body.center.x, body.center.y)
@@ -76,7 +76,12 @@ fn paint_tortoise(pen: Pen, tortoise: Tortoise, look: Look, is_asleep: Bool) {
   } else {
     shell.paint_limbs(pen, tortoise)
     if is_asleep { shell.paint_shut_eyes(pen) } else { shell.paint_eyes(pen) }
-    shell.paint_dome(pen, look.character, body.heading)
+    if is_see_through {
+      shell.paint_glass_dome(pen, look.character)
+      belly.paint_tufts(pen, tortoise)
+    } else {
+      shell.paint_dome(pen, look.character, body.heading)
+    }
   }
 
   pen.restore()
