@@ -2,12 +2,13 @@ import widgets/tabs
 import widgets/tooltips
 import ./bench_view { BenchView }
 import ./buzzer_view { BuzzerView }
+import ./keys
 import ./stage_view { Brief, StageTabs, Verdict }
 import ./table_view { TableView }
 import ./toolbar_view { Toolbar }
 
 view Page() {
-  <main class="dark workshop">
+  <main class="dark workshop" on.keydown={keys.press(event)}>
     <header>
       <h1>"Tortoises on Brush Feet"</h1>
       <StageTabs/>

@@ -14,6 +14,7 @@
 
 .pad {
   --tuft: #e9dfc4;
+  position: relative;
   display: flex;
   flex-direction: column;
   gap: 1px;
@@ -26,6 +27,25 @@
   color: var(--foreground);
   font-weight: 700;
   transition: translate 60ms, box-shadow 60ms;
+}
+
+/* Each rhythm's key sits in the corner of its pad, where there's likely to be a keyboard. */
+.pad kbd {
+  position: absolute;
+  top: 2px;
+  left: 7px;
+  min-width: 0;
+  padding: 0;
+  border: 0;
+  background: none;
+  box-shadow: none;
+  color: inherit;
+  font-size: 10px;
+  opacity: 0.75;
+}
+
+@media (pointer: coarse) {
+  .pad kbd { display: none }
 }
 
 .pad small { color: inherit; font-size: 11px; font-weight: 400 }

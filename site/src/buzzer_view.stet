@@ -38,7 +38,7 @@ pub view BuzzerView() {
           aria-pressed={play.game.buzzer.is_playing(rhythm)}
           on.click={play.press_rhythm(rhythm)}
         >
-          {rhythm.label}<small>"{rhythm.wakes.name} tufts"</small>
+          {rhythm.label}<small>"{rhythm.wakes.name} tufts"</small><kbd>"{Int(rhythm) + 1}"</kbd>
         </button>
       }
     </div>

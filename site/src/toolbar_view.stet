@@ -1,9 +1,12 @@
 // The switches in the top corner.
 import icons { Icon }
+import ./help_view { Help }
 import ./icon_button { IconButton }
 import ./options
 
 pub view Toolbar() {
+  var shows_help = false
+
   <div class="toolbar">
     <IconButton
       label="See-through shells"
@@ -19,5 +22,9 @@ pub view Toolbar() {
     >
       <Icon name={icons.snail}/>
     </IconButton>
+    <IconButton label="How it works" on.click={@shows_help = true}>
+      <Icon name={icons.circle_question_mark}/>
+    </IconButton>
   </div>
+  if @shows_help { <Help on.close={@shows_help = false}/> }
 }
