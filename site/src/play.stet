@@ -8,6 +8,7 @@ import ./rules/notebook { Notebook }
 import ./rules/stages { Stage }
 import ./rules/tortoise { Hairdo }
 import ./rules/vector { Vector }
+import ./sound
 
 // A hidden tab gets no frames, and the table waits for it.
 const longest_frame_seconds = 0.25
@@ -45,7 +46,9 @@ task run_table {
 
 fn advance(seconds: F64) {
   was_solved = @game.attempt.outcome == :solved
+  eaten_before = @game.attempt.eaten_count()
   @game.advance(seconds)
+  if @game.attempt.eaten_count() > eaten_before { sound.crunch() }
   if was_solved or @game.attempt.outcome != :solved { return }
   (won, steps) = (@stage, u32(@game.attempt.steps))
   @saved.change(it => it.note_win(won, steps))

@@ -3,6 +3,7 @@ import icons { Icon }
 import ./help_view { Help }
 import ./icon_button { IconButton }
 import ./options
+import ./sound
 
 pub view Toolbar() {
   var shows_help = false
@@ -21,6 +22,9 @@ pub view Toolbar() {
       on.click={options.toggle_slow_motion()}
     >
       <Icon name={icons.snail}/>
+    </IconButton>
+    <IconButton label="Sound" aria-pressed={sound.is_on} on.click={sound.toggle()}>
+      <Icon name={if sound.is_on { icons.volume_2 } else { icons.volume_x }}/>
     </IconButton>
     <IconButton label="How it works" on.click={@shows_help = true}>
       <Icon name={icons.circle_question_mark}/>

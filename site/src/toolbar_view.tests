@@ -21,3 +21,14 @@ test "a see-through shell shows the tufts under it" {
   wait(400ms)
   expect hue_of(color_on_table(tab, 625.0, 310.0)) < 25
 }
+
+test "sound starts off, and a lettuce can be eaten with it on" {
+  tab = open_still_workshop()
+  expect tab.attribute("Sound", "aria-pressed") == "false"
+  for _ in 0..3 { tab.click("Sound") }
+  tab.click("Remote control")
+  tab.click("Slow")
+  wait(6s)
+  expect tab.attribute("Sound", "aria-pressed") == "true"
+  expect tab.texts(css(".score"))[0].starts_with("1 of 3")
+}
