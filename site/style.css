@@ -51,5 +51,8 @@ html, body { background: #14241d }
 @media (max-width: 980px) {
   .workshop { padding: 10px 10px 20px }
   .floor { grid-template-columns: minmax(0, 1fr); gap: 6px }
+  .workshop > header { column-gap: 4px }
+  .workshop h1 { font-size: clamp(17px, 5.4vw, 26px) }
+  .play-area { margin-bottom: 6px }
   .bench { width: min(100%, 480px); margin-inline: auto }
 }

@@ -9,17 +9,17 @@ with test_tabs
 const gripping = TestColor { r: 51, g: 48, b: 43, a: 255 }
 const lifted = TestColor { r: 255, g: 253, b: 246, a: 255 }
 
-// The pad of a tuft in the middle of the belly, on the side that its bristles lean away from.
-fn middle_pad(tab: BrowserTab) -> TestColor { color_on_belly(tab, 15.5, 10.0) }
+// The ring of a tuft in the middle of the belly, on the side that its bristles lean away from.
+fn middle_ring(tab: BrowserTab) -> TestColor { color_on_belly(tab, 16.8, 10.0) }
 
 test "a tortoise that's flipped has its tufts lifted, and stays put until it's set down" {
   tab = open_still_workshop()
   wait(400ms)
-  expect middle_pad(tab) == gripping
+  expect middle_ring(tab) == gripping
   tab.click("Flip Mabel over")
   tab.click("Slow")
   wait(3s)
-  expect middle_pad(tab) == lifted
+  expect middle_ring(tab) == lifted
   expect shell_at(tab, 615.0, 341.5) == :mabel and shell_at(tab, 740.0, 300.0) is none
   tab.click("Set Mabel down")
   wait(3s)

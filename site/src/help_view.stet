@@ -16,7 +16,9 @@ pub view Help(on.close) {
     <p>
       "Long tufts wake to a slow rhythm, and short ones to a quick one. Comb each length its own way, and one tortoise has three gaits. Comb in a circle, and it spins. Nothing else steers it, not even lettuce."
     </p>
-    <p>"The bench looks from below, so left and right are swapped there."</p>
+    <p>
+      "The ring round each tuft shows what it's doing. The bench looks from below, so left and right are swapped there."
+    </p>
     <h3>"Keys"</h3>
     <shortcuts.Sheet class="keys" commands={keys.commands}/>
     <p>

@@ -21,16 +21,20 @@
   position: absolute;
   inset: 0;
   display: grid;
-  place-items: center;
+  place-items: end center;
+  padding: 3%;
   pointer-events: none;
 }
 
+.above { align-items: start }
+
 .card {
-  display: grid;
-  gap: 10px;
-  justify-items: center;
-  max-width: min(340px, 90%);
-  padding: 18px 26px;
+  display: flex;
+  flex-wrap: wrap;
+  gap: 8px 28px;
+  align-items: center;
+  justify-content: center;
+  padding: 12px 22px;
   border-radius: 18px;
   background: var(--card);
   box-shadow: 0 16px 40px rgb(0 0 0 / 0.4);
@@ -38,7 +42,7 @@
   pointer-events: auto;
 }
 
-.card h2 { margin: 0; font-size: 26px }
+.card h2 { margin: 0; color: #f6ecd0; font: 700 24px var(--font-heading) }
 .card p { margin: 0 }
 .card .row { justify-content: center }
 

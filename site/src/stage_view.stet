@@ -2,6 +2,7 @@
 import icons { Icon }
 import widgets/tabs
 import ./play
+import ./rules/body { table_height }
 import ./rules/stages { Stage }
 import ./wording
 
@@ -41,13 +42,18 @@ pub view Brief() {
 pub view Verdict() {
   live outcome = play.game.attempt.outcome
 
-  <div class="verdict" role="status">
+  // The card keeps out of the way of the first tortoise.
+  live is_above = play.game.top.tortoises[0].body.center.y > 0.6 * table_height
+
+  <div class="verdict" class.above={@is_above} role="status">
     match @outcome {
       :undecided => {}
       :solved => <Victory/>
       :woke_sleeper => <div class="card">
-        <h2>"You woke Grandpa!"</h2>
-        <p>"Choose him on the bench, and see which rhythm he sleeps through."</p>
+        <div>
+          <h2>"You woke Grandpa!"</h2>
+          <p>"Choose him on the bench, and see which rhythm he sleeps through."</p>
+        </div>
         <button class="primary" autofocus on.click={play.start_over()}>"Try again"</button>
       </div>
     }
@@ -56,13 +62,15 @@ pub view Verdict() {
 
 view Victory() {
   <div class="card">
-    <h2>"Munch, munch!"</h2>
-    <p>"All eaten in {wording.clock(play.game.attempt.steps)}."</p>
-    if play.notebook.best(play.stage) is some(best) and best < play.game.attempt.steps {
-      <p class="muted">"Your best is {wording.clock(best)}."</p>
-    } else {
-      <p class="muted">"That's your best yet."</p>
-    }
+    <div>
+      <h2>"Munch, munch!"</h2>
+      <p>"All eaten in {wording.clock(play.game.attempt.steps)}."</p>
+      if play.notebook.best(play.stage) is some(best) and best < play.game.attempt.steps {
+        <p class="muted">"Your best is {wording.clock(best)}."</p>
+      } else {
+        <p class="muted">"That's your best yet."</p>
+      }
+    </div>
     <div class="row">
       <button on.click={play.start_over()}>"Try again"</button>
       <button class="primary" autofocus on.click={play.enter(play.stage.next() else :playpen)}>

@@ -49,12 +49,15 @@ pub fn paint_underside(pen: Pen, tortoise: Tortoise, character: Character) {
   paint_tufts(pen, tortoise)
 }
 
-// Each tuft stands on a pad whose color is its contact.
+// Each tuft stands in a ring whose color is its contact. That changes many times a second, so the
+// ring is kept thin.
 pub fn paint_tufts(pen: Pen, tortoise: Tortoise) {
   for tuft in tortoise.tufts {
-    circle(pen, tuft.root, 7.6)
-    fill(pen, contact_color(tuft.contact))
+    circle(pen, tuft.root, 7.8)
+    fill(pen, contact_color(:lifted))
     stroke(pen, "#c9b176", 0.6)
+    circle(pen, tuft.root, 6.8)
+    stroke(pen, contact_color(tuft.contact), 2.0)
   }
 
   for tuft in tortoise.tufts { paint_bristles(pen, tuft) }

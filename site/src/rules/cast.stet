@@ -19,14 +19,14 @@ pub type Role = yours | on_loan | asleep
 
 pub data Entrant { character: Character, body: Body, hairdo: Hairdo, role: Role = :yours }
 
-// Between them they show off every gait, and no rhythm moves them all alike.
+// No rhythm moves them all alike.
 fn own_hairdo(character: Character) -> Hairdo {
   match character {
     :mabel => hairdo_of(:forward, :spin_right, :backward)
     :dizzy => hairdo_of(:spin_right, :circle_left, :spin_left)
     :otto => hairdo_of(:circle_right, :forward, :spin_right)
     :pip => hairdo_of(:still, :backward, :forward)
-    :fig => hairdo_of(:circle_left, :sidle_right, :circle_right)
+    :fig => hairdo_of(:forward, :sidle_right, :circle_right)
     :grandpa => hairdo_of(:backward, :spin_left, :circle_left)
   }
 }

@@ -7,7 +7,7 @@ import ./vector { Vector }
 // A trail gets a new point each time that the tail has moved this far.
 const trail_spacing = 6.0
 pub const longest_trail = 240
-const tail = Vector { x: -40.0 }
+const tail = Vector { x: -50.0 }
 
 const rolling_seconds = 0.3
 
