@@ -1,4 +1,8 @@
+import ./body { shell_radius }
+import ./buzzer { Notch }
 import ./cast { everyone }
+import ./cut { Cut }
+import ./tortoise { tuft_count }
 
 fn buzzing_game() -> Game { Game { ..Game(:playpen), buzzer: Buzzer { is_on: true } } }
 
@@ -38,4 +42,41 @@ test "in a puzzle nobody can be pushed by hand, and a borrowed tortoise can't be
   expect not game.top.tortoises[0].is_flipped
   game.begin_drag(game.top.tortoises[0].body.center)
   expect game.touch is :scrubbing(_)
+}
+
+type Who = Int where 0 <= it < 6
+type Move = buzz(Notch) | flip(Who) | style(Who, Cut) | push(Who, i16, i16) | let_go
+
+fn make(edit game: Game, move: Move) {
+  match move {
+    :buzz(notch) => game.buzzer = Buzzer { is_on: true, notch }
+    :flip(who) => game.flip(who)
+    :style(who, cut) => {
+      game.flip(who)
+      game.top.tortoises[who].restyle(List.filled(tuft_count, cut))
+      game.flip(who)
+    }
+    :push(who, x, y) => {
+      game.begin_drag(game.top.tortoises[who].body.center + Vector { y: 20.0 })
+      game.drag_to(Vector { x: F64(x), y: F64(y) })
+    }
+    :let_go => game.touch = :nothing
+  }
+}
+
+// Shells are a little soft, and are drawn 3 units smaller than they are.
+test "however they're combed, shaken and pushed, no tortoise sinks far into another" (
+  moves: [Move; 6],
+) {
+  var game = buzzing_game()
+  for move in moves {
+    make(edit game, move)
+    game.advance(1.0)
+    for i, one in game.top.tortoises {
+      expect one.body.heading.is_finite() and one.tufts.all(it => it.tip.length().is_finite())
+      for other in game.top.tortoises[..i] {
+        expect (one.body.center - other.body.center).length() > 2.0 * shell_radius - 18.0
+      }
+    }
+  }
 }

@@ -1,5 +1,5 @@
 // The table and all that stands on it.
-import ./body { Shove }
+import ./body { Body, Shove }
 import ./pushes { Disc, Hand, head_of, is_inside_fence, shell_of }
 import ./tortoise { Tortoise, traction }
 import ./vector { Vector }
@@ -14,8 +14,18 @@ pub fn Tabletop.tortoise_at(self, spot: Vector) -> Int? {
 
 // All that the tortoise at `index` could bump into, apart from the fence.
 fn Tabletop.obstacles_for(self, index: Int) -> List<Disc> {
+  require 0 <= index < @tortoises.size
+  spec body = @tortoises[index].body
+  claim if @is_clear_of_all(index) {
+    every disc in result { is_clear(body, disc) }
+  }
+
   var obstacles = @pots
   for other, tortoise in @tortoises {
+    invariant if @is_clear_of_all(index) {
+      every disc in obstacles { is_clear(body, disc) }
+    }
+
     if other == index { continue }
     obstacles.push(shell_of(tortoise.body))
     obstacles.push(head_of(tortoise.body))
@@ -26,6 +36,9 @@ fn Tabletop.obstacles_for(self, index: Int) -> List<Disc> {
 
 fn Tabletop.push_on(self, index: Int, hand: Hand?) -> Shove {
   require 0 <= index < @tortoises.size
+
+  // A tortoise that nothing touches gets no push.
+  claim if @is_left_alone(index, hand) { result == Shove {} }
 
   body = @tortoises[index].body
   bumps = pushes.push_from_obstacles(body, @obstacles_for(index)) + pushes.push_from_fence(body)
@@ -40,9 +53,22 @@ fn Tabletop.push_on(self, index: Int, hand: Hand?) -> Shove {
 spec fn Tabletop.is_left_alone(self, index: Int, hand: Hand?) -> Bool {
   require 0 <= index < @tortoises.size
 
-  (shell, head) = (shell_of(@tortoises[index].body), head_of(@tortoises[index].body))
-  is_bumped = @obstacles_for(index).any(it => shell.touches(it) or head.touches(it))
-  not is_bumped and is_inside_fence(head) and hand?.tortoise != index
+  is_off_fence = is_inside_fence(head_of(@tortoises[index].body))
+  @is_clear_of_all(index) and is_off_fence and hand?.tortoise != index
+}
+
+spec fn Tabletop.is_clear_of_all(self, index: Int) -> Bool {
+  require 0 <= index < @tortoises.size
+
+  body = @tortoises[index].body
+  is_clear_of_pots = every pot in @pots { is_clear(body, pot) }
+  is_clear_of_pots and every i, other in @tortoises {
+    i == index or (is_clear(body, shell_of(other.body)) and is_clear(body, head_of(other.body)))
+  }
+}
+
+spec fn is_clear(body: Body, disc: Disc) -> Bool {
+  not shell_of(body).touches(disc) and not head_of(body).touches(disc)
 }
 
 pub fn Tabletop.step(edit self, shake: F64, hand: Hand?) {

@@ -1,5 +1,5 @@
 import math { pi, tau }
-import ./body { Body, shell_radius, table_width }
+import ./body { shell_radius, table_width }
 import ./cut { Cut, Length }
 import ./flex { step_seconds, steps_per_second }
 import ./styles { hairdo_of, uncombed }
