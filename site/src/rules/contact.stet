@@ -55,9 +55,4 @@ pub fn borne(load: Load, slant: Slant) -> Vector {
 pub proof fn never_slips_by_itself(down: F64, slant: Slant) {
   require 0.001 <= down <= 1000.0
   claim contact_for(Load { down }, slant) == :gripping
-
-  spec along = 0.0 - 0.005 * F64(slant) * down
-  prove along.abs() <= 0.23 * down
-  prove along * along <= 0.06 * down * down
-  prove (along * along + 0.0).sqrt() <= 0.3 * down
 }

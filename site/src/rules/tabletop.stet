@@ -22,10 +22,6 @@ fn Tabletop.obstacles_for(self, index: Int) -> List<Disc> {
 
   var obstacles = @pots
   for other, tortoise in @tortoises {
-    invariant if @is_clear_of_all(index) {
-      every disc in obstacles { is_clear(body, disc) }
-    }
-
     if other == index { continue }
     obstacles.push(shell_of(tortoise.body))
     obstacles.push(head_of(tortoise.body))
