@@ -3,6 +3,7 @@ import ./attempt { Outcome }
 import ./buzzer { Rhythm }
 import ./cut { Cut }
 import ./game { Game }
+import ./notebook { Notebook }
 import ./tortoise { Hairdo, tuft_count }
 
 fn game_with(stage: Stage, hairdos: [Hairdo]) -> Game {
@@ -80,4 +81,20 @@ test "Nap time is lost at the two slower rhythms, and won with short tufts" {
 test "Dinner for three is won by combing each one away from its own leaf" {
   var game = game_with(:dinner_for_three, [combed(0), combed(90), combed(225)])
   expect buzz(edit game, :slow, 15) == :solved
+}
+
+test "the clock runs on through a pause, and the buzzer stops at the win" {
+  var game = game_with(:first_steps, [combed(180)])
+  buzz(edit game, :slow, 1)
+  game.advance(2.0)
+  expect (game.attempt.steps - 3 * 480).abs() <= 1
+  game.buzzer.press(:slow)
+  game.advance(12.0)
+  expect game.attempt.outcome == :solved and not game.buzzer.is_on
+}
+
+test "a saved hairdo can't restyle Grandpa" {
+  var notebook = Notebook {}
+  notebook.note_hairdo(:nap_time, :grandpa, uncombed())
+  expect Game(:nap_time, notebook: notebook).top == Game(:nap_time).top
 }
