@@ -41,6 +41,13 @@ pub fn borne(load: Load, slant: Slant) -> Vector {
   claim if contact_for(load, slant) == :lifted { result == Vector {} }
   claim if contact_for(load, slant) == :gripping { identical(result, load.sideways) }
 
+  // A slipping tuft bears just what friction can hold, at the edge of the disc nearest its pull.
+  claim if contact_for(load, slant) == :slipping {
+    bite = Vector { x: 0.005 * F64(slant) * load.down }
+    excess = load.sideways - bite
+    identical(result, bite + excess * (0.6 * load.down / excess.length()))
+  }
+
   match contact_for(load, slant) {
     :gripping => load.sideways
     :slipping => {
@@ -55,4 +62,21 @@ pub fn borne(load: Load, slant: Slant) -> Vector {
 pub proof fn never_slips_by_itself(down: F64, slant: Slant) {
   require 0.001 <= down <= 1000.0
   claim contact_for(Load { down }, slant) == :gripping
+}
+
+// However it's pulled, no tuft gets more from the table than friction allows. That's six tenths of
+// what presses it down, and at most its slant's bite on top.
+pub proof fn never_beats_friction(load: Load, slant: Slant) {
+  require 0.001 <= load.down <= 1000.0
+  require load.sideways.x.abs() <= 10_000.0, load.sideways.y.abs() <= 10_000.0
+  claim borne(load, slant).length() <= (0.6 + 0.005 * F64(slant)) * load.down + 1e-6
+
+  (center, radius) = (center_of_grip(load, slant), friction * load.down)
+  strain = load.sideways - center
+  if contact_for(load, slant) == :gripping {
+    vector.shift_adds_at_most_itself(strain, center.x, radius)
+  } else {
+    vector.has_the_length_asked_for(strain, radius)
+    vector.shift_adds_at_most_itself(strain.with_length(radius), center.x, radius + 1e-8)
+  }
 }

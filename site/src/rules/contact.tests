@@ -37,3 +37,10 @@ test "the table never bears more than a tuft asks of it" (
   load = load_of(F64(down), F64(along), across: F64(across))
   expect borne(load, slant).length() <= load.sideways.length() + 1e-9
 }
+
+test "at every slant, a slipping tuft resists its pull with just the friction of that slant" {
+  slant: Slant = each(0..=steepest_slant)
+  expect borne(load_of(10.0, 50.0), slant).x.is_near(6.0 + F64(slant) / 20.0, 1e-9)
+  expect borne(load_of(10.0, -50.0), slant).x.is_near(-6.0 + F64(slant) / 20.0, 1e-9)
+  expect borne(load_of(10.0, F64(slant) / 20.0, across: 50.0), slant).y.is_near(6.0, 1e-9)
+}

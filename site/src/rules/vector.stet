@@ -30,6 +30,25 @@ pub fn Vector.limited_to(self, length: F64) -> Vector {
   if @length() > length { @with_length(length) } else { self }
 }
 
+// These lemmas allow for rounding, so each needs its numbers to be of a moderate size.
+pub spec fn Vector.is_moderate(self) -> Bool { @x.abs() <= 20_000.0 and @y.abs() <= 20_000.0 }
+
+pub proof fn has_the_length_asked_for(vector: Vector, length: F64) {
+  require vector.is_moderate(), vector.length() >= 0.0001, 0.0001 <= length <= 1000.0
+  claim (vector.with_length(length).length() - length).abs() <= 1e-9
+  claim vector.with_length(length).is_moderate()
+}
+
+// The triangle inequality, for a shift along x.
+pub proof fn shift_adds_at_most_itself(vector: Vector, shift: F64, radius: F64) {
+  require vector.is_moderate(), vector.length() <= radius
+  require 0.0 <= shift <= 1000.0, 0.0001 <= radius <= 1000.0
+  claim (Vector { x: shift } + vector).length() <= shift + radius + 1e-7
+
+  prove vector.x <= radius + 1e-10
+  prove vector.dot(vector) <= radius * radius * 1.000000000001
+}
+
 expect Vector { x: 2.0, y: 1.0 }.turned(Vector { y: 1.0 }) == Vector { x: -1.0, y: 2.0 }
 expect Vector { x: -1.0, y: 2.0 }.turned_back(Vector { y: 1.0 }) == Vector { x: 2.0, y: 1.0 }
 expect Vector { x: 6.0, y: 8.0 }.limited_to(5.0) == Vector { x: 3.0, y: 4.0 }
