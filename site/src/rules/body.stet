@@ -21,6 +21,13 @@ pub type Body { pub readonly center: Vector, pub readonly heading: F64 }
   claim shell_radius <= @center.y <= table_height - shell_radius
 
 pub fn Body.new(center: Vector, heading: F64) -> Body {
+  // The fence only moves a shell that would be over it, and then only back to its edge.
+  spec x = center.x
+  spec y = center.y
+  claim x.is_nan() or result.center.x == x.clamp(shell_radius, table_width - shell_radius)
+  claim y.is_nan() or result.center.y == y.clamp(shell_radius, table_height - shell_radius)
+  claim identical(result.heading, heading)
+
   Body {
     center: Vector { x: fenced(center.x, table_width), y: fenced(center.y, table_height) },
     heading,
@@ -35,6 +42,12 @@ fn fenced(place: F64, size: F64) -> F64 {
 pub fn Body.shoved(self, shove: Shove) -> Body {
   claim if shove == Shove {} { identical(result, self) }
 
+  // It goes the way that it's shoved, by the same amount anywhere on the table.
+  claim if shove != Shove {} {
+    center = @center + shove.force * slide_per_force
+    identical(result, Body(center, @heading + shove.torque * turn_per_torque))
+  }
+
   if shove == Shove {} { return self }
   Body(@center + shove.force * slide_per_force, @heading + shove.torque * turn_per_torque)
 }
@@ -47,6 +60,13 @@ pub fn Body.from_table(self, spot: Vector) -> Vector { (spot - @center).turned_b
 
 // The shove from a force that acts at a spot on the table.
 pub fn Body.shove_at(self, spot: Vector, force: Vector) -> Shove {
+  spec arm = spot - @center
+  claim if force == Vector {} {
+    result == Shove {}
+  } else {
+    identical(result, Shove { force, torque: arm.x * force.y - arm.y * force.x })
+  }
+
   if force == Vector {} { return Shove {} }
   Shove { force, torque: (spot - @center).cross(force) }
 }

@@ -64,12 +64,17 @@ pub proof fn never_slips_by_itself(down: F64, slant: Slant) {
   claim contact_for(Load { down }, slant) == :gripping
 }
 
+// A tortoise weighs 12, and a pull is a distance on a table that's 960 across.
+pub spec fn Load.is_moderate(self) -> Bool {
+  0.001 <= @down <= 1000.0 and @sideways.x.abs() <= 10_000.0 and @sideways.y.abs() <= 10_000.0
+}
+
 // However it's pulled, no tuft gets more from the table than friction allows. That's six tenths of
 // what presses it down, and at most its slant's bite on top.
 pub proof fn never_beats_friction(load: Load, slant: Slant) {
-  require 0.001 <= load.down <= 1000.0
-  require load.sideways.x.abs() <= 10_000.0, load.sideways.y.abs() <= 10_000.0
+  require load.is_moderate()
   claim borne(load, slant).length() <= (0.6 + 0.005 * F64(slant)) * load.down + 1e-6
+  claim borne(load, slant).is_moderate()
 
   (center, radius) = (center_of_grip(load, slant), friction * load.down)
   strain = load.sideways - center

@@ -116,3 +116,20 @@ test "gripping tufts hold against a nudge, and slip under a shove" {
   expect shoved.body.center.x > middle.x + 40.0
   expect shoved.tufts.all(tuft => tuft.contact == :slipping)
 }
+
+// The proof of this has to suppose that a direction has a length of 1, and this test doesn't.
+test "at every slant, a tuft that's dragged as it walks never pulls harder than friction allows" {
+  slant = each(0..=45)
+  hairdo =
+    List.filled_by(tuft_count, i => Cut { length: Length.all[i % 3], bearing: 30 * i, slant })
+  var tortoise = Tortoise(Body(middle, 1.0), hairdo), slips = 0
+  for step in 0..steps_per_second {
+    tortoise.step((tau * 4.0 * F64(step) * step_seconds).sin(), Shove { force: Vector { x: 11.0 } })
+    for tuft in tortoise.tufts {
+      expect tuft.shove.force.length() <= (0.6 + F64(slant) / 200.0) * tuft.load.down + 1e-9
+      if tuft.contact == :slipping { slips += 1 }
+    }
+  }
+
+  expect slips > 1000
+}

@@ -49,6 +49,25 @@ pub proof fn shift_adds_at_most_itself(vector: Vector, shift: F64, radius: F64) 
   prove vector.dot(vector) <= radius * radius * 1.000000000001
 }
 
+pub spec fn Vector.is_no_longer_than_1(self) -> Bool {
+  @is_moderate() and @dot(self) <= 1.000000001
+}
+
+pub proof fn turning_adds_no_length(vector: Vector, direction: Vector, limit: F64) {
+  require vector.is_moderate(), vector.length() <= limit, 0.0001 <= limit <= 1000.0
+  require direction.is_no_longer_than_1()
+  claim vector.turned(direction).length() <= limit + 0.0001
+
+  turned = vector.turned(direction)
+  prove vector.x.abs() <= 1001.0, vector.y.abs() <= 1001.0
+  prove direction.x.abs() <= 2.0, direction.y.abs() <= 2.0
+  prove (turned.dot(turned) - vector.dot(vector) * direction.dot(direction)).abs() <= 1e-7
+}
+
+pub proof fn reversing_keeps_length(vector: Vector) {
+  claim identical((-vector).length(), vector.length())
+}
+
 expect Vector { x: 2.0, y: 1.0 }.turned(Vector { y: 1.0 }) == Vector { x: -1.0, y: 2.0 }
 expect Vector { x: -1.0, y: 2.0 }.turned_back(Vector { y: 1.0 }) == Vector { x: 2.0, y: 1.0 }
 expect Vector { x: 6.0, y: 8.0 }.limited_to(5.0) == Vector { x: 3.0, y: 4.0 }
