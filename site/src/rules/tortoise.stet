@@ -39,9 +39,19 @@ pub type Tortoise {
   claim if @is_flipped {
     every tuft in @tufts { tuft.contact == :lifted }
   }
+  // Nothing but a step moves it.
+  claim every method except [step] { identical(@body, old @body) }
 
 pub fn Tortoise.new(body: Body, hairdo: Hairdo) -> Tortoise {
+  claim identical(result.body, body) and result.hairdo() == hairdo and not result.is_flipped
+  claim result.is_at_rest()
+
   Tortoise { body, tufts: grow_tufts(hairdo, body), is_flipped: false }
+}
+
+// Whether its tufts are as good as new, with no flex or strain in them that could move it later.
+pub spec fn Tortoise.is_at_rest(self) -> Bool {
+  every i, tuft in @tufts { identical(tuft, Tuft(roots[i], tuft.cut, @body)) }
 }
 
 fn grow_tufts(hairdo: Hairdo, body: Body) -> List<Tuft> {
@@ -53,7 +63,7 @@ pub fn Tortoise.hairdo(self) -> Hairdo { @tufts.map(tuft => tuft.cut) }
 // Turns it onto its back, or sets it down again.
 pub fn Tortoise.flip(edit self) {
   claim identical(@body, old @body) and @hairdo() == old @hairdo()
-  claim @is_flipped != old @is_flipped
+  claim @is_flipped != old @is_flipped and @is_at_rest()
 
   @tufts = grow_tufts(@hairdo(), @body)
   @is_flipped = not @is_flipped
@@ -63,6 +73,7 @@ pub fn Tortoise.flip(edit self) {
 pub fn Tortoise.restyle(edit self, hairdo: Hairdo) {
   claim identical(@body, old @body) and @is_flipped == old @is_flipped
   claim @hairdo() == if @is_flipped { hairdo } else { old @hairdo() }
+  claim if @is_flipped { @is_at_rest() } else { identical(self, old self) }
 
   if @is_flipped { @tufts = grow_tufts(hairdo, @body) }
 }
@@ -70,6 +81,7 @@ pub fn Tortoise.restyle(edit self, hairdo: Hairdo) {
 // What all of the tufts did to the body in the last step.
 pub fn traction(tufts: [Tuft]) -> Shove {
   claim if every tuft in tufts { tuft.contact == :lifted } { result == Shove {} }
+  claim identical(result, total_shove(tufts))
 
   var total = Shove {}
   for tuft in tufts {
@@ -77,6 +89,18 @@ pub fn traction(tufts: [Tuft]) -> Shove {
   }
 
   total
+}
+
+// Each tuft that's on the table counts once.
+spec fn total_shove(tufts: [Tuft]) -> Shove {
+  last = tufts.last() else return Shove {}
+  others = total_shove(tufts[..tufts.size - 1])
+  if last.contact == :lifted { others } else { others + last.shove }
+}
+
+// What presses one of the tufts onto the table: a share of the weight, by how hard it bears down.
+spec fn weight_on(tuft: Tuft, tufts: [Tuft]) -> F64 {
+  12.0 * tuft.pressure() / max(tufts.sum(it => it.pressure()), 12.0)
 }
 
 pub fn Tortoise.step(edit self, shake: F64, push: Shove) {
@@ -88,6 +112,14 @@ pub fn Tortoise.step(edit self, shake: F64, push: Shove) {
     identical(@body, old @body)
   }
 
+  // On its feet, every tuft takes one step, under its share of the weight and the table's shake.
+  claim if not @is_flipped {
+    every i, tuft in old @tufts {
+      identical(@tufts[i], tuft.stepped(old @body, weight_on(tuft, old @tufts), shake))
+    }
+  }
+
+  claim if @is_flipped { identical(@tufts, old @tufts) }
   claim @is_flipped == old @is_flipped and @hairdo() == old @hairdo()
 
   if not @is_flipped { step_tufts(edit @tufts, @body, shake) }
@@ -97,6 +129,18 @@ pub fn Tortoise.step(edit self, shake: F64, push: Shove) {
 // The tufts that press hardest take the weight off the rest. When they all draw back together, the
 // tortoise hops, and they carry less than its weight.
 fn step_tufts(edit tufts: List<Tuft>, body: Body, shake: F64) {
+  claim tufts.size == old tufts.size
+  claim every i, tuft in old tufts {
+    identical(tufts[i], tuft.stepped(body, weight_on(tuft, old tufts), shake))
+  }
+
   pressure = max(tufts.sum(tuft => tuft.pressure()), F64(tuft_count))
   for edit tuft in tufts { tuft.step(body, weight * tuft.pressure() / pressure, shake) }
+}
+
+// The tortoise after a step, for the claims of those who take one.
+pub spec fn Tortoise.stepped(self, shake: F64, push: Shove) -> Tortoise {
+  var next = self
+  next.step(shake, push)
+  next
 }
