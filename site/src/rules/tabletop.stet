@@ -20,6 +20,8 @@ fn Tabletop.obstacles_for(self, index: Int) -> List<Disc> {
     every disc in result { is_clear(body, disc) }
   }
 
+  claim identical(result, @pots + @discs_of_others(index, @tortoises.size))
+
   var obstacles = @pots
   for other, tortoise in @tortoises {
     if other == index { continue }
@@ -30,11 +32,32 @@ fn Tabletop.obstacles_for(self, index: Int) -> List<Disc> {
   obstacles
 }
 
+// The shells and heads of the first `count` tortoises, but for the one at `index`.
+spec fn Tabletop.discs_of_others(self, index: Int, count: Int) -> [Disc] {
+  require 0 <= count <= @tortoises.size
+
+  if count == 0 { return [] }
+  body = @tortoises[count - 1].body
+  earlier = @discs_of_others(index, count - 1)
+  if count - 1 == index { earlier } else { earlier + [shell_of(body), head_of(body)] }
+}
+
 fn Tabletop.push_on(self, index: Int, hand: Hand?) -> Shove {
   require 0 <= index < @tortoises.size
 
   // A tortoise that nothing touches gets no push.
   claim if @is_left_alone(index, hand) { result == Shove {} }
+
+  // Any other gets the bumps of the pots, the other tortoises and the fence, and the pull of a hand
+  // that's on it, and nothing else.
+  spec own = @tortoises[index].body
+  spec around = @pots + @discs_of_others(index, @tortoises.size)
+  spec bumped = pushes.total_bump(own, around) + pushes.push_from_fence(own)
+  claim if hand is some(held) and held.tortoise == index {
+    identical(result, bumped + pushes.push_from_hand(own, held))
+  } else {
+    identical(result, bumped)
+  }
 
   body = @tortoises[index].body
   bumps = pushes.push_from_obstacles(body, @obstacles_for(index)) + pushes.push_from_fence(body)
@@ -76,6 +99,11 @@ pub fn Tabletop.step(edit self, shake: F64, hand: Hand?) {
     identical(tortoise.body, (old @tortoises)[i].body.shoved(shove))
   }
 
+  // Every one of them feels the same shake.
+  claim every i, tortoise in old @tortoises {
+    identical(@tortoises[i], tortoise.stepped(shake, (old self).push_on(i, hand)))
+  }
+
   // One that nothing touches, and that has no tuft on the table, stays just where it was.
   claim every i, tortoise in @tortoises {
     if (old self).is_left_alone(i, hand) and tortoise.tufts.all(it => it.contact == :lifted) {
@@ -86,4 +114,11 @@ pub fn Tabletop.step(edit self, shake: F64, hand: Hand?) {
   // Every push is worked out before anything moves, so no tortoise gains by its place in the list.
   felt = List.filled_by(@tortoises.size, i => @push_on(i, hand))
   for i in 0..@tortoises.size { @tortoises[i].step(shake, felt[i]) }
+}
+
+// The table after a step, for the claims of those who take one.
+pub spec fn Tabletop.stepped(self, shake: F64, hand: Hand?) -> Tabletop {
+  var next = self
+  next.step(shake, hand)
+  next
 }
