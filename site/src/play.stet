@@ -1,7 +1,7 @@
 // The game in progress, and the things that a player can do to it.
 import storage
 import ./options
-import ./rules/buzzer { Buzzer, Notch, Rhythm }
+import ./rules/buzzer { Notch, Rhythm }
 import ./rules/forecast { pace_of }
 import ./rules/game { Game }
 import ./rules/notebook { Notebook }
@@ -16,10 +16,13 @@ const longest_frame_seconds = 0.25
 live saved = storage.slot("tortoises", Notebook {})
 pub live notebook = @saved.value
 
+pub var game = opening_game()
+
 // The page opens in motion, unless its visitor has asked for less of that.
-pub var game = Game {
-  ..Game(:playpen, notebook: @notebook),
-  buzzer: Buzzer { is_on: not Window.matches_media("(prefers-reduced-motion: reduce)") },
+fn opening_game() -> Game {
+  var playpen = Game(:playpen, notebook: @notebook)
+  playpen.buzzer.is_on = not Window.matches_media("(prefers-reduced-motion: reduce)")
+  playpen
 }
 
 pub live stage = @game.stage
@@ -76,7 +79,7 @@ pub fn tune_buzzer(notch: Notch) {
 
 pub fn begin_drag(spot: Vector) { @game.begin_drag(spot) }
 pub fn drag_to(spot: Vector) { @game.drag_to(spot) }
-pub fn end_drag() { @game.touch = :nothing }
+pub fn end_drag() { @game.end_drag() }
 
 pub fn choose(index: Int) { @chosen = index }
 
@@ -87,7 +90,7 @@ pub fn flip(index: Int) {
 
 pub fn restyle(next: Hairdo) {
   if not @is_flipped or next == @hairdo { return }
-  @game.top.tortoises[@chosen].restyle(next)
+  @game.restyle(@chosen, next)
   (here, who) = (@stage, @character)
   @saved.change(it => it.note_hairdo(here, who, next))
 }

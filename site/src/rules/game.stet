@@ -10,28 +10,32 @@ import ./pushes { Hand }
 import ./scrub { Scrub }
 import ./stages { Stage }
 import ./tabletop { Tabletop }
-import ./tortoise { Tortoise }
+import ./tortoise { Hairdo, Tortoise }
 import ./vector { Vector }
 
 // What the pointer is doing on the table.
 pub type Touch = nothing | scrubbing(Scrub) | pushing(Hand)
 
-pub data Game {
-  stage: Stage,
-  top: Tabletop,
-  attempt: Attempt,
+// The page can work the buzzer, but it can reach the rest only through the methods below.
+pub type Game {
+  pub readonly stage: Stage,
+  pub readonly top: Tabletop,
+  pub readonly attempt: Attempt,
   // One for each of the table's tortoises, in their order.
-  looks: List<Look>,
-  buzzer: Buzzer = Buzzer {},
-  touch: Touch = :nothing,
+  pub readonly looks: List<Look>,
+  pub buzzer: Buzzer = Buzzer {},
+  pub readonly touch: Touch = :nothing,
   // The table's motion in the last step, from -1 to 1.
-  shake: F64 = 0.0,
+  pub readonly shake: F64 = 0.0,
   // A spare tuft of each length feels the table too, so that the dial can show what's awake.
   gauges: [Flex; 3] = [Flex {}; 3],
-  steps: Int = 0,
+  pub readonly steps: Int = 0,
   // Time that has passed, but isn't yet a whole step.
   spare_seconds: F64 = 0.0,
 }
+  claim @looks.size == @top.tortoises.size
+  // No hand ever pushes in a puzzle.
+  claim if @stage.is_puzzle() { @touch is not :pushing(_) }
 
 // Your own tortoises wear the hairdos that the notebook has for them.
 pub fn Game.new(stage: Stage, notebook: Notebook = Notebook {}) -> Game {
@@ -77,6 +81,8 @@ pub fn Game.flip(edit self, index: Int) {
   @start_over()
   if @top.tortoises[index].is_flipped { @buzzer.is_on = false }
 }
+
+pub fn Game.restyle(edit self, index: Int, hairdo: Hairdo) { @top.tortoises[index].restyle(hairdo) }
 
 // The steps are all one length, so a tortoise takes the same path on any screen.
 pub fn Game.advance(edit self, seconds: F64) {
@@ -137,6 +143,8 @@ pub fn Game.drag_to(edit self, spot: Vector) {
     :nothing => {}
   }
 }
+
+pub fn Game.end_drag(edit self) { @touch = :nothing }
 
 pub fn Game.scrubbing_hertz(self) -> F64? {
   if @touch is :scrubbing(scrub) { scrub.hertz() } else { none }

@@ -53,14 +53,14 @@ fn make(edit game: Game, move: Move) {
     :flip(who) => game.flip(who)
     :style(who, cut) => {
       game.flip(who)
-      game.top.tortoises[who].restyle(List.filled(tuft_count, cut))
+      game.restyle(who, List.filled(tuft_count, cut))
       game.flip(who)
     }
     :push(who, x, y) => {
       game.begin_drag(game.top.tortoises[who].body.center + Vector { y: 20.0 })
       game.drag_to(Vector { x: F64(x), y: F64(y) })
     }
-    :let_go => game.touch = :nothing
+    :let_go => game.end_drag()
   }
 }
 

@@ -10,7 +10,7 @@ fn game_with(stage: Stage, hairdos: [Hairdo]) -> Game {
   var game = Game(stage)
   for i, hairdo in hairdos {
     game.flip(i)
-    game.top.tortoises[i].restyle(hairdo)
+    game.restyle(i, hairdo)
     game.flip(i)
   }
 
