@@ -33,12 +33,52 @@ pub type Game {
   // Time that has passed, but isn't yet a whole step.
   spare_seconds: F64 = 0.0,
 }
-  claim @looks.size == @top.tortoises.size
+  // It has its stage's tortoises and pots.
+  claim every method { @stage == old @stage }
+  claim @looks.size == @top.tortoises.size == @stage.layout().entrants.size
+  claim every i, entrant in @stage.layout().entrants {
+    @looks[i].character == entrant.character and @looks[i].role == entrant.role
+  }
+  claim identical(@top.pots, @stage.layout().pots)
+  // A tortoise that isn't yours is never flipped or combed.
+  claim every i, entrant in @stage.layout().entrants {
+    tortoise = @top.tortoises[i]
+    entrant.role == :yours or (not tortoise.is_flipped and tortoise.hairdo() == entrant.hairdo)
+  }
   // No hand ever pushes in a puzzle.
   claim if @stage.is_puzzle() { @touch is not :pushing(_) }
 
+// Whether everyone is at rest in their first place, with nothing eaten and no time on the clock.
+spec fn Game.is_at_start(self) -> Bool {
+  layout = @stage.layout()
+  is_in_place = every i, tortoise in @top.tortoises {
+    identical(tortoise.body, layout.entrants[i].body) and tortoise.is_at_rest()
+  }
+
+  is_bed_made = if @attempt.cushion is some(cushion) {
+    layout.entrants.get(cushion.sleeper) is some(sleeper)
+      and sleeper.role == :asleep
+      and identical(cushion.center, sleeper.body.center)
+  } else {
+    every entrant in layout.entrants { entrant.role != :asleep }
+  }
+
+  is_in_place
+    and is_bed_made
+    and @attempt.is_fresh()
+    and identical(@attempt.leaves.map(leaf => leaf.center), layout.leaves)
+    and @touch is :nothing
+}
+
 // Your own tortoises wear the hairdos that the notebook has for them.
 pub fn Game.new(stage: Stage, notebook: Notebook = Notebook {}) -> Game {
+  claim result.stage == stage and result.is_at_start() and not result.buzzer.is_on
+  claim every i, entrant in stage.layout().entrants {
+    saved = if entrant.role == :yours { notebook.hairdo(stage, entrant.character) } else { none }
+    tortoise = result.top.tortoises[i]
+    tortoise.hairdo() == (saved else entrant.hairdo) and not tortoise.is_flipped
+  }
+
   layout = stage.layout()
   var entrants = copy layout.entrants
   for edit entrant in entrants {
@@ -63,6 +103,12 @@ pub fn Game.new(stage: Stage, notebook: Notebook = Notebook {}) -> Game {
 
 // Lays the table afresh. Each tortoise keeps its hairdo, and stays whichever way up it was.
 pub fn Game.start_over(edit self) {
+  claim @is_at_start() and identical(@buzzer, old @buzzer)
+  claim every i, before in old @top.tortoises {
+    tortoise = @top.tortoises[i]
+    tortoise.hairdo() == before.hairdo() and tortoise.is_flipped == before.is_flipped
+  }
+
   var fresh = Game { ..Game(@stage), buzzer: @buzzer }
   for i, tortoise in @top.tortoises {
     fresh.top.tortoises[i] = Tortoise(fresh.top.tortoises[i].body, tortoise.hairdo())
@@ -75,6 +121,20 @@ pub fn Game.start_over(edit self) {
 
 // A puzzle has to be solved with one hairdo, so a flip starts it over.
 pub fn Game.flip(edit self, index: Int) {
+  require 0 <= index < @looks.size
+  spec is_yours = (old @looks)[index].role == :yours
+
+  // It turns that tortoise over, if it's yours, and no other.
+  claim every i, before in old @top.tortoises {
+    tortoise = @top.tortoises[i]
+    is_turned = tortoise.is_flipped != before.is_flipped
+    tortoise.hairdo() == before.hairdo() and is_turned == (is_yours and i == index)
+  }
+
+  claim if not is_yours { identical(self, old self) }
+  claim if is_yours and @stage.is_puzzle() { @is_at_start() }
+  claim if not @stage.is_puzzle() { identical(@top.bodies(), old @top.bodies()) }
+
   if @looks[index].role != :yours { return }
   @top.tortoises[index].flip()
   if not @stage.is_puzzle() { return }
@@ -82,7 +142,18 @@ pub fn Game.flip(edit self, index: Int) {
   if @top.tortoises[index].is_flipped { @buzzer.is_on = false }
 }
 
-pub fn Game.restyle(edit self, index: Int, hairdo: Hairdo) { @top.tortoises[index].restyle(hairdo) }
+pub fn Game.restyle(edit self, index: Int, hairdo: Hairdo) {
+  claim every i, before in old @top.tortoises {
+    tortoise = @top.tortoises[i]
+    if i == index and before.is_flipped {
+      tortoise.hairdo() == hairdo and tortoise.is_flipped
+    } else {
+      identical(tortoise, before)
+    }
+  }
+
+  @top.tortoises[index].restyle(hairdo)
+}
 
 // The steps are all one length, so a tortoise takes the same path on any screen.
 pub fn Game.advance(edit self, seconds: F64) {
@@ -112,7 +183,7 @@ fn Game.step(edit self) {
 // The buzzer stops as a puzzle is decided.
 fn Game.judge(edit self) {
   if @attempt.outcome != :undecided { return }
-  @attempt.step(@top.tortoises.map(it => it.body), @shake != 0.0)
+  @attempt.step(@top.bodies(), @shake != 0.0)
   if @attempt.outcome != :undecided { @buzzer.is_on = false }
 }
 

@@ -36,6 +36,19 @@ test "a flip starts a puzzle over and stops the buzzer, but leaves the playpen a
   expect game.buzzer.is_on != stage.is_puzzle()
 }
 
+test "starting over leaves each tortoise whichever way up it was" {
+  var game = Game(each(Stage.playpen, Stage.dinner_for_three))
+  start = game.top.bodies()
+  game.flip(0)
+  game.flip(2)
+  game.buzzer.press(:slow)
+  game.advance(1.0)
+  game.start_over()
+  expect game.top.bodies() == start
+  expect game.top.tortoises[..3].map(it => it.is_flipped) == [true, false, true]
+  expect game.looks[..3].map(it => it.roll) == [1.0, 0.0, 1.0]
+}
+
 test "in a puzzle nobody can be pushed by hand, and a borrowed tortoise can't be flipped" {
   var game = Game(:remote_control)
   game.flip(0)

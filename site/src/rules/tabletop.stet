@@ -6,6 +6,8 @@ import ./vector { Vector }
 
 pub data Tabletop { tortoises: List<Tortoise>, pots: List<Disc> = [] }
 
+pub fn Tabletop.bodies(self) -> List<Body> { @tortoises.map(it => it.body) }
+
 // The tortoise whose shell or head is at a spot.
 pub fn Tabletop.tortoise_at(self, spot: Vector) -> Int? {
   finger = Disc { center: spot, radius: 2.0 }
