@@ -94,10 +94,3 @@ pub fn Attempt.step(edit self, bodies: [Body], is_shaking: Bool) {
     @outcome = :solved
   }
 }
-
-// The attempt after a step, for the claims of those who take one.
-pub spec fn Attempt.stepped(self, bodies: [Body], is_shaking: Bool) -> Attempt {
-  var next = self
-  next.step(bodies, is_shaking)
-  next
-}

@@ -7,6 +7,7 @@ import ./footfalls { steps_per_sample }
 import ./look { Look }
 import ./notebook { Notebook }
 import ./pushes { Hand }
+import ./scene { Scene }
 import ./scrub { Scrub }
 import ./stages { Stage }
 import ./tabletop { Tabletop }
@@ -15,6 +16,14 @@ import ./vector { Vector }
 
 // What the pointer is doing on the table.
 pub type Touch = nothing | scrubbing(Scrub) | pushing(Hand)
+
+spec fn is_same_gesture(touch: Touch, before: Touch) -> Bool {
+  match touch {
+    :nothing => before is :nothing
+    :scrubbing(scrub) => before is :scrubbing(earlier) and identical(scrub.pointer, earlier.pointer)
+    :pushing(_) => identical(touch, before)
+  }
+}
 
 // The page can work the buzzer, but it can reach the rest only through the methods below.
 pub type Game {
@@ -44,6 +53,19 @@ pub type Game {
   claim every i, entrant in @stage.layout().entrants {
     tortoise = @top.tortoises[i]
     entrant.role == :yours or (not tortoise.is_flipped and tortoise.hairdo() == entrant.hairdo)
+  }
+  // Only time moves a tortoise or decides a puzzle, unless the table is laid afresh.
+  claim every method except [advance, step, start_over, flip, restyle] { identical(@top, old @top) }
+  claim every method except [advance, step, judge, start_over, flip] {
+    identical(@attempt, old @attempt)
+  }
+  // Once a puzzle is decided, its result and its time stand until it's started over.
+  claim every method except [start_over, flip] {
+    old @attempt.outcome == :undecided or identical(@attempt, old @attempt)
+  }
+  // The game never makes up a hand or a scrub, nor moves one by itself.
+  claim every method except [begin_drag, drag_to] {
+    @touch is :nothing or is_same_gesture(@touch, old @touch)
   }
   // No hand ever pushes in a puzzle.
   claim if @stage.is_puzzle() { @touch is not :pushing(_) }
@@ -133,7 +155,12 @@ pub fn Game.flip(edit self, index: Int) {
 
   claim if not is_yours { identical(self, old self) }
   claim if is_yours and @stage.is_puzzle() { @is_at_start() }
-  claim if not @stage.is_puzzle() { identical(@top.bodies(), old @top.bodies()) }
+  claim if not @stage.is_puzzle() {
+    every i, before in old @top.tortoises {
+      tortoise = @top.tortoises[i]
+      identical(tortoise.body, before.body) and (i == index or identical(tortoise, before))
+    }
+  }
 
   if @looks[index].role != :yours { return }
   @top.tortoises[index].flip()
@@ -146,7 +173,7 @@ pub fn Game.restyle(edit self, index: Int, hairdo: Hairdo) {
   claim every i, before in old @top.tortoises {
     tortoise = @top.tortoises[i]
     if i == index and before.is_flipped {
-      tortoise.hairdo() == hairdo and tortoise.is_flipped
+      tortoise.hairdo() == hairdo and tortoise.is_flipped and identical(tortoise.body, before.body)
     } else {
       identical(tortoise, before)
     }
@@ -155,10 +182,25 @@ pub fn Game.restyle(edit self, index: Int, hairdo: Hairdo) {
   @top.tortoises[index].restyle(hairdo)
 }
 
+pub spec fn Game.scene(self) -> Scene {
+  Scene { top: @top, buzzer: @buzzer, touch: @touch, attempt: @attempt }
+}
+
+// Whether its scene is just what the steps between have made of an earlier one.
+pub spec fn Game.follows_from(self, earlier: Game) -> Bool {
+  if earlier.scene().after(@steps - earlier.steps) is some(scene) { identical(@scene(), scene) }
+}
+
 // The steps are all one length, so a tortoise takes the same path on any screen.
 pub fn Game.advance(edit self, seconds: F64) {
+  // The game has no steering of its own. It takes whole steps of the scene, and does nothing else.
+  claim @follows_from(old self)
+
   @spare_seconds += seconds
   while @spare_seconds >= step_seconds {
+    invariant @steps >= old @steps
+    invariant @follows_from(old self)
+
     @spare_seconds -= step_seconds
     @step()
   }
@@ -167,6 +209,9 @@ pub fn Game.advance(edit self, seconds: F64) {
 }
 
 fn Game.step(edit self) {
+  claim if (old self).scene().stepped() is some(next) { identical(@scene(), next) }
+  claim @steps == old @steps + 1
+
   // A hand on the table muffles the buzzer.
   @shake = if edit @touch is :scrubbing(scrub) { scrub.step() } else { @buzzer.step() }
   hand: Hand? = if @touch is :pushing(held) { held } else { none }
@@ -198,6 +243,13 @@ pub fn Game.wakefulness(self, length: Length) -> F64 {
 // Begins a drag, which pushes the tortoise that it starts on, or else scrubs the table. Pushing
 // would spoil a puzzle, so there every drag scrubs.
 pub fn Game.begin_drag(edit self, spot: Vector) {
+  claim if not @stage.is_puzzle() and @top.tortoise_at(spot) is some(index) {
+    grip = @top.tortoises[index].body.from_table(spot)
+    identical(@touch, :pushing(Hand { tortoise: index, grip, target: spot }))
+  } else {
+    identical(@touch, :scrubbing(Scrub(spot))) and not @buzzer.is_on
+  }
+
   if not @stage.is_puzzle() and @top.tortoise_at(spot) is some(index) {
     grip = @top.tortoises[index].body.from_table(spot)
     @touch = :pushing(Hand { tortoise: index, grip, target: spot })
@@ -208,6 +260,12 @@ pub fn Game.begin_drag(edit self, spot: Vector) {
 }
 
 pub fn Game.drag_to(edit self, spot: Vector) {
+  claim match old @touch {
+    :scrubbing(_) => @touch is :scrubbing(scrub) and identical(scrub.pointer, spot)
+    :pushing(hand) => identical(@touch, :pushing(Hand { ..hand, target: spot }))
+    :nothing => @touch is :nothing
+  }
+
   match edit @touch {
     :scrubbing(scrub) => scrub.pointer = spot
     :pushing(hand) => hand.target = spot
@@ -215,7 +273,11 @@ pub fn Game.drag_to(edit self, spot: Vector) {
   }
 }
 
-pub fn Game.end_drag(edit self) { @touch = :nothing }
+pub fn Game.end_drag(edit self) {
+  claim @touch is :nothing
+
+  @touch = :nothing
+}
 
 pub fn Game.scrubbing_hertz(self) -> F64? {
   if @touch is :scrubbing(scrub) { scrub.hertz() } else { none }

@@ -1,7 +1,8 @@
 import ./body { shell_radius }
-import ./buzzer { Notch }
+import ./buzzer { Notch, Rhythm }
 import ./cast { everyone }
 import ./cut { Cut }
+import ./styles { uncombed }
 import ./tortoise { tuft_count }
 
 fn buzzing_game() -> Game { Game { ..Game(:playpen), buzzer: Buzzer { is_on: true } } }
@@ -22,6 +23,19 @@ test "the cast begins clear of each other, so nobody stirs until the table does"
   var game = Game(:playpen)
   game.advance(2.0)
   expect game.top.tortoises.map(it => it.body) == everyone().map(it => it.body)
+}
+
+test "on any stage, a tortoise with upright tufts isn't drawn toward the lettuce or anything else" {
+  stage = each(Stage.all.filter(it => it.layout().entrants.all(who => who.role == :yours)))
+  var notebook = Notebook {}
+  for entrant in stage.layout().entrants {
+    notebook.note_hairdo(stage, entrant.character, uncombed())
+  }
+
+  var game = Game(stage, notebook: notebook)
+  game.buzzer.press(each(Rhythm.all))
+  game.advance(3.0)
+  expect game.top.bodies() == stage.layout().entrants.map(it => it.body)
 }
 
 test "a flip starts a puzzle over and stops the buzzer, but leaves the playpen as it is" {

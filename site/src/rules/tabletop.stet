@@ -6,12 +6,28 @@ import ./vector { Vector }
 
 pub data Tabletop { tortoises: List<Tortoise>, pots: List<Disc> = [] }
 
-pub fn Tabletop.bodies(self) -> List<Body> { @tortoises.map(it => it.body) }
+pub fn Tabletop.bodies(self) -> List<Body> {
+  claim result.size == @tortoises.size
+  claim every i, tortoise in @tortoises { identical(result[i], tortoise.body) }
+
+  @tortoises.map(it => it.body)
+}
 
 // The tortoise whose shell or head is at a spot.
 pub fn Tabletop.tortoise_at(self, spot: Vector) -> Int? {
+  spec fingertip = Disc { center: spot, radius: 2.0 }
+  claim if result is some(index) {
+    0 <= index < @tortoises.size and is_under(fingertip, @tortoises[index].body)
+  } else {
+    every tortoise in @tortoises { not is_under(fingertip, tortoise.body) }
+  }
+
   finger = Disc { center: spot, radius: 2.0 }
   @tortoises.find_where(it => finger.touches(shell_of(it.body)) or finger.touches(head_of(it.body)))
+}
+
+spec fn is_under(finger: Disc, body: Body) -> Bool {
+  finger.touches(shell_of(body)) or finger.touches(head_of(body))
 }
 
 // All that the tortoise at `index` could bump into, apart from the fence.
@@ -116,11 +132,4 @@ pub fn Tabletop.step(edit self, shake: F64, hand: Hand?) {
   // Every push is worked out before anything moves, so no tortoise gains by its place in the list.
   felt = List.filled_by(@tortoises.size, i => @push_on(i, hand))
   for i in 0..@tortoises.size { @tortoises[i].step(shake, felt[i]) }
-}
-
-// The table after a step, for the claims of those who take one.
-pub spec fn Tabletop.stepped(self, shake: F64, hand: Hand?) -> Tabletop {
-  var next = self
-  next.step(shake, hand)
-  next
 }
