@@ -3,9 +3,16 @@ import widgets/tooltips
 import ./bench_view { BenchView }
 import ./buzzer_view { BuzzerView }
 import ./keys
+import ./play
+import ./rules/game { Game }
 import ./stage_view { Brief, StageTabs, Verdict }
 import ./table_view { TableView }
 import ./toolbar_view { Toolbar }
+
+// A drag only comes from a pointer that moves on the table, and time only passes with the frames.
+claim never uses Game.begin_drag except [TableView]
+claim never uses Game.drag_to except [TableView]
+claim never uses Game.advance except [play.run_table]
 
 view Page() {
   <main class="dark workshop" on.keydown={keys.press(event)}>

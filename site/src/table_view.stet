@@ -24,6 +24,10 @@ fn table_spot(x: F64, y: F64, width: F64) -> Vector {
 }
 
 pub view TableView() {
+  // Only a pointer's own motion begins or steers a drag.
+  claim never uses play.begin_drag except [move]
+  claim never uses play.drag_to except [move]
+
   var pointers = gestures.Pointers.new()
 
   // Where the press began, for as long as it might still be a click.

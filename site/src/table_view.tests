@@ -5,6 +5,8 @@ import ./helpers {
 
 with test_tabs
 
+type Ending = let_go_outside | cancel | start_over | leave
+
 const still = "The table is still. Scrub it, or start the buzzer."
 
 // Rubs an empty corner of the table to and fro, and leaves the button down.
@@ -60,4 +62,27 @@ test "a scrub that the browser cancels is over" {
   expect report(tab) != still
   tab.fire_event(css("#table"), "pointercancel")
   expect report(tab) == still
+}
+
+test "however a drag ends, no hand is left pulling" {
+  tab = open_still_workshop()
+  point_on_table(tab, 615.0, 300.0)
+  tab.pointer_down()
+  point_on_table(tab, 900.0, 300.0)
+  expect tab.count(css(".dragging")) == 1
+  match each(Ending.all) {
+    :let_go_outside => {
+      tab.point_at(css("h1"), 5.0, 5.0)
+      tab.pointer_up()
+    }
+    :cancel => tab.fire_event(css("#table"), "pointercancel")
+    :start_over => tab.press("r")
+    :leave => tab.hide()
+  }
+
+  expect tab.count(css(".dragging")) == 0
+  tab.show()
+  point_on_table(tab, 900.0, 320.0)
+  wait(1s)
+  expect shell_at(tab, 615.0, 300.0) == :mabel
 }
