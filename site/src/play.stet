@@ -13,7 +13,7 @@ import ./sound
 // A hidden tab gets no frames, and the table waits for it.
 const longest_frame_seconds = 0.25
 
-live saved = storage.slot("tortoises", Notebook {})
+live saved = storage.slot("tortoises", Notebook())
 pub live notebook = @saved.value
 
 pub var game = opening_game()

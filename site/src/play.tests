@@ -42,6 +42,17 @@ test "a solved puzzle is ticked, and a slower win doesn't replace the best time"
   expect tab.count(css(".solved")) == 1 and tab.count(css("[role=tab]:nth-child(2) .solved")) == 1
 }
 
+test "combing a tortoise keeps the best times that an earlier visit saved" {
+  tab = open_still_workshop()
+  tab.store(:local, "tortoises", `{"hairdos":{},"best_steps":{"roundabout":4800}}`)
+  tab.reload()
+  tab.click("Flip Mabel over")
+  tab.click("Fresh tufts")
+  kept = tab.stored(:local, "tortoises") else panic("nothing is saved")
+  expect kept.contains(`"playpen/mabel":[`) and kept.contains(`"best_steps":{"roundabout":4800}`)
+  expect tab.count(css(".solved")) == 1 and tab.count(css("[role=tab]:nth-child(5) .solved")) == 1
+}
+
 test "a saved hairdo with too few tufts is ignored" {
   tab = open_still_workshop()
   tab.store(:local, "tortoises", `{"hairdos":{"playpen/mabel":[{"slant":10}]}}`)

@@ -93,7 +93,7 @@ spec fn Game.is_at_start(self) -> Bool {
 }
 
 // Your own tortoises wear the hairdos that the notebook has for them.
-pub fn Game.new(stage: Stage, notebook: Notebook = Notebook {}) -> Game {
+pub fn Game.new(stage: Stage, notebook: Notebook = Notebook()) -> Game {
   claim result.stage == stage and result.is_at_start() and not result.buzzer.is_on
   claim every i, entrant in stage.layout().entrants {
     saved = if entrant.role == :yours { notebook.hairdo(stage, entrant.character) } else { none }

@@ -27,7 +27,7 @@ test "the cast begins clear of each other, so nobody stirs until the table does"
 
 test "on any stage, a tortoise with upright tufts isn't drawn toward the lettuce or anything else" {
   stage = each(Stage.all.filter(it => it.layout().entrants.all(who => who.role == :yours)))
-  var notebook = Notebook {}
+  var notebook = Notebook()
   for entrant in stage.layout().entrants {
     notebook.note_hairdo(stage, entrant.character, uncombed())
   }

@@ -5,8 +5,15 @@ import ./stages { Stage }
 import ./tortoise { Hairdo }
 
 // The keys are names, so a stage or a tortoise can be added or dropped without spoiling the rest.
-pub data Notebook { hairdos: Map<Text, Hairdo> = Map(), best_steps: Map<Text, u32> = Map() }
+pub type Notebook { hairdos: Map<Text, Hairdo> = Map(), best_steps: Map<Text, u32> = Map() }
+  // No best time is ever lost, or replaced by a slower one.
+  claim every method {
+    every name, best in old @best_steps { @best_steps.get(name) is some(now) and now <= best }
+  }
+
 pub Notebook is Json
+
+pub fn Notebook.new() -> Notebook { Notebook {} }
 
 fn page_for(stage: Stage, character: Character) -> Text { "{stage.name}/{character.name}" }
 
@@ -15,6 +22,16 @@ pub fn Notebook.hairdo(self, stage: Stage, character: Character) -> Hairdo? {
 }
 
 pub fn Notebook.note_hairdo(edit self, stage: Stage, character: Character, hairdo: Hairdo) {
+  // It's noted for that tortoise in that stage, and for no other.
+  claim every here: Stage {
+    every who: Character {
+      is_noted = here == stage and who == character
+      @hairdo(here, who) == if is_noted { some(hairdo) } else { old @hairdo(here, who) }
+    }
+  }
+
+  claim identical(@best_steps, old @best_steps)
+
   @hairdos[page_for(stage, character)] = hairdo
 }
 
@@ -23,6 +40,8 @@ pub fn Notebook.best(self, stage: Stage) -> u32? { @best_steps.get(stage.name) }
 pub fn Notebook.note_win(edit self, stage: Stage, steps: u32) {
   // A slower win never replaces a quicker one.
   claim @best(stage) == min(steps, old @best(stage) else steps)
+  claim every other: Stage { other == stage or @best(other) == old @best(other) }
+  claim identical(@hairdos, old @hairdos)
 
   @best_steps[stage.name] = min(steps, @best(stage) else steps)
 }

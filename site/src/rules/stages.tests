@@ -94,7 +94,7 @@ test "the clock runs on through a pause, and the buzzer stops at the win" {
 }
 
 test "a saved hairdo can't restyle Grandpa" {
-  var notebook = Notebook {}
+  var notebook = Notebook()
   notebook.note_hairdo(:nap_time, :grandpa, uncombed())
   expect Game(:nap_time, notebook: notebook).top == Game(:nap_time).top
 }
