@@ -33,6 +33,8 @@ pub fn groomed(cut: Cut, tool: Tool, bearing: Bearing, slant: Slant) -> Cut {
     Int(result.length) == min(Int(cut.length) + 1, Int(Length.short))
   }
 
+  claim if tool == :regrow { result.length == :long }
+
   match tool {
     :comb => Cut { ..cut, bearing, slant }
     :trim => Cut { ..cut, length: shorter(cut.length) }
@@ -53,6 +55,24 @@ pub fn Stroke.new(tool: Tool, slant: Slant, at: Vector) -> Stroke { Stroke { too
 
 // Carries the tool on to `spot`, and returns the hairdo that it leaves.
 pub fn Stroke.move_to(edit self, spot: Vector, hairdo: Hairdo) -> Hairdo {
+  claim @tool == old @tool and @slant == old @slant
+
+  // It leaves each tuft alone, or does to it just what the tool does.
+  claim every i, cut in result {
+    cut == hairdo[i] or cut == groomed(hairdo[i], @tool, cut.bearing, @slant)
+  }
+
+  // One stroke of the scissors never snips the same tuft twice.
+  claim if @tool == :trim {
+    every i, cut in result {
+      if (old @is_done)[i] {
+        cut == hairdo[i] and @is_done[i]
+      } else {
+        cut == hairdo[i] or @is_done[i]
+      }
+    }
+  }
+
   if @tool == :comb and (spot - @at).length() < shortest_comb { return hairdo }
   from = replace(edit @at, spot)
   bearing = (bearing_of(spot - from) + comb_notch / 2) / comb_notch * comb_notch % 360
