@@ -52,10 +52,21 @@ pub fn Body.shoved(self, shove: Shove) -> Body {
   Body(@center + shove.force * slide_per_force, @heading + shove.torque * turn_per_torque)
 }
 
-pub fn Body.facing(self) -> Vector { Vector.toward(@heading) }
+pub fn Body.facing(self) -> Vector {
+  claim identical(result, Vector { x: @heading.cos(), y: @heading.sin() })
+
+  Vector.toward(@heading)
+}
 
 // These convert between the table and the body, where x is toward the nose and y to the right.
-pub fn Body.to_table(self, spot: Vector) -> Vector { @center + spot.turned(@facing()) }
+pub fn Body.to_table(self, spot: Vector) -> Vector {
+  spec nose = @facing()
+  claim identical(result.x, @center.x + (spot.x * nose.x - spot.y * nose.y))
+  claim identical(result.y, @center.y + (spot.x * nose.y + spot.y * nose.x))
+
+  @center + spot.turned(@facing())
+}
+
 pub fn Body.from_table(self, spot: Vector) -> Vector { (spot - @center).turned_back(@facing()) }
 
 // The shove from a force that acts at a spot on the table.

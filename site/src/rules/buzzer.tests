@@ -17,6 +17,15 @@ test "a brisk buzzer shakes the table four times a second" {
   expect shakes == 12
 }
 
+test "at every notch, the buzzer's shake is a plain wave at the rate on the dial" {
+  notch = each(0..=last_notch)
+  hertz = 2.0.sqrt() * 2.0.pow(F64(notch) / 10.0)
+  var buzzer = Buzzer { is_on: true, notch }
+  for step in 1..=2 * steps_per_second {
+    expect buzzer.step().is_near((tau * hertz * F64(step) / 480.0).sin(), 1e-9)
+  }
+}
+
 test "pressing a rhythm starts it, another takes over, and the same one again stops it" {
   var buzzer = Buzzer {}
   buzzer.press(:slow)

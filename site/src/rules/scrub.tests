@@ -40,3 +40,20 @@ test "the rhythm is forgotten when the rubbing stops" {
   _ = rub(edit scrub, time => Vector { x: 30.0 * (tau * 4.0 * min(time, 2.0)).sin() })
   expect scrub.hertz() is none
 }
+
+test "a scrub shakes the table alike wherever it is, and never harder than the buzzer" (
+  start: (i16, i16),
+  jumps: [(i8, i8); 30],
+) {
+  offset = Vector { x: F64(start.0), y: F64(start.1) }
+  var scrub = Scrub(Vector {}), elsewhere = Scrub(offset)
+  expect elsewhere.step() == 0.0 and scrub.step() == 0.0
+  for (x, y) in jumps {
+    scrub.pointer += Vector { x: F64(x), y: F64(y) }
+    elsewhere.pointer = scrub.pointer + offset
+    for _ in 0..8 {
+      shake = scrub.step()
+      expect shake.abs() <= 1.0 and elsewhere.step().is_near(shake, 1e-6)
+    }
+  }
+}

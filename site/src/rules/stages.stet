@@ -16,7 +16,12 @@ pub table Stage    | title: Str {
   dinner_for_three | "Dinner for three"
 }
 
-pub fn Stage.is_puzzle(self) -> Bool { self != :playpen }
+pub fn Stage.is_puzzle(self) -> Bool {
+  claim result == not @layout().leaves.is_empty()
+
+  self != :playpen
+}
+
 pub fn Stage.next(self) -> Stage? { Stage.all.get(Int(self) + 1) }
 
 pub data Layout { entrants: List<Entrant>, pots: List<Disc> = [], leaves: List<Vector> = [] }

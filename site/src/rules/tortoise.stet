@@ -58,7 +58,11 @@ fn grow_tufts(hairdo: Hairdo, body: Body) -> List<Tuft> {
   List.filled_by(tuft_count, i => Tuft(roots[i], hairdo[i], body))
 }
 
-pub fn Tortoise.hairdo(self) -> Hairdo { @tufts.map(tuft => tuft.cut) }
+pub fn Tortoise.hairdo(self) -> Hairdo {
+  claim every i, tuft in @tufts { result[i] == tuft.cut }
+
+  @tufts.map(tuft => tuft.cut)
+}
 
 // Turns it onto its back, or sets it down again.
 pub fn Tortoise.flip(edit self) {

@@ -67,6 +67,23 @@ test "a tortoise has no compass, so it walks the same path whichever way it's se
   expect other_turn.is_near(turn, 0.001)
 }
 
+type Offset = Int where -200 <= it <= 200
+
+test "a tortoise has no map, so it walks the same path wherever it's set down" (
+  cuts: [Cut; 4],
+  length: Length,
+  across: Offset,
+  down: Offset,
+) {
+  start = middle + Vector { x: F64(across), y: F64(down) / 2.0 }
+  var tortoise = Tortoise(Body(start, 0.0), dealt(cuts))
+  var twin = Tortoise(Body(middle, 0.0), dealt(cuts))
+  shake_for(edit tortoise, 1, length.hertz)
+  shake_for(edit twin, 1, length.hertz)
+  expect ((tortoise.body.center - start) - (twin.body.center - middle)).length() < 0.01
+  expect tortoise.body.heading.is_near(twin.body.heading, 0.001)
+}
+
 test "a tortoise favors neither side, so a mirrored hairdo walks a mirrored path" (
   cuts: [Cut; 4],
   length: Length,
