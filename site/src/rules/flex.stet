@@ -19,6 +19,9 @@ pub data Flex { splay: F64 = 0.0, press: F64 = 0.0, size: F64 = 0.0 }
 
 // `shake` is the table's motion at this moment, from -1 to 1.
 pub fn Flex.shaken(self, shake: F64, length: Length) -> Flex {
+  // Nothing but a shake stirs a tuft that's at rest.
+  claim if self == Flex {} and shake == 0.0 { result == Flex {} }
+
   turn = tau * length.hertz * step_seconds
   spring = 2.0 * damping * (shake - @press) - @splay
   press = @press + turn * spring

@@ -196,21 +196,50 @@ pub fn Game.advance(edit self, seconds: F64) {
   // The game has no steering of its own. It takes whole steps of the scene, and does nothing else.
   claim @follows_from(old self)
 
-  @spare_seconds += seconds
-  while @spare_seconds >= step_seconds {
-    invariant @steps >= old @steps
-    invariant @follows_from(old self)
+  // It takes as many steps as there's time for, and keeps what's over for the next call.
+  spec is_moderate = 0.0 <= seconds <= 100.0 and 0.0 <= old @spare_seconds < step_seconds
+  spec time = old @spare_seconds + seconds
+  claim if is_moderate {
+    0.0 <= @spare_seconds < step_seconds
+      and (F64(@steps - old @steps) * step_seconds + @spare_seconds - time).abs() <= 1e-6
+  }
 
-    @spare_seconds -= step_seconds
+  @spare_seconds += seconds
+  for taken in 0..take_whole_steps(edit @spare_seconds) {
+    invariant @steps == old @steps + taken and @follows_from(old self)
+
     @step()
   }
 
   for i, tortoise in @top.tortoises { @looks[i].follow(tortoise, seconds) }
 }
 
+// Counts the steps that fit in `seconds`, and leaves what's over.
+fn take_whole_steps(edit seconds: F64) -> Size {
+  spec is_moderate = 0.0 <= old seconds <= 101.0
+  claim if is_moderate {
+    0.0 <= seconds < step_seconds
+      and (F64(result) * step_seconds + seconds - old seconds).abs() <= 1e-6
+  }
+
+  var steps = 0
+  while seconds >= step_seconds {
+    invariant if is_moderate {
+      0.0 <= seconds <= 101.0
+        and steps <= 50_000
+        and (F64(steps) * step_seconds + seconds - old seconds).abs() <= F64(steps) * 1e-11
+    }
+
+    seconds -= step_seconds
+    steps += 1
+  }
+
+  steps
+}
+
 fn Game.step(edit self) {
   claim if (old self).scene().stepped() is some(next) { identical(@scene(), next) }
-  claim @steps == old @steps + 1
+  claim @steps == old @steps + 1 and identical(@spare_seconds, old @spare_seconds)
 
   // A hand on the table muffles the buzzer.
   @shake = if edit @touch is :scrubbing(scrub) { scrub.step() } else { @buzzer.step() }
