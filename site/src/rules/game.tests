@@ -50,6 +50,24 @@ test "a flip starts a puzzle over and stops the buzzer, but leaves the playpen a
   expect game.buzzer.is_on != stage.is_puzzle()
 }
 
+test "setting a tortoise down in a puzzle leaves a running buzzer on" {
+  var game = Game(:first_steps)
+  game.flip(0)
+  game.buzzer.press(:slow)
+  game.flip(0)
+  expect game.buzzer.is_playing(:slow)
+}
+
+test "each tortoise's tape ends with the contacts that its own tufts have" {
+  var game = buzzing_game()
+  for _ in 0..60 {
+    for _ in 0..steps_per_sample { game.step() }
+    for i, tortoise in game.top.tortoises {
+      expect game.looks[i].footfalls.samples.last() == tortoise.tufts.map(it => it.contact)
+    }
+  }
+}
+
 test "starting over leaves each tortoise whichever way up it was" {
   var game = Game(each(Stage.playpen, Stage.dinner_for_three))
   start = game.top.bodies()

@@ -34,6 +34,12 @@ test "no puzzle solves itself at any one rhythm, and nothing begins in a collisi
   expect buzz(edit game, each(Rhythm.all), 20) != :solved
 }
 
+test "going on from the playpen leads through every puzzle in turn" {
+  var visited: List<Stage> = [:playpen]
+  while visited[visited.size - 1].next() is some(stage) { visited.push(stage) }
+  expect visited == Stage.all
+}
+
 test "First steps is won by combing toward the tail" {
   var game = game_with(:first_steps, [combed(180)])
   expect buzz(edit game, :slow, 12) == :solved
@@ -73,14 +79,16 @@ test "Roundabout is won by combing one side less steeply" {
 
 test "Nap time is lost at the two slower rhythms, and won with short tufts" {
   var hasty = Game(:nap_time)
+  expect hasty.is_asleep(1) and not hasty.is_asleep(0)
   expect buzz(edit hasty, each(Rhythm.slow, Rhythm.brisk), 15) == :woke_sleeper
+  expect not hasty.is_asleep(1)
   var careful = game_with(:nap_time, [hairdo_of(:still, :still, :forward)])
   expect buzz(edit careful, :frantic, 15) == :solved
 }
 
 test "Dinner for three is won by combing each one away from its own leaf" {
   var game = game_with(:dinner_for_three, [combed(0), combed(90), combed(225)])
-  expect buzz(edit game, :slow, 15) == :solved
+  expect buzz(edit game, :slow, 15) == :solved and game.attempt.eaten_count() == 3
 }
 
 test "the clock runs on through a pause, and the buzzer stops at the win" {

@@ -88,6 +88,26 @@ test "a hand moves only the tortoise that it holds, and can't drag it over the f
   expect top.tortoises[1].body.center.x == shell_radius
 }
 
+// A hand pulls with 20 at most, and shells push back with 3 for each unit that they overlap.
+test "a hand that drags one tortoise at another, against the fence, can't force it through" {
+  var top = Tabletop {
+    tortoises: [
+      standing(200.0, 300.0, 0.0, uncombed()),
+      standing(46.0, 300.0, pi / 2.0, uncombed()),
+    ],
+  }
+
+  hand = Hand { tortoise: 0, grip: Vector {}, target: Vector { x: -5000.0, y: 300.0 } }
+  top.tortoises[0].flip()
+  var deepest = 0.0
+  for _ in 0..2 * steps_per_second {
+    top.step(0.0, hand)
+    deepest = max(deepest, -narrowest_gap(top))
+  }
+
+  expect deepest.is_near(20.0 / 3.0, 0.1)
+}
+
 test "two tortoises push each other equally, whichever is first in the list" (
   cuts: [Cut; 2],
   length: Length,
