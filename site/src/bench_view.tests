@@ -7,6 +7,7 @@ import ./helpers {
 with test_tabs
 
 const gripping = TestColor { r: 51, g: 48, b: 43, a: 255 }
+const slipping = TestColor { r: 245, g: 194, b: 17, a: 255 }
 const lifted = TestColor { r: 255, g: 253, b: 246, a: 255 }
 
 // The ring of a tuft in the middle of the belly, on the side that its bristles lean away from.
@@ -24,6 +25,28 @@ test "a tortoise that's flipped has its tufts lifted, and stays put until it's s
   tab.click("Set Mabel down")
   wait(3s)
   expect shell_at(tab, 740.0, 300.0) == :mabel
+}
+
+test "the tufts of a tortoise that's being dragged are ringed as slipping" {
+  tab = open_still_workshop()
+  point_on_table(tab, 615.0, 300.0)
+  tab.pointer_down()
+  point_on_table(tab, 900.0, 300.0)
+  wait(400ms)
+  expect middle_ring(tab) == slipping
+}
+
+// A brisk rhythm wakes the medium tufts at the ends of her belly, and not the long ones between.
+test "each tuft's ring shows its own contact" {
+  tab = open_still_workshop()
+  tab.click("Brisk")
+  wait(1s)
+  rings = List.filled_by(5, _ => {
+    wait(200ms)
+    (middle_ring(tab), color_on_belly(tab, 26.6, 17.4))
+  })
+
+  expect rings.all(((middle, _)) => middle != lifted) and rings.any(((_, end)) => end == lifted)
 }
 
 test "clicking tortoises flips several at once, and brings the last one to the bench" {

@@ -63,6 +63,14 @@ test "Undo takes back a whole stroke, and each tortoise has its own history" {
   expect tuft_label(tab, 1) == "Tuft 1: long, 40° to the tail" and tab.is_disabled("Undo")
 }
 
+test "Undo doesn't bring a hairdo over from another stage" {
+  tab = open_with_fresh_tufts()
+  expect not tab.is_disabled("Undo")
+  tab.click("First steps")
+  tab.click("Flip Mabel over")
+  expect tab.is_disabled("Undo")
+}
+
 test "the comb does nothing once the button is up" {
   tab = open_with_fresh_tufts()
   stroke_belly(tab, [(50.0, 40.0), (50.0, 20.0)])

@@ -27,3 +27,15 @@ test "the tape shows the tufts that a rhythm wakes being lifted, and no others" 
     and 12 <= lifted_spots(tab, 4) <= 16
     and lifted_spots(tab, 8) == 0
 }
+
+// Pip's long tufts stand upright, so a slow rhythm lifts Mabel's and none of hers. The buzzer's
+// first jolt stirs her medium ones, so this waits until that has left the tape.
+test "the tape is that of the tortoise on the bench" {
+  tab = open_still_workshop()
+  tab.click("Slow")
+  wait(4s)
+  expect lifted_spots(tab, 0) > 0
+  tab.click("Pip")
+  wait(200ms)
+  expect lifted_spots(tab, 0) == 0 and tab.texts(css(".legend li"))[2] == "0% lifted"
+}

@@ -42,6 +42,61 @@ test "a solved puzzle is ticked, and a slower win doesn't replace the best time"
   expect tab.count(css(".solved")) == 1 and tab.count(css("[role=tab]:nth-child(2) .solved")) == 1
 }
 
+test "a hairdo is saved for the tortoise that was combed, in the stage where it was" {
+  tab = open_still_workshop()
+  for label in ["Dinner for three", "Otto", "Flip Otto over"] { tab.click(label) }
+  stroke_belly(tab, [(-42.0, 0.0), (42.0, 0.0)])
+  tab.reload()
+  tab.click("Otto")
+  expect forecast(tab) == ["Circles right", "Plods forward", "Spins right"]
+  tab.click("Dinner for three")
+  expect forecast(tab) == ["Stands still", "Stands still", "Stands still"]
+  tab.click("Otto")
+  expect forecast(tab) == ["Backs away", "Stands still", "Stands still"]
+}
+
+test "waking Grandpa saves no time, and a win is saved for the puzzle that was won" {
+  set_time_limit(120s)
+  tab = open_still_workshop()
+  tab.click("Nap time")
+  tab.click("Slow")
+  wait(3s)
+  expect tab.is_visible("You woke Grandpa!") and tab.count(css(".solved")) == 0
+  for label in ["Try again", "Flip Dizzy over", "Trim"] { tab.click(label) }
+  for _ in 0..2 {
+    for y in [-10.0, 10.0] { stroke_belly(tab, [(42.0, y), (-42.0, y)]) }
+  }
+
+  for label in ["Set Dizzy down", "Frantic"] { tab.click(label) }
+  wait(12s)
+  expect tab.is_visible("Munch, munch!")
+  expect tab.count(css(".solved")) == 1 and tab.count(css("[role=tab]:nth-child(6) .solved")) == 1
+}
+
+test "a puzzle's clock waits while its tab is hidden, and isn't reset by choosing it again" {
+  tab = open_still_workshop()
+  tab.click("Remote control")
+  wait(400ms)
+  tab.click("Slow")
+  wait(1s)
+  expect tab.texts(css(".score")) == ["0 of 3 · 1.0 s"]
+  tab.hide()
+  wait(30s)
+  tab.show()
+  wait(200ms)
+  tab.click("Remote control")
+
+  // The first frame back counts for a quarter of a second, and the next for its own fifth.
+  expect tab.texts(css(".score")) == ["0 of 3 · 1.4 s"]
+}
+
+test "starting over stops the buzzer in a puzzle, and leaves it on in the playpen" {
+  tab = open_still_workshop()
+  title = each("Playpen", "Roundabout")
+  for label in [title, "Slow", "Start over"] { tab.click(label) }
+  expect tab.attribute("Buzzer", "aria-pressed") == "{title == "Playpen"}"
+}
+
 test "combing a tortoise keeps the best times that an earlier visit saved" {
   tab = open_still_workshop()
   tab.store(:local, "tortoises", `{"hairdos":{},"best_steps":{"roundabout":4800}}`)
