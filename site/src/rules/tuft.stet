@@ -61,8 +61,6 @@ pub proof fn reaction_is_within_friction(tuft: Tuft, way: Vector) {
   claim tuft.reaction(way).length() <= limit + 0.001
 
   contact.never_beats_friction(tuft.load, tuft.cut.slant)
-  vector.turning_adds_no_length(borne(tuft.load, tuft.cut.slant), way, limit + 1e-6)
-  vector.reversing_keeps_length(borne(tuft.load, tuft.cut.slant).turned(way))
 }
 
 // Settles the tuft's contact under the load `down`, and then lets the table shake it.

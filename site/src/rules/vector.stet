@@ -46,26 +46,10 @@ pub proof fn shift_adds_at_most_itself(vector: Vector, shift: F64, radius: F64) 
   claim (Vector { x: shift } + vector).length() <= shift + radius + 1e-7
 
   prove vector.x <= radius + 1e-10
-  prove vector.dot(vector) <= radius * radius * 1.000000000001
 }
 
 pub spec fn Vector.is_no_longer_than_1(self) -> Bool {
   @is_moderate() and @dot(self) <= 1.000000001
-}
-
-pub proof fn turning_adds_no_length(vector: Vector, direction: Vector, limit: F64) {
-  require vector.is_moderate(), vector.length() <= limit, 0.0001 <= limit <= 1000.0
-  require direction.is_no_longer_than_1()
-  claim vector.turned(direction).length() <= limit + 0.0001
-
-  turned = vector.turned(direction)
-  prove vector.x.abs() <= 1001.0, vector.y.abs() <= 1001.0
-  prove direction.x.abs() <= 2.0, direction.y.abs() <= 2.0
-  prove (turned.dot(turned) - vector.dot(vector) * direction.dot(direction)).abs() <= 1e-7
-}
-
-pub proof fn reversing_keeps_length(vector: Vector) {
-  claim identical((-vector).length(), vector.length())
 }
 
 expect Vector { x: 2.0, y: 1.0 }.turned(Vector { y: 1.0 }) == Vector { x: -1.0, y: 2.0 }
