@@ -67,6 +67,10 @@ pub type Game {
   claim every method except [begin_drag, drag_to] {
     @touch is :nothing or is_same_gesture(@touch, old @touch)
   }
+  // Nor does it make up time.
+  claim every method except [advance] {
+    @spare_seconds == 0.0 or identical(@spare_seconds, old @spare_seconds)
+  }
   // No hand ever pushes in a puzzle.
   claim if @stage.is_puzzle() { @touch is not :pushing(_) }
 
@@ -95,6 +99,7 @@ spec fn Game.is_at_start(self) -> Bool {
 // Your own tortoises wear the hairdos that the notebook has for them.
 pub fn Game.new(stage: Stage, notebook: Notebook = Notebook()) -> Game {
   claim result.stage == stage and result.is_at_start() and not result.buzzer.is_on
+  claim result.spare_seconds == 0.0
   claim every i, entrant in stage.layout().entrants {
     saved = if entrant.role == :yours { notebook.hairdo(stage, entrant.character) } else { none }
     tortoise = result.top.tortoises[i]
