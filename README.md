@@ -30,48 +30,87 @@ slow motion slows too.
 **A tortoise moves only through its tufts' contact or a push, with no steering of its own.** A push
 comes from another tortoise, a pot, the fence or your hand. A tortoise has no momentum, and its step
 is told nothing but the table's shake and the push. Starting over lays a new table, with everyone
-back in their first places.
+back in their first places. Each keeps its hairdo, and stays whichever way up it was.
 
 **At every step each tuft is exactly one of gripping, slipping or lifted, as decided by its load and
 slant.** A load presses down and pulls sideways. With nothing pressing down, a tuft is lifted.
 Otherwise it grips if friction can hold the pull, and slips if it can't. Slant adds to the friction
 of a tip that's driven point first, and takes from it the other way.
 
+**A lettuce is eaten when a tortoise's shell or head touches it, and not before.** A puzzle is won
+as the last one goes, and lost if Grandpa is moved off his spot first, or in that same step.
+
 It's a toy's physics, tuned to be easy to see, and not a model of any real brush.
 
 ## What's proved
 
-- Every tuft always has the one contact that the rule above gives for its load and slant. One that's
-  pressed down by 0.001 to 1,000 units, where a tortoise weighs 12, doesn't slip unless it's pulled.
-- A gripping tuft's tip stays where it is on the table, and a lifted tuft does nothing to its
-  tortoise. All of a flipped tortoise's tufts are lifted.
-- In a step of the table, a tortoise's new place depends only on its old one, its tufts' forces and
-  the pushes on it. One that nothing touches gets no push, and if all its tufts are lifted too, it
-  neither moves nor turns.
+**Tufts**
+
+- Every tuft always has the one contact that the rule above gives for its load and slant. All of a
+  flipped tortoise's tufts are lifted.
+- In each step, a standing tortoise's tuft is pressed down by its share of the weight, and pulled
+  sideways by how far its tip is held from its free place. Only the table's shake flexes it.
+- A gripping tuft's tip stays where it is, and the table resists its whole pull. A slipping one is
+  resisted by just what friction can hold, and a lifted one does nothing to its tortoise.
+- No tuft gets more from the table than friction allows, give or take 0.001, and none slips unless
+  it's pulled. Both are for a tuft that's pressed down by 0.001 to 1,000 units, where a tortoise
+  weighs 12. The first also supposes a pull under 10,000, and that a direction has a length of 1.
+
+**Moving**
+
+- In a step, a tortoise moves by the sum of its tufts' forces and its pushes, and by nothing else.
+  The pushes are those of the pots and tortoises that it touches, the fence, and a hand that's on
+  it. If nothing touches it and all its tufts are lifted, it neither moves nor turns.
+- The game that the page runs takes 480 of those steps for each second that it's given, up to 100
+  seconds at once. It tells the table nothing but the shake of the buzzer or your scrub, and the
+  hand of your drag. Wherever the lettuce lies, the tortoises take the same paths until the puzzle
+  is decided.
+- The game never makes up a hand or moves one by itself, and there's never one in a puzzle.
 - A shell is always inside the fence. A head can poke into it a little.
-- Turning a tortoise over or restyling it doesn't move it, and it can only be restyled on its back.
-  The comb never changes a tuft's length, and the scissors take off one length, down to short.
-- A puzzle is never won with a lettuce uneaten. Once an attempt is decided its result and time are
-  fixed, and a slower win never replaces a best time.
+
+**Flipping, combing and starting over**
+
+- Starting over puts everyone at rest in their first places, with nothing eaten and no time on the
+  clock. Each keeps its hairdo, and stays whichever way up it was.
+- A flip turns over that tortoise alone, and only if it's yours. In a puzzle it starts you over, and
+  in the playpen it moves nobody. A tortoise can only be restyled on its back, which doesn't move
+  it.
+- The comb never changes a tuft's length, and a stroke of the scissors takes off one length at most,
+  down to short.
+
+**Puzzles**
+
+- While a puzzle is undecided, a lettuce is eaten in just the step that leaves a tortoise touching
+  it, and it's won or lost by the rule above. Its clock counts every step from the first shake. Once
+  it's decided, its result and time stand until it's started over.
+- Noting a win or a hairdo never loses a best time, replaces it by a slower one, or changes another
+  tortoise's hairdo.
+
+The compiler also checks that the page can change the table and the attempt only through the game's
+methods, or by replacing the whole game, and that only its handler for a moving pointer begins or
+steers a drag. Nothing is proved of a call that panics, and none of these rules is checked at run
+time.
 
 ## What's only tested
 
-- **The size and direction of every force,** how the loads are shared, and what counts as touching.
-  The proofs would still hold if a tuft on the table pushed the wrong way. So tests check that
-  nothing walks on a still table or on upright tufts, that a turned or mirrored tortoise takes the
-  turned or mirrored path, and that shells don't sink far into each other.
-- That each rhythm wakes its own tufts, that scrubbing is read at the right rhythm, and that paths
-  don't depend on the frame rate.
-- Which tufts a stroke catches, the forecasts, and when a lettuce is eaten or Grandpa wakes. Each
-  puzzle is played to a win.
-- The page itself: its gestures, keys, saving, figures and drawings, which tests read back in
+- **The formulas that the proofs take as they're written.** Those are the sines and the arithmetic
+  of vectors, how far a tuft flexes, presses and swings, the wave of the buzzer or a scrub, and each
+  stage's layout. A slip in one could steer a tortoise and leave every proof true. So tests try
+  every slant, bearing and notch, and check that nothing walks on a still table or on upright tufts,
+  and that a moved, turned or mirrored tortoise takes the moved, turned or mirrored path.
+- That the forces are tuned well. Each rhythm wakes its own tufts, shells don't sink far into each
+  other, scrubbing is read at the right rhythm, and each puzzle is played to a win.
+- That paths don't depend on the frame rate, which tufts a stroke catches, and the forecasts.
+- **What the page tells the game, and what it shows and saves of it.** That's the pointer's place,
+  when a drag ends, the time that has passed, the buzzer's controls, and whose hairdo or win goes in
+  the notebook. Tests work the gestures and keys, and read back the figures and drawings, in
   Chromium. The sound is only tested to run without an error, and nobody has listened to it.
 
 ## The code
 
 | In site/src | |
 |-|-|
-| rules/ | The rules and their claims, with no vars or views. Read contact, tuft, tortoise and tabletop, in that order. |
+| rules/ | The rules and their claims, with no vars or views. Read contact, tuft, tortoise, tabletop, scene and game, in that order. |
 | paint/ | The drawing, on 2D canvases. |
 | play, bench, options, sound, keys | The page's state, and what changes it. |
 | app and the `_view` files | The markup, with a style sheet beside each view. |
