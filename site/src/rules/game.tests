@@ -34,8 +34,13 @@ test "on any stage, a tortoise with upright tufts isn't drawn toward the lettuce
 
   var game = Game(stage, notebook: notebook)
   game.buzzer.press(each(Rhythm.all))
-  game.advance(3.0)
-  expect game.top.bodies() == stage.layout().entrants.map(it => it.body)
+  start = stage.layout().entrants.map(it => it.body)
+
+  // Gripping tufts would undo a gentle pull as soon as it stopped, so this looks after every step.
+  for _ in 0..3 * 480 {
+    game.step()
+    expect game.top.bodies() == start
+  }
 }
 
 test "a flip starts a puzzle over and stops the buzzer, but leaves the playpen as it is" {
