@@ -25,6 +25,21 @@ test "the cast begins clear of each other, so nobody stirs until the table does"
   expect game.top.tortoises.map(it => it.body) == everyone().map(it => it.body)
 }
 
+// They end up cheek to cheek at the fence.
+test "Fig and Grandpa come to rest when a frantic buzzer is switched off" {
+  var game = Game(:playpen)
+  game.buzzer.press(:frantic)
+  game.advance(10.0)
+  game.buzzer.press(:frantic)
+  game.advance(4.0)
+  before = game.top.bodies()
+  game.step()
+  for i in [4, 5] {
+    expect game.top.tortoises[i].body.heading.is_near(before[i].heading, 1e-6)
+    expect game.looks[i].footfalls.percent(:gripping) == 100
+  }
+}
+
 test "on any stage, a tortoise with upright tufts isn't drawn toward the lettuce or anything else" {
   stage = each(Stage.all.filter(it => it.layout().entrants.all(who => who.role == :yours)))
   var notebook = Notebook()
