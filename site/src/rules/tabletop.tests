@@ -1,4 +1,5 @@
 import math { pi, tau }
+import random
 import ./body { shell_radius, table_width }
 import ./cut { Cut, Length }
 import ./flex { step_seconds, steps_per_second }
@@ -71,6 +72,40 @@ test "six walkers pile up in a corner without passing through each other" {
   }
 
   expect narrowest_gap(top) < 5.0
+}
+
+// Up to four tortoises, who are about to meet head first in the open, at the fence or in a corner.
+fn huddle(edit chance: random.Rng) -> Tabletop {
+  place = chance.below(3)
+  meeting = Vector {
+    x: if place == 2 { 15.0 } else { 480.0 },
+    y: if place == 0 { 300.0 } else { 15.0 },
+  }
+
+  (count, arc) = [(4, tau), (3, pi), (2, pi / 2.0)][place]
+  var top = Tabletop { tortoises: [] }
+  for i in 0..count {
+    side = arc * (F64(i) + 0.3 + 0.4 * chance.float()) / F64(count)
+    start = meeting + Vector.toward(side) * (170.0 + 30.0 * chance.float())
+    heading = side + pi + 0.2 * (chance.float() - 0.5)
+    hairdo = List.filled(tuft_count, Cut { length: :short, slant: 45 })
+    top.tortoises.push(standing(start.x, start.y, heading, hairdo))
+  }
+
+  top
+}
+
+test "however tortoises have run into each other, they come to rest on a still table" (seed: u64) {
+  var chance = random.new(seed)
+  var top = huddle(edit chance)
+  run(edit top, 2 + chance.below(2), 8.0)
+  run(edit top, 2, 0.0)
+  before = top.bodies()
+  top.step(0.0, none)
+  for i, body in top.bodies() {
+    expect (head_of(body).center - head_of(before[i]).center).length() < 1e-3
+    expect (body.center - before[i].center).length() < 1e-3
+  }
 }
 
 test "a hand moves only the tortoise that it holds, and can't drag it over the fence" {
