@@ -61,7 +61,7 @@ It's a toy's physics, tuned to be easy to see, and not a model of any real brush
 - In a step, a tortoise moves by the sum of its tufts' forces and its pushes, and by nothing else.
   The pushes are those of the pots and tortoises that it touches, the fence, and a hand that's on
   it. If nothing touches it and all its tufts are lifted, it neither moves nor turns.
-- The game that the page runs takes 480 of those steps for each second that it's given, up to 100
+- The game that the page runs takes 960 of those steps for each second that it's given, up to 100
   seconds at once. It tells the table nothing but the shake of the buzzer or your scrub, and the
   hand of your drag. Wherever the lettuce lies, the tortoises take the same paths until the puzzle
   is decided.

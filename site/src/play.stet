@@ -53,8 +53,8 @@ fn advance(seconds: F64) {
   @game.advance(seconds)
   if @game.attempt.eaten_count() > eaten_before { sound.crunch() }
   if was_solved or @game.attempt.outcome != :solved { return }
-  (won, steps) = (@stage, u32(@game.attempt.steps))
-  @saved.change(it => it.note_win(won, steps))
+  (won, ticks) = (@stage, u32(@game.attempt.ticks()))
+  @saved.change(it => it.note_win(won, ticks))
 }
 
 pub fn enter(next: Stage) {

@@ -42,6 +42,17 @@ test "a solved puzzle is ticked, and a slower win doesn't replace the best time"
   expect tab.count(css(".solved")) == 1 and tab.count(css("[role=tab]:nth-child(2) .solved")) == 1
 }
 
+test "best times are read and saved in 480ths of a second, as they always were" {
+  (best, verdict) = each((2400, "Your best is 5.0 s."), (3360, "That's your best yet."))
+  tab = open_still_workshop()
+  tab.store(:local, "tortoises", "\{\"best_steps\":\{\"first_steps\":{best}}}")
+  for label in ["First steps", "Flip Mabel over"] { tab.click(label) }
+  stroke_belly(tab, [(42.0, 0.0), (-42.0, 0.0)])
+  for label in ["Set Mabel down", "Slow"] { tab.click(label) }
+  wait(8s)
+  expect tab.is_visible("All eaten in 6.6 s.") and tab.is_visible(verdict)
+}
+
 test "a hairdo is saved for the tortoise that was combed, in the stage where it was" {
   tab = open_still_workshop()
   for label in ["Dinner for three", "Otto", "Flip Otto over"] { tab.click(label) }

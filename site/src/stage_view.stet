@@ -30,7 +30,7 @@ pub view Brief() {
     if play.stage.is_puzzle() {
       <span class="score" role="timer">
         <Icon name={icons.leafy_green}/>
-        "{play.game.attempt.eaten_count()} of {play.game.attempt.leaves.size} · {wording.clock(play.game.attempt.steps)}"
+        "{play.game.attempt.eaten_count()} of {play.game.attempt.leaves.size} · {wording.clock(play.game.attempt.ticks())}"
       </span>
     }
     <button class="small" on.click={play.start_over()}>
@@ -64,8 +64,8 @@ view Victory() {
   <div class="card">
     <div>
       <h2>"Munch, munch!"</h2>
-      <p>"All eaten in {wording.clock(play.game.attempt.steps)}."</p>
-      if play.notebook.best(play.stage) is some(best) and best < play.game.attempt.steps {
+      <p>"All eaten in {wording.clock(play.game.attempt.ticks())}."</p>
+      if play.notebook.best(play.stage) is some(best) and best < play.game.attempt.ticks() {
         <p class="muted">"Your best is {wording.clock(best)}."</p>
       } else {
         <p class="muted">"That's your best yet."</p>

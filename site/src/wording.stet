@@ -1,6 +1,7 @@
 // Sentences that the page builds from what's happening.
+import ./rules/attempt { ticks_per_second }
 import ./rules/cut { Cut, Length }
-import ./rules/flex { response, steps_per_second }
+import ./rules/flex { response }
 import ./rules/game { Game }
 import ./rules/stages { Stage }
 
@@ -15,8 +16,8 @@ pub table brief(stage: Stage) -> Str {
 }
 
 // A puzzle's time, which is rounded down to a tenth of a second.
-pub fn clock(steps: Int) -> Text {
-  tenths = steps * 10 / steps_per_second
+pub fn clock(ticks: Int) -> Text {
+  tenths = ticks * 10 / ticks_per_second
   "{tenths / 10}.{tenths % 10} s"
 }
 

@@ -1,5 +1,6 @@
 // One try at a puzzle: what has been eaten, how long it has taken, and how it has turned out.
 import ./body { Body }
+import ./flex { steps_per_second }
 import ./pushes { Disc, head_of, shell_of }
 import ./vector { Vector }
 
@@ -7,6 +8,10 @@ pub const leaf_radius = 22.0
 
 // A sleeper wakes once he's been moved this far from the middle of his cushion.
 const deepest_sleep = 24.0
+
+// A puzzle's time is shown and saved in ticks. Best times are in people's browsers already, so this
+// has to stay as it is, whatever the length of a step.
+pub const ticks_per_second = 480
 
 pub type Outcome = undecided | solved | woke_sleeper
 
@@ -34,6 +39,8 @@ pub fn Attempt.new(leaves: [Vector], cushion: Cushion?) -> Attempt {
 pub spec fn Attempt.is_fresh(self) -> Bool {
   @steps == 0 and @outcome == :undecided and every leaf in @leaves { not leaf.is_eaten }
 }
+
+pub fn Attempt.ticks(self) -> Int { @steps * ticks_per_second / steps_per_second }
 
 pub fn Attempt.eaten_count(self) -> Size { @leaves.count(leaf => leaf.is_eaten) }
 

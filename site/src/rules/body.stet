@@ -1,4 +1,5 @@
 // Where a tortoise stands, and the only way that can change: a shove.
+import ./flex { step_seconds }
 import ./vector { Vector }
 
 // The table inside its fence. Distances everywhere are in these units.
@@ -7,7 +8,7 @@ pub const table_height = 600.0
 pub const shell_radius = 46.0
 
 // A toy this light doesn't coast. In each step it gives way in proportion to what shoves it.
-const slide_per_force = 1.0 / 16.0
+const slide_per_force = 30.0 * step_seconds
 const turn_per_torque = slide_per_force / 700.0
 
 // A force, with the twist that it gives about the body's center.

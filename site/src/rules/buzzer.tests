@@ -22,7 +22,7 @@ test "at every notch, the buzzer's shake is a plain wave at the rate on the dial
   hertz = 2.0.sqrt() * 2.0.pow(F64(notch) / 10.0)
   var buzzer = Buzzer { is_on: true, notch }
   for step in 1..=2 * steps_per_second {
-    expect buzzer.step().is_near((tau * hertz * F64(step) / 480.0).sin(), 1e-9)
+    expect buzzer.step().is_near((tau * hertz * F64(step) / 960.0).sin(), 1e-9)
   }
 }
 

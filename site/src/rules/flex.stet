@@ -2,8 +2,9 @@
 import math { tau }
 import ./cut { Length }
 
-// Everything on the table moves in steps of this length.
-pub const steps_per_second = 480
+// Everything on the table moves in steps of this length. With longer ones, a head that's wedged
+// would be knocked from side to side in each step, and never come to rest.
+pub const steps_per_second = 960
 pub const step_seconds = 1.0 / F64(steps_per_second)
 
 // With less damping a tuft would be choosier about its rhythm, and slower to wake.

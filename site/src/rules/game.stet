@@ -231,8 +231,8 @@ fn take_whole_steps(edit seconds: F64) -> Size {
   while seconds >= step_seconds {
     invariant if is_moderate {
       0.0 <= seconds <= 101.0
-        and steps <= 50_000
-        and (F64(steps) * step_seconds + seconds - old seconds).abs() <= F64(steps) * 1e-11
+        and steps <= 100_000
+        and (F64(steps) * step_seconds + seconds - old seconds).abs() <= F64(steps) * 1e-12
     }
 
     seconds -= step_seconds

@@ -2,6 +2,7 @@ import ./body { shell_radius }
 import ./buzzer { Notch, Rhythm }
 import ./cast { everyone }
 import ./cut { Cut }
+import ./flex { steps_per_second }
 import ./styles { uncombed }
 import ./tortoise { tuft_count }
 
@@ -52,7 +53,7 @@ test "on any stage, a tortoise with upright tufts isn't drawn toward the lettuce
   start = stage.layout().entrants.map(it => it.body)
 
   // Gripping tufts would undo a gentle pull as soon as it stopped, so this looks after every step.
-  for _ in 0..3 * 480 {
+  for _ in 0..3 * steps_per_second {
     game.step()
     expect game.top.bodies() == start
   }

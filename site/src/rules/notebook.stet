@@ -5,6 +5,7 @@ import ./stages { Stage }
 import ./tortoise { Hairdo }
 
 // The keys are names, so a stage or a tortoise can be added or dropped without spoiling the rest.
+// `best_steps` is in an attempt's ticks, and keeps the name that it's saved under.
 pub type Notebook { hairdos: Map<Text, Hairdo> = Map(), best_steps: Map<Text, u32> = Map() }
   // No best time is ever lost, or replaced by a slower one.
   claim every method {
@@ -37,17 +38,17 @@ pub fn Notebook.note_hairdo(edit self, stage: Stage, character: Character, haird
 
 pub fn Notebook.best(self, stage: Stage) -> u32? { @best_steps.get(stage.name) }
 
-pub fn Notebook.note_win(edit self, stage: Stage, steps: u32) {
+pub fn Notebook.note_win(edit self, stage: Stage, ticks: u32) {
   // A slower win never replaces a quicker one.
-  claim @best(stage) == min(steps, old @best(stage) else steps)
+  claim @best(stage) == min(ticks, old @best(stage) else ticks)
   claim every other: Stage { other == stage or @best(other) == old @best(other) }
   claim identical(@hairdos, old @hairdos)
 
-  @best_steps[stage.name] = min(steps, @best(stage) else steps)
+  @best_steps[stage.name] = min(ticks, @best(stage) else ticks)
 }
 
 test "a slower win leaves the best time alone" {
   var notebook = Notebook {}
-  for steps in [u32(900), 700, 800] { notebook.note_win(:roundabout, steps) }
+  for ticks in [u32(900), 700, 800] { notebook.note_win(:roundabout, ticks) }
   expect notebook.best(:roundabout) == 700 and notebook.best(:nap_time) is none
 }

@@ -7,7 +7,7 @@ import ./flex { Flex, steps_per_second }
 fn rub(edit scrub: Scrub, path: fn(F64) -> Vector) -> List<Length> {
   var flexes = [Flex {}; 3]
   for step in 0..3 * steps_per_second {
-    if step % 8 == 0 { scrub.pointer = path(F64(step) * step_seconds) }
+    if step % (steps_per_second / 60) == 0 { scrub.pointer = path(F64(step) * step_seconds) }
     shake = scrub.step()
     for i, length in Length.all { flexes[i] = flexes[i].shaken(shake, length) }
   }
@@ -51,7 +51,7 @@ test "a scrub shakes the table alike wherever it is, and never harder than the b
   for (x, y) in jumps {
     scrub.pointer += Vector { x: F64(x), y: F64(y) }
     elsewhere.pointer = scrub.pointer + offset
-    for _ in 0..8 {
+    for _ in 0..steps_per_second / 60 {
       shake = scrub.step()
       expect shake.abs() <= 1.0 and elsewhere.step().is_near(shake, 1e-6)
     }

@@ -95,7 +95,7 @@ test "the clock runs on through a pause, and the buzzer stops at the win" {
   var game = game_with(:first_steps, [combed(180)])
   buzz(edit game, :slow, 1)
   game.advance(2.0)
-  expect (game.attempt.steps - 3 * 480).abs() <= 1
+  expect (game.attempt.steps - 3 * 960).abs() <= 1
   game.buzzer.press(:slow)
   game.advance(12.0)
   expect game.attempt.outcome == :solved and not game.buzzer.is_on
