@@ -1,5 +1,5 @@
 import test_tabs { BrowserTab, css, wait }
-import ./helpers { open_still_workshop, stroke_belly }
+import ./helpers { open_still_workshop, stroke_belly, tuft_label }
 
 with test_tabs
 
@@ -117,6 +117,18 @@ test "combing a tortoise keeps the best times that an earlier visit saved" {
   kept = tab.stored(:local, "tortoises") else panic("nothing is saved")
   expect kept.contains(`"playpen/mabel":[`) and kept.contains(`"best_steps":{"roundabout":4800}`)
   expect tab.count(css(".solved")) == 1 and tab.count(css("[role=tab]:nth-child(5) .solved")) == 1
+}
+
+test "combing one tuft doesn't wipe out what was combed in another tab" {
+  (here, there) = (open_still_workshop(), open_still_workshop())
+  there.click("Flip Mabel over")
+  stroke_belly(there, [(-42.0, 0.0), (42.0, 0.0)])
+  here.click("Flip Mabel over")
+  stroke_belly(here, [(11.0, 25.0), (11.0, 45.0)])
+  there.reload()
+  there.click("Flip Mabel over")
+  expect tuft_label(there, 1) == "Tuft 1: long, 40° to the nose"
+  expect tuft_label(there, 10) == "Tuft 10: short, 40° to the right"
 }
 
 test "a saved hairdo with too few tufts is ignored" {
