@@ -131,6 +131,35 @@ test "combing one tuft doesn't wipe out what was combed in another tab" {
   expect tuft_label(there, 10) == "Tuft 10: short, 40° to the right"
 }
 
+// What this tab is doing while another one combs Mabel.
+type Meanwhile = watching | grooming | hidden | frozen | in_a_puzzle
+
+test "whatever a tab was doing, neither its tools nor its Undo go back past another tab's work" {
+  set_time_limit(120s)
+  meanwhile = each(Meanwhile.all)
+  tab = open_still_workshop()
+  for label in ["Flip Mabel over", "Fresh tufts"] { tab.click(label) }
+  match meanwhile {
+    :watching => tab.click("Set Mabel down")
+    :grooming => {}
+    :hidden | :frozen => tab.hide()
+    :in_a_puzzle => tab.click("Roundabout")
+  }
+
+  theirs = List.filled(12, `{"length":"medium","bearing":90,"slant":15}`).join(",")
+  their_notes = `{"hairdos":{"playpen/mabel":[` + theirs + `]},"best_steps":{}}`
+  tab.store(:local, "tortoises", their_notes, is_heard: meanwhile != :frozen)
+  tab.show()
+  tab.click("Playpen")
+  if tab.is_visible("Flip Mabel over") { tab.click("Flip Mabel over") }
+  expect tuft_label(tab, 1) == "Tuft 1: medium, 15° to the right" and tab.is_disabled("Undo")
+
+  stroke_belly(tab, [(11.0, 25.0), (11.0, 45.0)])
+  expect tuft_label(tab, 10) == "Tuft 10: medium, 40° to the right"
+  tab.click("Undo")
+  expect tab.is_disabled("Undo") and tab.stored(:local, "tortoises") == their_notes
+}
+
 test "a saved hairdo with too few tufts is ignored" {
   tab = open_still_workshop()
   tab.store(:local, "tortoises", `{"hairdos":{"playpen/mabel":[{"slant":10}]}}`)
