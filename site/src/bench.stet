@@ -11,11 +11,17 @@ import ./rules/tortoise { Hairdo }
 pub var tool = Tool.comb
 pub var slant: Slant = 40
 
-// Each tortoise has a history of its own in each stage.
-var histories = Map<(Stage, Character), History<Hairdo>>()
+// The hairdos that led up to `latest`.
+data Past { history: History<Hairdo> = History<Hairdo>.new(max_steps: 100), latest: Hairdo }
+
+// Each tortoise has a past of its own in each stage.
+var pasts = Map<(Stage, Character), Past>()
 
 live whose = (play.stage, play.character)
-pub live can_undo = play.is_flipped and @histories.get(@whose)?.can_undo() == true
+
+// A past that doesn't lead to this hairdo is out of date, and would undo another tab's work.
+live is_past_current = @pasts.get(@whose)?.latest == play.hairdo
+pub live can_undo = play.is_flipped and @is_past_current and @pasts[@whose].history.can_undo()
 
 pub fn pick_up(next: Tool) { @tool = next }
 
@@ -27,9 +33,16 @@ pub fn set_slant(degrees: Slant) {
 // Makes a change that Undo takes back. Returns false if there was nothing to change.
 pub fn restyle(hairdo: Hairdo) -> ignorable Bool {
   if not play.is_flipped or hairdo == play.hairdo { return false }
-  @histories.get_or_insert(@whose, History<Hairdo>.new(max_steps: 100)).record(play.hairdo)
-  play.restyle(hairdo)
+  if not @is_past_current { @pasts[@whose] = Past { latest: play.hairdo } }
+  @pasts[@whose].history.record(play.hairdo)
+  amend(hairdo)
   true
+}
+
+// Makes a change that Undo takes back along with the one before.
+pub fn amend(hairdo: Hairdo) {
+  @pasts[@whose].latest = hairdo
+  play.restyle(hairdo)
 }
 
 pub fn groom_tuft(index: Int, with_tool: Tool, bearing: Bearing) {
@@ -41,6 +54,6 @@ pub fn groom_tuft(index: Int, with_tool: Tool, bearing: Bearing) {
 pub fn take_back() {
   if not @can_undo { return }
   var hairdo: Hairdo = copy play.hairdo
-  if edit @histories.get(@whose) is some(history) { history.undo(edit hairdo) }
-  play.restyle(hairdo)
+  @pasts[@whose].history.undo(edit hairdo)
+  amend(hairdo)
 }

@@ -53,7 +53,7 @@ view Grooming() {
     var next = @drag else return
     if next.pointer != event.id { return }
     hairdo = next.stroke.move_to(belly_spot(event), play.hairdo)
-    if next.has_changed { play.restyle(hairdo) } else { next.has_changed = bench.restyle(hairdo) }
+    if next.has_changed { bench.amend(hairdo) } else { next.has_changed = bench.restyle(hairdo) }
     @drag = next
   }
 

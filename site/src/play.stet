@@ -13,7 +13,7 @@ import ./sound
 // A hidden tab gets no frames, and the table waits for it.
 const longest_frame_seconds = 0.25
 
-live saved = storage.slot("tortoises", Notebook())
+live saved = storage.slot("tortoises", Notebook(), on.outside_change: catch_up())
 pub live notebook = @saved.value
 
 pub var game = opening_game()
@@ -86,6 +86,24 @@ pub fn choose(index: Int) { @chosen = index }
 pub fn flip(index: Int) {
   choose(index)
   @game.flip(index)
+  catch_up()
+}
+
+// Another tab may have combed a tortoise since this one read the notebook. Each one that's on its
+// back takes the newest hairdo, so that the next stroke builds on that, and doesn't replace it.
+fn catch_up() {
+  hairdos = @game.looks.map(look => @notebook.hairdo(@stage, look.character))
+  for i, newest in hairdos {
+    if newest is some(next) { @game.restyle(i, next) }
+  }
+}
+
+// A tab that's frozen doesn't hear what the others save.
+task catch_up_on_return {
+  loop {
+    await Window.wait_for(["focus", "pageshow"])
+    @saved.read_again()
+  }
 }
 
 pub fn restyle(next: Hairdo) {

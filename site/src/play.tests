@@ -174,3 +174,15 @@ test "combing goes on working when the browser can't save it" {
   tab.click("Fresh tufts")
   expect forecast(tab) == ["Stands still", "Stands still", "Stands still"]
 }
+
+test "a hairdo that couldn't be saved isn't put back by a flip, or by a look at another tab" {
+  tab = open_still_workshop()
+  tab.click("Flip Mabel over")
+  stroke_belly(tab, [(-42.0, 0.0), (42.0, 0.0)])
+  tab.set_storage_full(true)
+  tab.click("Fresh tufts")
+  tab.hide()
+  tab.show()
+  for label in ["Set Mabel down", "Flip Mabel over"] { tab.click(label) }
+  expect forecast(tab) == ["Stands still", "Stands still", "Stands still"]
+}
