@@ -63,6 +63,20 @@ test "Undo takes back a whole stroke, and each tortoise has its own history" {
   expect tuft_label(tab, 1) == "Tuft 1: long, 40° to the tail" and tab.is_disabled("Undo")
 }
 
+test "the rest of a stroke can be undone, after an Undo in the middle of it" {
+  tab = open_with_fresh_tufts()
+  stroke_belly(tab, [(11.0, 25.0), (11.0, 45.0)])
+  point_on_belly(tab, 45.0, 0.0)
+  tab.pointer_down()
+  point_on_belly(tab, 25.0, 0.0)
+  tab.press("ctrl+z")
+  point_on_belly(tab, -45.0, 0.0)
+  tab.pointer_up()
+  tab.click("Undo")
+  expect tuft_label(tab, 1) == "Tuft 1: long, upright"
+  expect tuft_label(tab, 10) == "Tuft 10: long, 40° to the right"
+}
+
 test "Undo doesn't bring a hairdo over from another stage" {
   tab = open_with_fresh_tufts()
   expect not tab.is_disabled("Undo")
