@@ -77,6 +77,35 @@ test "the rest of a stroke can be undone, after an Undo in the middle of it" {
   expect tuft_label(tab, 10) == "Tuft 10: long, 40° to the right"
 }
 
+type Interruption = undo | undo_twice | arrow_key | another_tab
+
+fn tuft_labels(tab: BrowserTab) -> List<Text> { List.filled_by(12, i => tuft_label(tab, i + 1)) }
+
+test "whatever changes a hairdo in the middle of a stroke, Undo leads back to what that left" {
+  set_time_limit(120s)
+  tab = open_with_fresh_tufts()
+  point_on_belly(tab, 45.0, 0.0)
+  tab.pointer_down()
+  point_on_belly(tab, 25.0, 0.0)
+  combed = tuft_labels(tab)
+  match each(Interruption.all) {
+    :undo => tab.press("ctrl+z")
+    :undo_twice => for _ in 0..2 { tab.press("ctrl+z") }
+    :arrow_key => tab.press_in("Tuft 12: long, upright", "up")
+    :another_tab => {
+      theirs = List.filled(12, `{"length":"short"}`).join(",")
+      tab.store(:local, "tortoises", `{"hairdos":{"playpen/mabel":[` + theirs + `]}}`)
+    }
+  }
+
+  left = tuft_labels(tab)
+  for x in [0.0, -45.0] { point_on_belly(tab, x, 0.0) }
+  tab.pointer_up()
+  expect left != combed and tuft_labels(tab) != left
+  tab.click("Undo")
+  expect tuft_labels(tab) == left
+}
+
 test "Undo doesn't bring a hairdo over from another stage" {
   tab = open_with_fresh_tufts()
   expect not tab.is_disabled("Undo")
