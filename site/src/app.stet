@@ -1,5 +1,6 @@
 import widgets/tabs
 import widgets/tooltips
+import ./bench
 import ./bench_view { BenchView }
 import ./buzzer_view { BuzzerView }
 import ./keys
@@ -13,6 +14,9 @@ import ./toolbar_view { Toolbar }
 claim never uses Game.begin_drag except [TableView]
 claim never uses Game.drag_to except [TableView]
 claim never uses Game.advance except [play.run_table]
+
+// Only the bench restyles a tortoise, so no change gets round Undo.
+claim never uses play.restyle except [bench.restyle, bench.continue_stroke, bench.take_back]
 
 view Page() {
   <main class="dark workshop" on.keydown={keys.press(event)}>

@@ -17,6 +17,9 @@ data Past { history: History<Hairdo> = History<Hairdo>.new(max_steps: 100), late
 // Each tortoise has a past of its own in each stage.
 var pasts = Map<(Stage, Character), Past>()
 
+// Whether the last change was made by the stroke that's in progress.
+var is_mid_stroke = false
+
 live whose = (play.stage, play.character)
 
 // A past that doesn't lead to this hairdo is out of date, and would undo another tab's work.
@@ -30,19 +33,27 @@ pub fn set_slant(degrees: Slant) {
   @tool = :comb
 }
 
-// Makes a change that Undo takes back. Returns false if there was nothing to change.
-pub fn restyle(hairdo: Hairdo) -> ignorable Bool {
-  if not play.is_flipped or hairdo == play.hairdo { return false }
+// Makes a change that Undo takes back.
+pub fn restyle(hairdo: Hairdo) {
+  if not play.is_flipped or hairdo == play.hairdo { return }
   if not @is_past_current { @pasts[@whose] = Past { latest: play.hairdo } }
   @pasts[@whose].history.record(play.hairdo)
-  amend(hairdo)
-  true
+  wear(hairdo)
 }
 
-// Makes a change that Undo takes back along with the one before.
-pub fn amend(hairdo: Hairdo) {
+fn wear(hairdo: Hairdo) {
   @pasts[@whose].latest = hairdo
+  @is_mid_stroke = false
   play.restyle(hairdo)
+}
+
+pub fn begin_stroke() { @is_mid_stroke = false }
+
+// Undo takes back a whole stroke, or as much of it as came after any other change.
+pub fn continue_stroke(hairdo: Hairdo) {
+  if not play.is_flipped or hairdo == play.hairdo { return }
+  if @is_mid_stroke and @is_past_current { wear(hairdo) } else { restyle(hairdo) }
+  @is_mid_stroke = true
 }
 
 pub fn groom_tuft(index: Int, with_tool: Tool, bearing: Bearing) {
@@ -55,5 +66,5 @@ pub fn take_back() {
   if not @can_undo { return }
   var hairdo: Hairdo = copy play.hairdo
   @pasts[@whose].history.undo(edit hairdo)
-  amend(hairdo)
+  wear(hairdo)
 }

@@ -35,7 +35,7 @@ fn belly_spot(event: PointerEvent) -> Vector {
   close_up_to_body(Vector { x: event.x, y: event.y } * (close_up_width / event.width))
 }
 
-data Drag { pointer: Int, stroke: Stroke, has_changed: Bool = false }
+data Drag { pointer: Int, stroke: Stroke }
 
 view Grooming() {
   var drag: Drag? = none
@@ -44,16 +44,15 @@ view Grooming() {
   fn press(event: PointerEvent) {
     if event.button != 0 { return }
     @drag = Drag { pointer: event.id, stroke: Stroke(bench.tool, bench.slant, belly_spot(event)) }
+    bench.begin_stroke()
     move(event)
   }
 
-  // Only a stroke's first change goes into the history, so Undo takes back the whole stroke.
   fn move(event: PointerEvent) {
     @hover = belly_spot(event)
     var next = @drag else return
     if next.pointer != event.id { return }
-    hairdo = next.stroke.move_to(belly_spot(event), play.hairdo)
-    if next.has_changed { bench.amend(hairdo) } else { next.has_changed = bench.restyle(hairdo) }
+    bench.continue_stroke(next.stroke.move_to(belly_spot(event), play.hairdo))
     @drag = next
   }
 
