@@ -45,6 +45,18 @@ test "dragging a tortoise pushes it, and it stays where it's let go" {
   expect shell_at(tab, 810.0, 130.0) == :mabel and shell_at(tab, 615.0, 320.0) is none
 }
 
+test "a walker that's pressed near her tail is pushed, though she has walked on by the first move" {
+  tab = open_workshop()
+  wait(1s)
+  point_on_table(tab, 615.0, 300.0)
+  expect shell_at(tab, 615.0, 300.0) == :mabel
+  tab.pointer_down()
+  wait(600ms)
+  point_on_table(tab, 615.0, 100.0)
+  expect report(tab) == "Buzzing 2.0 times a second wakes the long tufts."
+  expect tab.count(css(".dragging")) == 1
+}
+
 test "a second finger doesn't take the tortoise from the first" {
   tab = open_still_workshop()
   (x, y) = table_pixel(tab, 615.0, 300.0)
