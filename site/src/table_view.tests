@@ -57,6 +57,22 @@ test "a walker that's pressed near her tail is pushed, though she has walked on 
   expect tab.count(css(".dragging")) == 1
 }
 
+// Mabel walks off the first spot, and onto the second.
+test "a click or a drag is on what was pressed, whatever has walked away or arrived since" {
+  set_time_limit(120s)
+  (x, is_drag) = (each(615.0, 720.0), each(false, true))
+  tab = open_workshop()
+  point_on_table(tab, x, 300.0)
+  was_on_mabel = shell_at(tab, x, 300.0) == :mabel
+  tab.pointer_down()
+  wait(2s)
+  expect (shell_at(tab, x, 300.0) == :mabel) != was_on_mabel
+  if is_drag { point_on_table(tab, x, 200.0) }
+  tab.pointer_up()
+  expect tab.is_visible("Set Mabel down") == (was_on_mabel and not is_drag)
+  expect (report(tab) == still) == (is_drag and not was_on_mabel)
+}
+
 test "a second finger doesn't take the tortoise from the first" {
   tab = open_still_workshop()
   (x, y) = table_pixel(tab, 615.0, 300.0)
