@@ -11,6 +11,7 @@ import ./table_view { TableView }
 import ./toolbar_view { Toolbar }
 
 // A drag only comes from a pointer that moves on the table, and time only passes with the frames.
+claim never uses Game.press except [TableView]
 claim never uses Game.begin_drag except [TableView]
 claim never uses Game.drag_to except [TableView]
 claim never uses Game.advance except [play.run_table]

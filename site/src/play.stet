@@ -77,7 +77,8 @@ pub fn tune_buzzer(notch: Notch) {
   @game.buzzer.is_on = true
 }
 
-pub fn begin_drag(spot: Vector) { @game.begin_drag(spot) }
+pub fn press(spot: Vector) { @game.press(spot) }
+pub fn begin_drag() { @game.begin_drag() }
 pub fn drag_to(spot: Vector) { @game.drag_to(spot) }
 pub fn end_drag() { @game.end_drag() }
 

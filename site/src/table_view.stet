@@ -24,46 +24,36 @@ fn table_spot(x: F64, y: F64, width: F64) -> Vector {
 }
 
 pub view TableView() {
-  // Only a pointer's own motion begins or steers a drag.
+  // Only a pointer's own press and motion begin or steer a drag.
+  claim never uses play.press except [press]
   claim never uses play.begin_drag except [move]
   claim never uses play.drag_to except [move]
 
   var pointers = gestures.Pointers.new()
-
-  // Where the press began, for as long as it might still be a click.
-  var pressed_at: Vector? = none
   var is_over_tortoise = false
 
   fn press(event: PointerEvent) {
     if event.button != 0 { return }
     @pointers.press(event)
-    if @pointers.count() == 1 { @pressed_at = table_spot(event.x, event.y, event.width) }
+    if @pointers.count() == 1 { play.press(table_spot(event.x, event.y, event.width)) }
   }
 
   fn move(event: PointerEvent) {
     spot = table_spot(event.x, event.y, event.width)
     @is_over_tortoise = play.game.top.tortoise_at(spot) is not none
     if @pointers.move(event) is none or @pointers.count() > 1 { return }
-    if @pressed_at.take() is some(start) { play.begin_drag(start) }
+    play.begin_drag()
     play.drag_to(spot)
   }
 
   fn lift(event: PointerEvent) {
     is_click = @pointers.lift(event)
-    if is_click and @pressed_at is some(spot) and play.game.top.tortoise_at(spot) is some(index) {
-      play.flip(index)
-    }
-
-    let_go()
+    if is_click and play.game.pressed_tortoise() is some(index) { play.flip(index) }
+    play.end_drag()
   }
 
   fn cancel(event: PointerEvent) {
     @pointers.cancel(event)
-    let_go()
-  }
-
-  fn let_go() {
-    @pressed_at = none
     play.end_drag()
   }
 
@@ -72,14 +62,14 @@ pub view TableView() {
     loop {
       await Window.wait_for(["blur"])
       @pointers = gestures.Pointers.new()
-      let_go()
+      play.end_drag()
     }
   }
 
   <div
     class="table"
     class.over-tortoise={@is_over_tortoise}
-    class.dragging={play.game.touch is not :nothing}
+    class.dragging={play.game.touch is :scrubbing(_) | :pushing(_)}
     on.pointerdown={press(event)}
     on.pointermove={move(event)}
     on.pointerup={lift(event)}

@@ -100,6 +100,6 @@ fn paint_touch(pen: Pen, game: Game) {
       circle(pen, grip, 6.0)
       fill(pen, "#fffaf0")
     }
-    :nothing => {}
+    :pressing(_) | :nothing => {}
   }
 }

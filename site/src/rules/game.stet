@@ -14,14 +14,18 @@ import ./tabletop { Tabletop }
 import ./tortoise { Hairdo, Tortoise }
 import ./vector { Vector }
 
+// A pointer that's down, and may yet click or drag. `hand` is on the tortoise that it came down on,
+// who may have walked away since.
+pub data Press { spot: Vector, hand: Hand? }
+
 // What the pointer is doing on the table.
-pub type Touch = nothing | scrubbing(Scrub) | pushing(Hand)
+pub type Touch = nothing | pressing(Press) | scrubbing(Scrub) | pushing(Hand)
 
 spec fn is_same_gesture(touch: Touch, before: Touch) -> Bool {
   match touch {
     :nothing => before is :nothing
     :scrubbing(scrub) => before is :scrubbing(earlier) and identical(scrub.pointer, earlier.pointer)
-    :pushing(_) => identical(touch, before)
+    :pressing(_) | :pushing(_) => identical(touch, before)
   }
 }
 
@@ -63,8 +67,8 @@ pub type Game {
   claim every method except [start_over, flip] {
     old @attempt.outcome == :undecided or identical(@attempt, old @attempt)
   }
-  // The game never makes up a hand or a scrub, nor moves one by itself.
-  claim every method except [begin_drag, drag_to] {
+  // The game never makes up a press, a hand or a scrub, nor moves one by itself.
+  claim every method except [press, begin_drag, drag_to] {
     @touch is :nothing or is_same_gesture(@touch, old @touch)
   }
   // Nor does it make up time.
@@ -274,21 +278,45 @@ pub fn Game.wakefulness(self, length: Length) -> F64 {
   min(@gauges[Int(length)].wakefulness(), 1.0)
 }
 
-// Begins a drag, which pushes the tortoise that it starts on, or else scrubs the table. Pushing
-// would spoil a puzzle, so there every drag scrubs.
-pub fn Game.begin_drag(edit self, spot: Vector) {
-  claim if not @stage.is_puzzle() and @top.tortoise_at(spot) is some(index) {
+pub fn Game.press(edit self, spot: Vector) {
+  claim if @top.tortoise_at(spot) is some(index) {
     grip = @top.tortoises[index].body.from_table(spot)
-    identical(@touch, :pushing(Hand { tortoise: index, grip, target: spot }))
+    identical(@touch, :pressing(Press { spot, hand: Hand { tortoise: index, grip, target: spot } }))
   } else {
-    identical(@touch, :scrubbing(Scrub(spot))) and not @buzzer.is_on
+    identical(@touch, :pressing(Press { spot, hand: none }))
   }
 
-  if not @stage.is_puzzle() and @top.tortoise_at(spot) is some(index) {
+  var press = Press { spot, hand: none }
+  if @top.tortoise_at(spot) is some(index) {
     grip = @top.tortoises[index].body.from_table(spot)
-    @touch = :pushing(Hand { tortoise: index, grip, target: spot })
+    press.hand = Hand { tortoise: index, grip, target: spot }
+  }
+
+  @touch = :pressing(press)
+}
+
+// The tortoise that a click would be on, if the pointer were let go now.
+pub fn Game.pressed_tortoise(self) -> Int? {
+  if @touch is :pressing(press) { press.hand?.tortoise } else { none }
+}
+
+// Turns a press into a drag, which pushes the tortoise that was pressed, or else scrubs the table.
+// Pushing would spoil a puzzle, so there every drag scrubs.
+pub fn Game.begin_drag(edit self) {
+  claim match old @touch {
+    :pressing(press) => if not @stage.is_puzzle() and press.hand is some(hand) {
+      identical(@touch, :pushing(hand)) and identical(@buzzer, old @buzzer)
+    } else {
+      identical(@touch, :scrubbing(Scrub(press.spot))) and not @buzzer.is_on
+    }
+    else => identical(self, old self)
+  }
+
+  :pressing(press) = @touch else return
+  if not @stage.is_puzzle() and press.hand is some(hand) {
+    @touch = :pushing(hand)
   } else {
-    @touch = :scrubbing(Scrub(spot))
+    @touch = :scrubbing(Scrub(press.spot))
     @buzzer.is_on = false
   }
 }
@@ -297,13 +325,13 @@ pub fn Game.drag_to(edit self, spot: Vector) {
   claim match old @touch {
     :scrubbing(_) => @touch is :scrubbing(scrub) and identical(scrub.pointer, spot)
     :pushing(hand) => identical(@touch, :pushing(Hand { ..hand, target: spot }))
-    :nothing => @touch is :nothing
+    :pressing(_) | :nothing => identical(@touch, old @touch)
   }
 
   match edit @touch {
     :scrubbing(scrub) => scrub.pointer = spot
     :pushing(hand) => hand.target = spot
-    :nothing => {}
+    :pressing(_) | :nothing => {}
   }
 }
 

@@ -106,7 +106,8 @@ test "in a puzzle nobody can be pushed by hand, and a borrowed tortoise can't be
   var game = Game(:remote_control)
   game.flip(0)
   expect not game.top.tortoises[0].is_flipped
-  game.begin_drag(game.top.tortoises[0].body.center)
+  game.press(game.top.tortoises[0].body.center)
+  game.begin_drag()
   expect game.touch is :scrubbing(_)
 }
 
@@ -123,7 +124,8 @@ fn make(edit game: Game, move: Move) {
       game.flip(who)
     }
     :push(who, x, y) => {
-      game.begin_drag(game.top.tortoises[who].body.center + Vector { y: 20.0 })
+      game.press(game.top.tortoises[who].body.center + Vector { y: 20.0 })
+      game.begin_drag()
       game.drag_to(Vector { x: F64(x), y: F64(y) })
     }
     :let_go => game.end_drag()

@@ -18,12 +18,12 @@ pub fn Scene.stepped(self) -> Scene? {
   var next = self
   shake = match edit next.touch {
     :scrubbing(scrub) => scrub.step()
-    :pushing(_) | :nothing => next.buzzer.step()
+    :pressing(_) | :pushing(_) | :nothing => next.buzzer.step()
   }
 
   match @touch {
     :pushing(hand) => next.top.step(shake, hand)
-    :scrubbing(_) | :nothing => next.top.step(shake, none)
+    :pressing(_) | :scrubbing(_) | :nothing => next.top.step(shake, none)
   }
 
   if @attempt.outcome == :undecided {
