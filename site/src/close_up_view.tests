@@ -121,6 +121,16 @@ test "the comb does nothing once the button is up" {
   expect tab.is_disabled("Fresh tufts")
 }
 
+test "the comb does nothing after the window has been left in the middle of a stroke" {
+  tab = open_with_fresh_tufts()
+  point_on_belly(tab, 50.0, 0.0)
+  tab.pointer_down()
+  tab.hide()
+  tab.show()
+  point_on_belly(tab, -45.0, 0.0)
+  expect tab.is_disabled("Fresh tufts")
+}
+
 test "pressing the belly of a standing tortoise only flips it" {
   tab = open_still_workshop()
   stroke_belly(tab, [(-20.0, 0.0), (20.0, 0.0)])

@@ -84,6 +84,16 @@ test "a second finger doesn't take the tortoise from the first" {
   expect shell_at(tab, 720.0, 315.0) == :mabel and report(tab) == still
 }
 
+test "a second finger's tap doesn't make the first let go" {
+  tab = open_still_workshop()
+  (x, y) = table_pixel(tab, 615.0, 300.0)
+  tab.finger_down(css("#table"), x, y)
+  tab.finger_move(css("#table"), x + 50.0, y)
+  tab.finger_down(css("#table"), 80.0, 80.0, finger: 2)
+  tab.finger_up(finger: 2)
+  expect tab.count(css(".dragging")) == 1
+}
+
 test "a scrub that the browser cancels is over" {
   tab = open_still_workshop()
   scrub(tab, 250ms, 1)
