@@ -1,5 +1,7 @@
 import test_tabs { css, wait }
-import ./helpers { open_workshop, shell_at }
+import ./helpers {
+  belly_pixel, open_still_workshop, open_workshop, shell_at, table_pixel, tuft_label,
+}
 
 with test_tabs
 
@@ -26,6 +28,49 @@ test "the table, the buzzer and the bench are all in sight on a laptop" {
     box = tab.bounding_box(part)
     expect box.y + box.height <= 680.0
   }
+}
+
+type Surface = tabletop | belly
+type Mishap = other_rests | other_slides | other_taps | canceled | window_left
+
+test "on the table and the belly alike, a drag lasts as long as its own finger's touch" {
+  set_time_limit(120s)
+  (surface, mishap) = (each(Surface.all), each(Mishap.all))
+  tab = open_still_workshop()
+  for label in ["Flip Mabel over", "Fresh tufts"] { tab.click(label) }
+  (target, path) = match surface {
+    :tabletop => (css("#table"), [615.0, 640.0, 800.0].map(x => table_pixel(tab, x, 300.0)))
+    :belly => (css(".close-up"), [55.0, 45.0, -45.0].map(x => belly_pixel(tab, x, 0.0)))
+  }
+
+  tab.finger_down(target, path[0].0, path[0].1)
+  tab.finger_move(target, path[1].0, path[1].1)
+  is_by_other = mishap is :other_rests | :other_slides | :other_taps
+  if is_by_other { tab.finger_down(target, 20.0, 20.0, finger: 2) }
+  match mishap {
+    :other_rests => {}
+    :other_slides => tab.finger_move(target, 60.0, 20.0, finger: 2)
+    :other_taps => tab.finger_up(finger: 2)
+    :canceled => tab.cancel_touch()
+    :window_left => {
+      tab.hide()
+      tab.show()
+    }
+  }
+
+  if mishap == :canceled {
+    tab.point_at(target, path[2].0, path[2].1)
+  } else {
+    tab.finger_move(target, path[2].0, path[2].1)
+  }
+
+  wait(1s)
+  has_gone_on = match surface {
+    :tabletop => shell_at(tab, 800.0, 341.5) == :mabel
+    :belly => tuft_label(tab, 7) == "Tuft 7: long, 40° to the tail"
+  }
+
+  expect has_gone_on == is_by_other
 }
 
 test "nothing that a visitor does at random breaks the page" {
