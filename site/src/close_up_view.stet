@@ -41,8 +41,9 @@ view Grooming() {
   var drag: Drag? = none
   var hover: Vector? = none
 
+  // Any other pointer is ignored until the first has let go.
   fn press(event: PointerEvent) {
-    if event.button != 0 { return }
+    if event.button != 0 or (@drag is some(drag) and drag.pointer != event.id) { return }
     @drag = Drag { pointer: event.id, stroke: Stroke(bench.tool, bench.slant, belly_spot(event)) }
     bench.begin_stroke()
     move(event)
@@ -56,12 +57,24 @@ view Grooming() {
     @drag = next
   }
 
+  fn lift(event: PointerEvent) {
+    if @drag?.pointer == event.id { @drag = none }
+  }
+
+  // A button that's let go in another window may never be reported.
+  task let_go_on_leaving {
+    loop {
+      await Window.wait_for(["blur"])
+      @drag = none
+    }
+  }
+
   <div
     class="cover grooming"
     on.pointerdown={press(event)}
     on.pointermove={move(event)}
-    on.pointerup={@drag = none}
-    on.pointercancel={@drag = none}
+    on.pointerup={lift(event)}
+    on.pointercancel={lift(event)}
     on.pointerleave={@hover = none}
   >
     for i, cut in play.hairdo key i { <TuftButton index={i} cut={cut}/> }

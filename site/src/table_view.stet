@@ -29,31 +29,36 @@ pub view TableView() {
   claim never uses play.begin_drag except [move]
   claim never uses play.drag_to except [move]
 
+  // The pointer that came down first. Any other is ignored until it has let go.
+  var holder: Int? = none
   var pointers = gestures.Pointers.new()
   var is_over_tortoise = false
 
   fn press(event: PointerEvent) {
-    if event.button != 0 { return }
+    if event.button != 0 or (@holder is some(id) and id != event.id) { return }
+    @holder = event.id
     @pointers.press(event)
-    if @pointers.count() == 1 { play.press(table_spot(event.x, event.y, event.width)) }
+    play.press(table_spot(event.x, event.y, event.width))
   }
 
   fn move(event: PointerEvent) {
     spot = table_spot(event.x, event.y, event.width)
     @is_over_tortoise = play.game.top.tortoise_at(spot) is not none
-    if @pointers.move(event) is none or @pointers.count() > 1 { return }
+    if @holder != event.id or @pointers.move(event) is none { return }
     play.begin_drag()
     play.drag_to(spot)
   }
 
   fn lift(event: PointerEvent) {
+    if @holder != event.id { return }
     is_click = @pointers.lift(event)
     if is_click and play.game.pressed_tortoise() is some(index) { play.flip(index) }
-    play.end_drag()
+    let_go()
   }
 
-  fn cancel(event: PointerEvent) {
-    @pointers.cancel(event)
+  fn let_go() {
+    @holder = none
+    @pointers = gestures.Pointers.new()
     play.end_drag()
   }
 
@@ -61,8 +66,7 @@ pub view TableView() {
   task let_go_on_leaving {
     loop {
       await Window.wait_for(["blur"])
-      @pointers = gestures.Pointers.new()
-      play.end_drag()
+      let_go()
     }
   }
 
@@ -73,7 +77,7 @@ pub view TableView() {
     on.pointerdown={press(event)}
     on.pointermove={move(event)}
     on.pointerup={lift(event)}
-    on.pointercancel={cancel(event)}
+    on.pointercancel={if @holder == event.id { let_go() }}
   >
     <div class="boards" style.translate="{(play.game.shake * 1.5).round_to(1)}px">
       <canvas aria-hidden="true" on.mount={keep_scenery_painted(element)}></canvas>
