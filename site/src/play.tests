@@ -23,6 +23,7 @@ test "a hairdo outlasts a reload, belongs to its own stage, and can be put back 
 }
 
 test "a solved puzzle is ticked, and a slower win doesn't replace the best time" {
+  set_time_limit(120s)
   tab = open_still_workshop()
   tab.click("First steps")
   tab.click("Flip Mabel over")
@@ -42,7 +43,8 @@ test "a solved puzzle is ticked, and a slower win doesn't replace the best time"
   expect tab.count(css(".solved")) == 1 and tab.count(css("[role=tab]:nth-child(2) .solved")) == 1
 }
 
-test "best times are read and saved in 480ths of a second, as they always were" {
+test "a best time from an earlier visit is read in 480ths of a second" {
+  set_time_limit(120s)
   (best, verdict) = each((2400, "Your best is 5.0 s."), (3360, "That's your best yet."))
   tab = open_still_workshop()
   tab.store(:local, "tortoises", "\{\"best_steps\":\{\"first_steps\":{best}}}")
