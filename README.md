@@ -10,6 +10,21 @@ It's a web page written in Stet, whose pages are experimental. It has only been 
     stet prove --thorough
     stet test --thorough --scripts   # needs Node 22.15 or later, and Chromium
 
+## Open questions
+
+The spec doesn't settle these.
+
+- **Should a keyboard be able to push a tortoise?** Only a pointer can, and only a pointer combs in
+  steps of 15°, where the keys go by 45°. No puzzle needs either.
+- **Should the same try always take the same time?** The buzzer carries on from where its wave
+  stopped, even after starting over, which can change a time by 0.3 s. It could start afresh.
+- **Should a change of mind be safe too?** There's no Redo, and Undo is forgotten at a reload, so
+  after Fresh tufts and a reload the old hairdo is gone.
+- **Should the page say when it can't read what's saved?** One damaged hairdo makes it open with no
+  hairdos or best times, and the next save moves the old text to the key `tortoises.unread`. The
+  page never writes such a hairdo itself.
+- **May a head poke into the fence?** In a hard pile-up, a little over half of one can.
+
 ## How to play
 
 - **Rattle the table.** Scrub it to and fro with the pointer, or run the buzzer (keys 1, 2 and 3).
@@ -22,8 +37,12 @@ It's a web page written in Stet, whose pages are experimental. It has only been 
   slow motion, sound and the list of keys are in the top corner.
 - **Drag a tortoise** to push it. That isn't allowed in a puzzle, and there a flip starts you over.
 
-Hairdos and best times are kept in the browser. Times and rhythms go by the table's clock, which
-slow motion slows too.
+A click or a drag is on whatever you pressed, even if that has walked on. While one finger is on
+the table or the belly, others there are ignored.
+
+Hairdos and best times are kept in the browser. A tortoise that was combed in another tab takes that
+hairdo once it's on its back here, and Undo doesn't go back past it. Times and rhythms go by the
+table's clock, which slow motion slows too.
 
 ## The rules
 
@@ -65,8 +84,9 @@ It's a toy's physics, tuned to be easy to see, and not a model of any real brush
   seconds at once. It tells the table nothing but the shake of the buzzer or your scrub, and the
   hand of your drag. Wherever the lettuce lies, the tortoises take the same paths until the puzzle
   is decided.
-- The game never makes up a hand or moves one by itself, and there's never one in a puzzle.
-- A shell is always inside the fence. A head can poke into it a little.
+- The game never makes up a hand or moves one by itself, and there's never one in a puzzle. A hand
+  takes hold of the tortoise that was pressed, however long ago that was.
+- A shell is always inside the fence, though a head can poke into it.
 
 **Flipping, combing and starting over**
 
@@ -84,12 +104,12 @@ It's a toy's physics, tuned to be easy to see, and not a model of any real brush
   it, and it's won or lost by the rule above. Its clock counts every step from the first shake. Once
   it's decided, its result and time stand until it's started over.
 - Noting a win or a hairdo never loses a best time, replaces it by a slower one, or changes another
-  tortoise's hairdo.
+  tortoise's hairdo. That's for saved work that the page can read.
 
 The compiler also checks that the page can change the table and the attempt only through the game's
-methods, or by replacing the whole game, and that only its handler for a moving pointer begins or
-steers a drag. Nothing is proved of a call that panics, and none of these rules is checked at run
-time.
+methods, or by replacing the whole game, and that only its handlers for a pointer's press and motion
+begin or steer a drag. Nothing is proved of a call that panics, and none of these rules is checked
+at run time.
 
 ## What's only tested
 
@@ -99,12 +119,14 @@ time.
   every slant, bearing and notch, and check that nothing walks on a still table or on upright tufts,
   and that a moved, turned or mirrored tortoise takes the moved, turned or mirrored path.
 - That the forces are tuned well. Each rhythm wakes its own tufts, shells don't sink far into each
-  other, scrubbing is read at the right rhythm, and each puzzle is played to a win.
+  other, a huddle comes to rest on a still table, scrubbing is read at the right rhythm, and each
+  puzzle is played to a win.
 - That paths don't depend on the frame rate, which tufts a stroke catches, and the forecasts.
 - **What the page tells the game, and what it shows and saves of it.** That's the pointer's place,
-  when a drag ends, the time that has passed, the buzzer's controls, and whose hairdo or win goes in
-  the notebook. Tests work the gestures and keys, and read back the figures and drawings, in
-  Chromium. The sound is only tested to run without an error, and nobody has listened to it.
+  when a drag ends, the time that has passed, the buzzer's controls, Undo, keeping up with other
+  tabs, and whose hairdo or win goes in the notebook. Tests work the gestures and keys, and read
+  back the figures and drawings, in Chromium. The sound is only tested to run without an error, and
+  nobody has listened to it.
 
 ## The code
 
