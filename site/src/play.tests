@@ -43,6 +43,31 @@ test "a solved puzzle is ticked, and a slower win doesn't replace the best time"
   expect tab.count(css(".solved")) == 1 and tab.count(css("[role=tab]:nth-child(2) .solved")) == 1
 }
 
+// What's saved when all twelve tufts of one tortoise have the same cut.
+fn notes_with(whose: Str, cut: Str) -> Text {
+  cuts = List.filled(12, cut).join(",")
+  `{"hairdos":{"` + whose + `":[` + cuts + `]},"best_steps":{}}`
+}
+
+test "the time that's shown and saved doesn't depend on what was played before" {
+  set_time_limit(120s)
+  (rhythm, ending) =
+    each(("Slow", List.filled(1, "Start over")), ("Frantic", ["Flip Mabel over", "Set Mabel down"]))
+
+  tab = open_still_workshop()
+  to_the_tail = `{"length":"long","bearing":180,"slant":40}`
+  tab.store(:local, "tortoises", notes_with("first_steps/mabel", to_the_tail))
+  for label in ["First steps", rhythm] { tab.click(label) }
+  wait(1400ms)
+  for label in ending { tab.click(label) }
+  wait(2s)
+  tab.click("Slow")
+  wait(8s)
+  expect tab.is_visible("All eaten in 6.5 s.")
+  kept = tab.stored(:local, "tortoises") else panic("nothing is saved")
+  expect kept.contains(`"best_steps":{"first_steps":3165}`)
+}
+
 test "a best time from an earlier visit is read in 480ths of a second" {
   set_time_limit(120s)
   (best, verdict) = each((2400, "Your best is 5.0 s."), (3360, "That's your best yet."))
@@ -148,8 +173,7 @@ test "whatever a tab was doing, neither its tools nor its Undo go back past anot
     :in_a_puzzle => tab.click("Roundabout")
   }
 
-  theirs = List.filled(12, `{"length":"medium","bearing":90,"slant":15}`).join(",")
-  their_notes = `{"hairdos":{"playpen/mabel":[` + theirs + `]},"best_steps":{}}`
+  their_notes = notes_with("playpen/mabel", `{"length":"medium","bearing":90,"slant":15}`)
   tab.store(:local, "tortoises", their_notes, is_heard: meanwhile != :frozen)
   tab.show()
   tab.click("Playpen")

@@ -35,3 +35,14 @@ test "pressing a rhythm starts it, another takes over, and the same one again st
   buzzer.press(:frantic)
   expect not buzzer.is_on
 }
+
+test "a pause or a change of rhythm carries the wave on" {
+  var buzzer = Buzzer {}
+  for rhythm in [Rhythm.slow, :slow, :slow, :brisk] {
+    buzzer.press(rhythm)
+    for _ in 0..30 { _ = buzzer.step() }
+  }
+
+  // That's a sixteenth of a shake, a pause, another sixteenth and then an eighth.
+  expect buzzer.phase.is_near(tau / 4.0, 1e-9)
+}

@@ -102,6 +102,18 @@ test "starting over leaves each tortoise whichever way up it was" {
   expect game.looks[..3].map(it => it.roll) == [1.0, 0.0, 1.0]
 }
 
+test "a playpen that's started over with the buzzer on plays out like a new one" {
+  var used = Game(:playpen), unused = Game(:playpen)
+  used.buzzer.press(:brisk)
+  used.advance(2.3)
+  used.start_over()
+  expect used.buzzer.is_playing(:brisk)
+  unused.buzzer.press(:brisk)
+  used.advance(5.0)
+  unused.advance(5.0)
+  expect used.top.bodies() == unused.top.bodies()
+}
+
 test "in a puzzle nobody can be pushed by hand, and a borrowed tortoise can't be flipped" {
   var game = Game(:remote_control)
   game.flip(0)

@@ -26,6 +26,10 @@ fn buzz(edit game: Game, rhythm: Rhythm, seconds: Int) -> ignorable Outcome {
 
 fn combed(bearing: Int) -> Hairdo { List.filled(tuft_count, Cut { bearing, slant: 40 }) }
 
+fn lopsided() -> Hairdo {
+  List.filled_by(tuft_count, i => Cut { slant: if i % 2 == 0 { 25 } else { 40 } })
+}
+
 test "no puzzle solves itself at any one rhythm, and nothing begins in a collision" {
   var game = Game(each(Stage.all))
   game.advance(1.0)
@@ -72,9 +76,8 @@ test "There and back is won with two lengths of tuft" {
 }
 
 test "Roundabout is won by combing one side less steeply" {
-  hairdo = List.filled_by(tuft_count, i => Cut { slant: if i % 2 == 0 { 25 } else { 40 } })
-  var game = game_with(:roundabout, [hairdo])
-  expect buzz(edit game, :slow, 30) == :solved
+  var game = game_with(:roundabout, [lopsided()])
+  expect buzz(edit game, :slow, 30) == :solved and game.attempt.ticks() == 8435
 }
 
 test "Nap time is lost at the two slower rhythms, and won with short tufts" {
@@ -105,4 +108,36 @@ test "a saved hairdo can't restyle Grandpa" {
   var notebook = Notebook()
   notebook.note_hairdo(:nap_time, :grandpa, uncombed())
   expect Game(:nap_time, notebook: notebook).top == Game(:nap_time).top
+}
+
+fn ticks_to_win(edit game: Game) -> Int {
+  expect buzz(edit game, :slow, 30) == :solved
+  game.attempt.ticks()
+}
+
+test "First steps takes the same time on every try" {
+  var game = game_with(:first_steps, [combed(180)])
+  for _ in 0..6 {
+    expect ticks_to_win(edit game) == 3165
+    game.start_over()
+  }
+}
+
+test "an abandoned try doesn't change the next one's time" {
+  (stage, hairdo, ticks) =
+    each((Stage.first_steps, combed(180), 3165), (Stage.roundabout, lopsided(), 8435))
+
+  (rhythm, seconds) = each((Rhythm.slow, 1.3), (Rhythm.slow, 1.35), (Rhythm.frantic, 0.7))
+  var game = game_with(stage, [hairdo])
+  game.buzzer.press(rhythm)
+  game.advance(seconds)
+  if rhythm == :frantic {
+    for _ in 0..2 { game.flip(0) }
+  } else {
+    game.start_over()
+    game.buzzer.is_on = false
+    game.advance(2.0)
+  }
+
+  expect ticks_to_win(edit game) == ticks
 }
