@@ -78,7 +78,8 @@ pub type Game {
   // No hand ever pushes in a puzzle.
   claim if @stage.is_puzzle() { @touch is not :pushing(_) }
 
-// Whether everyone is at rest in their first place, with nothing eaten and no time on the clock.
+// Whether everyone is at rest in their first place, with nothing eaten, no time on the clock, and
+// the buzzer's wave at its beginning.
 spec fn Game.is_at_start(self) -> Bool {
   layout = @stage.layout()
   is_in_place = every i, tortoise in @top.tortoises {
@@ -98,12 +99,13 @@ spec fn Game.is_at_start(self) -> Bool {
     and @attempt.is_fresh()
     and identical(@attempt.leaves.map(leaf => leaf.center), layout.leaves)
     and @touch is :nothing
+    and identical(@buzzer.phase, 0.0)
+    and @spare_seconds == 0.0
 }
 
 // Your own tortoises wear the hairdos that the notebook has for them.
 pub fn Game.new(stage: Stage, notebook: Notebook = Notebook()) -> Game {
   claim result.stage == stage and result.is_at_start() and not result.buzzer.is_on
-  claim result.spare_seconds == 0.0
   claim every i, entrant in stage.layout().entrants {
     saved = if entrant.role == :yours { notebook.hairdo(stage, entrant.character) } else { none }
     tortoise = result.top.tortoises[i]
@@ -134,7 +136,7 @@ pub fn Game.new(stage: Stage, notebook: Notebook = Notebook()) -> Game {
 
 // Lays the table afresh. Each tortoise keeps its hairdo, and stays whichever way up it was.
 pub fn Game.start_over(edit self) {
-  claim @is_at_start() and identical(@buzzer, old @buzzer)
+  claim @is_at_start() and identical(@buzzer, Buzzer { ..old @buzzer, phase: 0.0 })
   claim every i, before in old @top.tortoises {
     tortoise = @top.tortoises[i]
     tortoise.hairdo() == before.hairdo() and tortoise.is_flipped == before.is_flipped
@@ -148,6 +150,29 @@ pub fn Game.start_over(edit self) {
   }
 
   self = fresh
+}
+
+// Whether a player has made the same choices in both: the stage, the hairdos, who's on their back,
+// and the buzzer's switch and dial.
+spec fn Game.is_set_up_like(self, other: Game) -> Bool {
+  @stage == other.stage
+    and @buzzer.is_on == other.buzzer.is_on
+    and @buzzer.notch == other.buzzer.notch
+    and every i, tortoise in @top.tortoises {
+      twin = other.top.tortoises[i]
+      tortoise.hairdo() == twin.hairdo() and tortoise.is_flipped == twin.is_flipped
+    }
+}
+
+// Nothing else outlasts a try. Tables that are laid afresh and set up alike have the very same
+// scene, whatever was played on them before, and all that follows comes from the scene.
+pub proof fn fresh_tables_are_alike(one: Game, other: Game) {
+  require one.is_at_start(), other.is_at_start(), one.is_set_up_like(other)
+  claim identical(one.scene(), other.scene())
+
+  prove every i, tortoise in one.top.tortoises {
+    identical(tortoise.tufts, other.top.tortoises[i].tufts)
+  }
 }
 
 // A puzzle has to be solved with one hairdo, so a flip starts it over.
@@ -164,6 +189,7 @@ pub fn Game.flip(edit self, index: Int) {
 
   claim if not is_yours { identical(self, old self) }
   claim if is_yours and @stage.is_puzzle() { @is_at_start() }
+  claim if not @stage.is_puzzle() { identical(@buzzer, old @buzzer) }
   claim if not @stage.is_puzzle() {
     every i, before in old @top.tortoises {
       tortoise = @top.tortoises[i]

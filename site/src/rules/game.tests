@@ -114,6 +114,34 @@ test "a playpen that's started over with the buzzer on plays out like a new one"
   expect used.top.bodies() == unused.top.bodies()
 }
 
+// The proofs stop at the laying of the table, and nobody starts the buzzer in that very step.
+test "on any stage, neither an earlier try nor a wait before the first shake changes the paths" (
+  stage: Stage,
+  cut: Cut,
+  earlier: Notch,
+  notch: Notch,
+  earlier_steps: u8,
+  idle_steps: u8,
+) {
+  var notebook = Notebook()
+  for entrant in stage.layout().entrants {
+    notebook.note_hairdo(stage, entrant.character, List.filled(tuft_count, cut))
+  }
+
+  var used = Game(stage, notebook: notebook), unused = Game(stage, notebook: notebook)
+  used.buzzer = Buzzer { is_on: true, notch: earlier }
+  for _ in 0..earlier_steps { used.step() }
+  used.start_over()
+  used.buzzer.is_on = false
+  for _ in 0..idle_steps { used.step() }
+
+  used.buzzer = Buzzer { ..used.buzzer, is_on: true, notch }
+  unused.buzzer = Buzzer { is_on: true, notch }
+  used.advance(1.0)
+  unused.advance(1.0)
+  expect used.top.bodies() == unused.top.bodies() and used.attempt == unused.attempt
+}
+
 test "in a puzzle nobody can be pushed by hand, and a borrowed tortoise can't be flipped" {
   var game = Game(:remote_control)
   game.flip(0)
