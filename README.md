@@ -16,8 +16,6 @@ The spec doesn't settle these.
 
 - **Should a keyboard be able to push a tortoise?** Only a pointer can, and only a pointer combs in
   steps of 15°, where the keys go by 45°. No puzzle needs either.
-- **Should the same try always take the same time?** The buzzer carries on from where its wave
-  stopped, even after starting over, which can change a time by 0.3 s. It could start afresh.
 - **Should a change of mind be safe too?** There's no Redo, and Undo is forgotten at a reload, so
   after Fresh tufts and a reload the old hairdo is gone.
 - **Should the page say when it can't read what's saved?** One damaged hairdo makes it open with no
@@ -56,6 +54,10 @@ slant.** A load presses down and pulls sideways. With nothing pressing down, a t
 Otherwise it grips if friction can hold the pull, and slips if it can't. Slant adds to the friction
 of a tip that's driven point first, and takes from it the other way.
 
+**The same hairdos, shaken the same way by the table's clock, take the same paths in the same time,**
+whatever was played before the table was laid. The buzzer's wave begins afresh with each new table,
+and its dial stays where it was. A pause or a change of rhythm during a try carries the wave on.
+
 **A lettuce is eaten when a tortoise's shell or head touches it, and not before.** A puzzle is won
 as the last one goes, and lost if Grandpa is moved off his spot first, or in that same step.
 
@@ -90,8 +92,12 @@ It's a toy's physics, tuned to be easy to see, and not a model of any real brush
 
 **Flipping, combing and starting over**
 
-- Starting over puts everyone at rest in their first places, with nothing eaten and no time on the
-  clock. Each keeps its hairdo, and stays whichever way up it was.
+- Starting over puts everyone at rest in their first places, with nothing eaten, no time on the
+  clock and the buzzer's wave at its beginning. Each keeps its hairdo, and stays whichever way up it
+  was.
+- Two newly laid tables of one stage are exactly alike, if they have the same hairdos, the same
+  tortoises on their backs, and the buzzer's switch and dial set the same. That a wait before the
+  first shake changes nothing is only tested.
 - A flip turns over that tortoise alone, and only if it's yours. In a puzzle it starts you over, and
   in the playpen it moves nobody. A tortoise can only be restyled on its back, which doesn't move
   it.

@@ -134,7 +134,8 @@ pub fn Game.new(stage: Stage, notebook: Notebook = Notebook()) -> Game {
   }
 }
 
-// Lays the table afresh. Each tortoise keeps its hairdo, and stays whichever way up it was.
+// Lays the table afresh. Each tortoise keeps its hairdo, and stays whichever way up it was. The
+// buzzer keeps its switch and its dial, but its wave begins again.
 pub fn Game.start_over(edit self) {
   claim @is_at_start() and identical(@buzzer, Buzzer { ..old @buzzer, phase: 0.0 })
   claim every i, before in old @top.tortoises {
@@ -142,7 +143,7 @@ pub fn Game.start_over(edit self) {
     tortoise.hairdo() == before.hairdo() and tortoise.is_flipped == before.is_flipped
   }
 
-  var fresh = Game { ..Game(@stage), buzzer: @buzzer }
+  var fresh = Game { ..Game(@stage), buzzer: Buzzer { ..@buzzer, phase: 0.0 } }
   for i, tortoise in @top.tortoises {
     fresh.top.tortoises[i] = Tortoise(fresh.top.tortoises[i].body, tortoise.hairdo())
     if tortoise.is_flipped { fresh.top.tortoises[i].flip() }
