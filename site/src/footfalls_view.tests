@@ -17,6 +17,16 @@ test "on a still table every tuft grips" {
   expect tab.texts(css(".legend li")) == ["100% gripping", "0% slipping", "0% lifted"]
 }
 
+test "the legend totals 100% at every reading, as the tape fills and once it's full" {
+  tab = open_still_workshop()
+  tab.click("Slow")
+  for _ in 0..15 {
+    wait(200ms)
+    figures = tab.texts(css(".legend li")).filter_map(text => text.cut('%').0.to_int())
+    expect figures.size == 3 and figures.sum() == 100
+  }
+}
+
 // An awake tuft is in the air for just under half of each shake, and four of the twelve are awake.
 test "the tape shows the tufts that a rhythm wakes being lifted, and no others" {
   tab = open_still_workshop()

@@ -11,3 +11,22 @@ test "the percentages cover only the samples that are still kept" {
   for _ in 0..20 { footfalls.record(tortoise) }
   expect Contact.all.map(contact => footfalls.percent(contact)) == [83, 0, 17]
 }
+
+fn tape_with(gripping: Size, slipping: Size, lifted: Size) -> Footfalls {
+  marks = List.filled(gripping, Contact.gripping)
+    + List.filled(slipping, Contact.slipping)
+    + List.filled(lifted, Contact.lifted)
+
+  Footfalls { samples: marks.chunks(tuft_count).map(sample => sample.list()) }
+}
+
+fn legend_of(tape: Footfalls) -> List<Int> { Contact.all.map(contact => tape.percent(contact)) }
+
+test "shares of 40.625, 43.75 and 15.625 are shown as 100 in all" {
+  expect legend_of(tape_with(585, 630, 225)) is [41, 44, 15] | [40, 44, 16] | [41, 43, 16]
+}
+
+test "a contact that's nowhere on the tape gets none of what's left over" {
+  expect legend_of(tape_with(711, 729, 0)) is [49, 51, 0] | [50, 50, 0]
+  expect legend_of(tape_with(180, 1260, 0)) is [12, 88, 0] | [13, 87, 0]
+}
