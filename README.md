@@ -76,6 +76,9 @@ It's a toy's physics, tuned to be easy to see, and not a model of any real brush
 - No tuft gets more from the table than friction allows, give or take 0.001, and none slips unless
   it's pulled. Both are for a tuft that's pressed down by 0.001 to 1,000 units, where a tortoise
   weighs 12. The first also supposes a pull under 10,000, and that a direction has a length of 1.
+- The tape's three percentages total 100, and each is less than a point from its true share of the
+  tape. A contact that's nowhere on it gets 0, as all three do while it's empty. What goes on the
+  tape, and how the legend prints the figures, are only tested.
 
 **Moving**
 

@@ -9,6 +9,8 @@ import ./rules/contact { Contact }
 fn paint(pen: Pen) { paint_tape(pen, play.footfalls, play.hairdo) }
 
 pub view FootfallsView() {
+  live percents = play.footfalls.percents()
+
   <figure>
     <figcaption>"Each tuft's last two seconds"</figcaption>
     <canvas
@@ -20,7 +22,7 @@ pub view FootfallsView() {
       for contact in Contact.all {
         <li>
           <span class="swatch" style.background={contact_color(contact)}></span>
-          "{play.footfalls.percent(contact)}% {contact.name}"
+          "{@percents[Int(contact)]}% {contact.name}"
         </li>
       }
     </ul>

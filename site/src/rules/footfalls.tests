@@ -4,12 +4,12 @@ import ./vector { Vector }
 
 test "the percentages cover only the samples that are still kept" {
   var tortoise = Tortoise(Body(Vector {}, 0.0), uncombed()), footfalls = Footfalls {}
-  expect footfalls.percent(:gripping) == 0
+  expect footfalls.percents() == [0, 0, 0]
   tortoise.step(0.0, Shove {})
   for _ in 0..500 { footfalls.record(tortoise) }
   tortoise.flip()
   for _ in 0..20 { footfalls.record(tortoise) }
-  expect Contact.all.map(contact => footfalls.percent(contact)) == [83, 0, 17]
+  expect footfalls.percents() == [83, 0, 17]
 }
 
 fn tape_with(gripping: Size, slipping: Size, lifted: Size) -> Footfalls {
@@ -20,13 +20,11 @@ fn tape_with(gripping: Size, slipping: Size, lifted: Size) -> Footfalls {
   Footfalls { samples: marks.chunks(tuft_count).map(sample => sample.list()) }
 }
 
-fn legend_of(tape: Footfalls) -> List<Int> { Contact.all.map(contact => tape.percent(contact)) }
-
 test "shares of 40.625, 43.75 and 15.625 are shown as 100 in all" {
-  expect legend_of(tape_with(585, 630, 225)) is [41, 44, 15] | [40, 44, 16] | [41, 43, 16]
+  expect tape_with(585, 630, 225).percents() is [41, 44, 15] | [40, 44, 16] | [41, 43, 16]
 }
 
 test "a contact that's nowhere on the tape gets none of what's left over" {
-  expect legend_of(tape_with(711, 729, 0)) is [49, 51, 0] | [50, 50, 0]
-  expect legend_of(tape_with(180, 1260, 0)) is [12, 88, 0] | [13, 87, 0]
+  expect tape_with(711, 729, 0).percents() is [49, 51, 0] | [50, 50, 0]
+  expect tape_with(180, 1260, 0).percents() is [12, 88, 0] | [13, 87, 0]
 }

@@ -37,7 +37,7 @@ test "Fig and Grandpa come to rest when a frantic buzzer is switched off" {
   game.step()
   for i in [4, 5] {
     expect game.top.tortoises[i].body.heading.is_near(before[i].heading, 1e-6)
-    expect game.looks[i].footfalls.percent(:gripping) == 100
+    expect game.looks[i].footfalls.percents() == [100, 0, 0]
   }
 }
 
