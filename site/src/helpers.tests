@@ -1,5 +1,5 @@
 // Ways for a page test to handle the table, and to read back what's drawn on it.
-import test_tabs { BrowserTab, TestColor, css, open_tab }
+import test_tabs { BrowserTab, TestColor, css, open_tab, role }
 import ./paint/scenery { margin, picture_width }
 import ./rules/cast { Character }
 
@@ -9,6 +9,14 @@ pub fn open_workshop(frames_per_second: Int = 5) -> BrowserTab {
   tab.resize(1280, 800)
   tab.set_frame_rate(frames_per_second)
   tab
+}
+
+// Saved work that can't be read, since this hairdo has too few tufts.
+pub const damaged_notes = `{"hairdos":{"playpen/mabel":[{"slant":10}]},"best_steps":{"first_steps":2400}}`
+
+// Whether the page says that it can't read what's saved, in sight and to a screen reader.
+pub fn is_warning(tab: BrowserTab) -> Bool {
+  tab.texts(role(:alert)).has("Your saved hairdos and best times can't be read, but you can still play.")
 }
 
 // Converts a spot on the table to pixels in its canvas.

@@ -1,5 +1,5 @@
 import test_tabs { BrowserTab, css, wait }
-import ./helpers { open_still_workshop, stroke_belly, tuft_label }
+import ./helpers { damaged_notes, is_warning, open_still_workshop, stroke_belly, tuft_label }
 
 with test_tabs
 
@@ -191,6 +191,22 @@ test "a saved hairdo with too few tufts is ignored" {
   tab.store(:local, "tortoises", `{"hairdos":{"playpen/mabel":[{"slant":10}]}}`)
   tab.reload()
   expect forecast(tab) == mabel_as_new
+}
+
+test "the page says that saved work can't be read, until readable work has been saved" {
+  tab = open_still_workshop()
+  (width, height) = each((1366, 680), (360, 740))
+  tab.resize(width, height)
+  expect not is_warning(tab)
+  tab.store(:local, "tortoises", damaged_notes)
+  tab.reload()
+  expect is_warning(tab) and tab.count(css(".solved")) == 0
+  tab.click("Flip Mabel over")
+  expect is_warning(tab) and tab.stored(:local, "tortoises") == damaged_notes
+  tab.click("Fresh tufts")
+  expect not is_warning(tab) and tab.stored(:local, "tortoises.unread") == damaged_notes
+  tab.reload()
+  expect not is_warning(tab) and forecast(tab) == ["Stands still", "Stands still", "Stands still"]
 }
 
 test "combing goes on working when the browser can't save it" {
