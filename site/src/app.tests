@@ -1,6 +1,7 @@
-import test_tabs { css, wait }
+import test_tabs { css, role, wait }
 import ./helpers {
-  belly_pixel, open_still_workshop, open_workshop, shell_at, table_pixel, tuft_label,
+  belly_pixel, damaged_notes, is_warning, point_on_belly, stroke_belly, open_still_workshop,
+  open_workshop, shell_at, table_pixel, tuft_label,
 }
 
 with test_tabs
@@ -28,6 +29,28 @@ test "the table, the buzzer and the bench are all in sight on a laptop" {
     box = tab.bounding_box(part)
     expect box.y + box.height <= 680.0
   }
+}
+
+test "the warning is in sight and covers nothing, and the belly doesn't jump as a stroke ends it" {
+  (width, height) = each((1366, 680), (1280, 800), (360, 740))
+  tab = open_workshop()
+  tab.resize(width, height)
+  tab.store(:local, "tortoises", damaged_notes)
+  tab.reload()
+  expect is_warning(tab) and not tab.overflows_horizontally(css("html"))
+  warning = tab.bounding_box(role(:alert))
+  expect warning.y >= 0.0 and warning.y + warning.height <= F64(height)
+  expect not tab.bounding_boxes(css("canvas, button, input")).any(box => box.overlaps(warning))
+
+  tab.click("Flip Mabel over")
+  for box in tab.bounding_boxes(css(".buzzer, .bench")) {
+    expect width == 360 or box.y + box.height <= F64(height)
+  }
+
+  point_on_belly(tab, 42.0, 0.0)
+  before = tab.bounding_boxes(css("html, #table, #belly"))
+  stroke_belly(tab, [(42.0, 0.0), (11.0, 0.0), (-42.0, 0.0)])
+  expect not is_warning(tab) and tab.bounding_boxes(css("html, #table, #belly")) == before
 }
 
 type Surface = tabletop | belly

@@ -12,11 +12,13 @@ pub fn open_workshop(frames_per_second: Int = 5) -> BrowserTab {
 }
 
 // Saved work that can't be read, since this hairdo has too few tufts.
-pub const damaged_notes = `{"hairdos":{"playpen/mabel":[{"slant":10}]},"best_steps":{"first_steps":2400}}`
+pub const damaged_notes =
+  `{"hairdos":{"playpen/mabel":[{"slant":10}]},"best_steps":{"first_steps":2400}}`
 
 // Whether the page says that it can't read what's saved, in sight and to a screen reader.
 pub fn is_warning(tab: BrowserTab) -> Bool {
-  tab.texts(role(:alert)).has("Your saved hairdos and best times can't be read, but you can still play.")
+  tab.texts(role(:alert))
+    .has("Your saved hairdos and best times can't be read, but you can still play.")
 }
 
 // Converts a spot on the table to pixels in its canvas.

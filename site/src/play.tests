@@ -209,6 +209,47 @@ test "the page says that saved work can't be read, until readable work has been 
   expect not is_warning(tab) and forecast(tab) == ["Stands still", "Stands still", "Stands still"]
 }
 
+// How the page comes upon what's saved.
+type Arrival = on_opening | from_another_tab | on_thawing
+
+test "the page warns just while what's saved can't be read, whatever it is and however it came" {
+  set_time_limit(120s)
+  arrival = each(Arrival.all)
+  tab = open_still_workshop()
+  texts: List<(Text?, Bool)> = [
+    (damaged_notes, false),
+    (notes_with("playpen/otto", `{"slant":45}`), true),
+    (notes_with("playpen/otto", `{"slant":46}`), false),
+    (none, true),
+    (`{"best_steps":{"first_steps":-1}}`, false),
+    (`{"best_steps":{"first_steps":2400}}`, true),
+    (`{"hairdos":{"playpen/ma`, false),
+    ("", false),
+  ]
+
+  for (text, is_readable) in texts {
+    if arrival == :on_thawing { tab.hide() }
+    tab.store(:local, "tortoises", text, is_heard: arrival == :from_another_tab)
+    if arrival == :on_thawing { tab.show() }
+    if arrival == :on_opening { tab.reload() }
+    expect is_warning(tab) == not is_readable
+  }
+}
+
+test "the warning outlasts a change of stage and a save that fails, and a win ends it" {
+  set_time_limit(120s)
+  tab = open_still_workshop()
+  tab.store(:local, "tortoises", damaged_notes)
+  tab.set_storage_full(true)
+  for label in ["First steps", "Flip Mabel over"] { tab.click(label) }
+  stroke_belly(tab, [(42.0, 0.0), (-42.0, 0.0)])
+  expect is_warning(tab) and tab.stored(:local, "tortoises") == damaged_notes
+  tab.set_storage_full(false)
+  for label in ["Set Mabel down", "Slow"] { tab.click(label) }
+  wait(8s)
+  expect not is_warning(tab) and tab.stored(:local, "tortoises.unread") == damaged_notes
+}
+
 test "combing goes on working when the browser can't save it" {
   tab = open_still_workshop()
   tab.set_storage_full(true)
