@@ -18,9 +18,6 @@ The spec doesn't settle these.
   steps of 15°, where the keys go by 45°. No puzzle needs either.
 - **Should a change of mind be safe too?** There's no Redo, and Undo is forgotten at a reload, so
   after Fresh tufts and a reload the old hairdo is gone.
-- **Should the page say when it can't read what's saved?** One damaged hairdo makes it open with no
-  hairdos or best times, and the next save moves the old text to the key `tortoises.unread`. The
-  page never writes such a hairdo itself.
 - **May a head poke into the fence?** In a hard pile-up, a little over half of one can.
 
 ## How to play
@@ -41,6 +38,11 @@ the table or the belly, others there are ignored.
 Hairdos and best times are kept in the browser. A tortoise that was combed in another tab takes that
 hairdo once it's on its back here, and Undo doesn't go back past it. Times and rhythms go by the
 table's clock, which slow motion slows too.
+
+If any of what's saved is damaged, none of it is used, and a sentence above the table says so until
+readable work has been saved. Its room then stays empty until you change stage, so that nothing
+moves under the comb. Nothing is repaired, and that save moves the old text to the key
+`tortoises.unread`.
 
 ## The rules
 
@@ -133,9 +135,9 @@ at run time.
 - That paths don't depend on the frame rate, which tufts a stroke catches, and the forecasts.
 - **What the page tells the game, and what it shows and saves of it.** That's the pointer's place,
   when a drag ends, the time that has passed, the buzzer's controls, Undo, keeping up with other
-  tabs, and whose hairdo or win goes in the notebook. Tests work the gestures and keys, and read
-  back the figures and drawings, in Chromium. The sound is only tested to run without an error, and
-  nobody has listened to it.
+  tabs, whose hairdo or win goes in the notebook, and the warning that it can't be read. Tests work
+  the gestures and keys, and read back the figures and drawings, in Chromium. The sound is only
+  tested to run without an error, and nobody has listened to it, or to a screen reader.
 
 ## The code
 
@@ -147,6 +149,6 @@ at run time.
 | app and the `_view` files | The markup, with a style sheet beside each view. |
 
 The page uses Stet's look, icons, tabs, dialog, tooltips, shortcuts, gestures and undo. It leaves out
-toasts, since a puzzle's result has to stay until it's answered, and data_table, since the only
-tabular thing is a forecast of three phrases. The belly doesn't use gestures, because the scissors
-have to act on the press itself.
+toasts, since a puzzle's result has to stay until it's answered and the warning mustn't cover
+anything, and data_table, since the only tabular thing is a forecast of three phrases. The belly
+doesn't use gestures, because the scissors have to act on the press itself.

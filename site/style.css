@@ -21,7 +21,7 @@ html, body { background: #14241d }
   --muted-foreground: #b3c7b6;
 
   /* The table is as wide as it can be while the buzzer below it stays in the window. */
-  --table-width: max(620px, (100dvh - 220px) * 1028 / 668);
+  --table-width: max(620px, (100dvh - 220px - var(--warning-height, 0px)) * 1028 / 668);
   --bench-width: clamp(340px, 46dvh, 460px);
 
   display: grid;
@@ -33,6 +33,7 @@ html, body { background: #14241d }
   background: none;
 }
 
+.workshop:has(.warning) { --warning-height: 40px }
 .workshop > header { display: flex; flex-wrap: wrap; gap: 2px 20px; align-items: center; min-width: 0 }
 .workshop h1 { margin: 0; color: #f6ecd0; font-size: 26px; white-space: nowrap }
 

@@ -9,6 +9,7 @@ import ./rules/game { Game }
 import ./stage_view { Brief, StageTabs, Verdict }
 import ./table_view { TableView }
 import ./toolbar_view { Toolbar }
+import ./warning_view { Warning }
 
 // A drag only comes from a pointer that moves on the table, and time only passes with the frames.
 claim never uses Game.press except [TableView]
@@ -28,6 +29,7 @@ view Page() {
     </header>
     <tabs.Panel id="stages" class="floor">
       <div class="play-area">
+        <Warning key={play.stage}/>
         <Brief/>
         <div class="stage"><TableView/><Verdict/></div>
         <BuzzerView/>

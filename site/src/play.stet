@@ -15,6 +15,7 @@ const longest_frame_seconds = 0.25
 
 live saved = storage.slot("tortoises", Notebook(), on.outside_change: catch_up())
 pub live notebook = @saved.value
+pub live is_notebook_unreadable = @saved.is_unreadable
 
 pub var game = opening_game()
 

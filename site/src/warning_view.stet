@@ -1,0 +1,19 @@
+// Says so while the saved work can't be read.
+import ./play
+
+pub view Warning() {
+  // A stroke of the comb often ends it. It leaves its room empty, so that the belly doesn't jump.
+  var has_shown = false
+
+  task note_shown {
+    run while play.is_notebook_unreadable
+
+    @has_shown = true
+  }
+
+  if play.is_notebook_unreadable or @has_shown {
+    <p class="alert warning" class.gone={not play.is_notebook_unreadable} role="alert">
+      "Your saved hairdos and best times can't be read, but you can still play."
+    </p>
+  }
+}
