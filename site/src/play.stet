@@ -39,6 +39,12 @@ pub live first_hairdo = @stage.layout().entrants[@chosen].hairdo
 pub live paces = Rhythm.all.map(rhythm => pace_of(@hairdo, rhythm))
 pub live is_flipped = @tortoise.is_flipped
 
+// Every tortoise that can be combed, on the bench or not, wears the hairdo that's saved for it.
+tested claim every i, look in @game.looks {
+  one = @game.top.tortoises[i]
+  not one.is_flipped or one.hairdo() == (@notebook.hairdo(@stage, look.character) else one.hairdo())
+}
+
 task run_table {
   var last_frame = await Window.next_frame()
   loop {

@@ -186,6 +186,21 @@ test "whatever a tab was doing, neither its tools nor its Undo go back past anot
   expect tab.is_disabled("Undo") and tab.stored(:local, "tortoises") == their_notes
 }
 
+test "a tortoise that's on its back takes another tab's combing even while it's off the bench" {
+  tab = open_still_workshop()
+  for label in ["Flip Mabel over", "Dizzy", "Flip Dizzy over"] { tab.click(label) }
+  theirs = notes_with("playpen/mabel", `{"length":"medium","bearing":90,"slant":15}`)
+  tab.store(:local, "tortoises", theirs)
+  tab.click("Mabel")
+  stroke_belly(tab, [(11.0, 25.0), (11.0, 45.0)])
+  tab.reload()
+  tab.click("Flip Mabel over")
+  for number in 1..=12 {
+    slant = if number == 10 { 40 } else { 15 }
+    expect tuft_label(tab, number) == "Tuft {number}: medium, {slant}° to the right"
+  }
+}
+
 test "a saved hairdo with too few tufts is ignored" {
   tab = open_still_workshop()
   tab.store(:local, "tortoises", `{"hairdos":{"playpen/mabel":[{"slant":10}]}}`)
