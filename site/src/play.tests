@@ -187,10 +187,11 @@ test "whatever a tab was doing, neither its tools nor its Undo go back past anot
 }
 
 test "a tortoise that's on its back takes another tab's combing even while it's off the bench" {
+  set_time_limit(120s)
   tab = open_still_workshop()
   for label in ["Flip Mabel over", "Dizzy", "Flip Dizzy over"] { tab.click(label) }
   theirs = notes_with("playpen/mabel", `{"length":"medium","bearing":90,"slant":15}`)
-  tab.store(:local, "tortoises", theirs)
+  tab.store(:local, "tortoises", theirs, is_heard: each(true, false))
   tab.click("Mabel")
   stroke_belly(tab, [(11.0, 25.0), (11.0, 45.0)])
   tab.reload()
