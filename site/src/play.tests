@@ -202,6 +202,33 @@ test "a tortoise that's on its back takes another tab's combing even while it's 
   }
 }
 
+// The ways to change a hairdo.
+type Change = stroke | arrow_key | fresh_tufts | undo
+
+test "every change starts from what's saved, even if this tab hasn't heard of it yet" {
+  set_time_limit(120s)
+  change = each(Change.all)
+  tab = open_still_workshop()
+  tab.click("Flip Mabel over")
+  stroke_belly(tab, [(-42.0, 0.0), (42.0, 0.0)])
+  theirs = notes_with("playpen/mabel", `{"length":"medium","bearing":90,"slant":15}`)
+  tab.store(:local, "tortoises", theirs, is_heard: false)
+  match change {
+    :stroke => stroke_belly(tab, [(11.0, 25.0), (11.0, 45.0)])
+    :arrow_key => tab.press_in(css(".marker:nth-child(10) .tuft"), "up")
+    :fresh_tufts => tab.click("Fresh tufts")
+    :undo => tab.click("Undo")
+  }
+
+  if change != :undo {
+    kept = if change == :fresh_tufts { "long, upright" } else { "medium, 15° to the right" }
+    expect tuft_label(tab, 1) == "Tuft 1: {kept}" and tab.stored(:local, "tortoises") != theirs
+    tab.click("Undo")
+  }
+
+  expect tab.is_disabled("Undo") and tab.stored(:local, "tortoises") == theirs
+}
+
 test "a saved hairdo with too few tufts is ignored" {
   tab = open_still_workshop()
   tab.store(:local, "tortoises", `{"hairdos":{"playpen/mabel":[{"slant":10}]}}`)
