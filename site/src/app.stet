@@ -20,6 +20,9 @@ claim never uses Game.advance except [play.run_table]
 // Only the bench restyles a tortoise, so no change gets round Undo.
 claim never uses play.restyle except [bench.restyle, bench.continue_stroke, bench.take_back]
 
+// Nor does it do so without a look at what other tabs have saved.
+claim before play.restyle(_) { play.read_notebook called }
+
 view Page() {
   <main class="dark workshop" on.keydown={keys.press(event)}>
     <header>

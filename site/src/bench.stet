@@ -35,6 +35,7 @@ pub fn set_slant(degrees: Slant) {
 
 // Makes a change that Undo takes back.
 pub fn restyle(hairdo: Hairdo) {
+  play.read_notebook()
   if not play.is_flipped or hairdo == play.hairdo { return }
   if not @is_past_current { @pasts[@whose] = Past { latest: play.hairdo } }
   @pasts[@whose].history.record(play.hairdo)
@@ -57,12 +58,14 @@ pub fn continue_stroke(hairdo: Hairdo) {
 }
 
 pub fn groom_tuft(index: Int, with_tool: Tool, bearing: Bearing) {
+  play.read_notebook()
   var cuts: List<Cut> = play.hairdo
   cuts[index] = groomed(cuts[index], with_tool, bearing, @slant)
   restyle(cuts)
 }
 
 pub fn take_back() {
+  play.read_notebook()
   if not @can_undo { return }
   var hairdo: Hairdo = copy play.hairdo
   @pasts[@whose].history.undo(edit hairdo)

@@ -53,6 +53,7 @@ view Grooming() {
     @hover = belly_spot(event)
     var next = @drag else return
     if next.pointer != event.id { return }
+    play.read_notebook()
     bench.continue_stroke(next.stroke.move_to(belly_spot(event), play.hairdo))
     @drag = next
   }

@@ -106,11 +106,14 @@ fn catch_up() {
   }
 }
 
+// The news of another tab's save can be late or lost, so a change to a hairdo begins with this.
+pub fn read_notebook() { @saved.read_again() }
+
 // A tab that's frozen doesn't hear what the others save.
 task catch_up_on_return {
   loop {
     await Window.wait_for(["focus", "pageshow"])
-    @saved.read_again()
+    read_notebook()
   }
 }
 
