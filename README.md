@@ -10,16 +10,6 @@ It's a web page written in Stet, whose pages are experimental. It has only been 
     stet prove --thorough
     stet test --thorough --scripts   # needs Node 22.15 or later, and Chromium
 
-## Open questions
-
-The spec doesn't settle these.
-
-- **Should a keyboard be able to push a tortoise?** Only a pointer can, and only a pointer combs in
-  steps of 15°, where the keys go by 45°. No puzzle needs either.
-- **Should a change of mind be safe too?** There's no Redo, and Undo is forgotten at a reload, so
-  after Fresh tufts and a reload the old hairdo is gone.
-- **May a head poke into the fence?** In a hard pile-up, a little over half of one can.
-
 ## How to play
 
 - **Rattle the table.** Scrub it to and fro with the pointer, or run the buzzer (keys 1, 2 and 3).
@@ -63,7 +53,18 @@ and its dial stays where it was. A pause or a change of rhythm during a try carr
 **A lettuce is eaten when a tortoise's shell or head touches it, and not before.** A puzzle is won
 as the last one goes, and lost if Grandpa is moved off his spot first, or in that same step.
 
-It's a toy's physics, tuned to be easy to see, and not a model of any real brush.
+**Combing in one tab never wipes out what another has saved.** Every tortoise that's on its back
+wears its newest saved hairdo, on the bench or not, and each change starts from that.
+
+## Limits
+
+- Only a pointer pushes a tortoise, or combs in steps of 15°, where the keys go by 45°. No puzzle
+  needs either.
+- There's no Redo, and a reload forgets Undo.
+- A head may poke into the fence. In a hard pile-up, a little over half of one can.
+- A browser has no lock on its storage, so if two tabs save within a few milliseconds of each other,
+  one save can be lost.
+- It's a toy's physics, tuned to be easy to see, and not a model of any real brush.
 
 ## What's proved
 
@@ -106,6 +107,8 @@ It's a toy's physics, tuned to be easy to see, and not a model of any real brush
 - A flip turns over that tortoise alone, and only if it's yours. In a puzzle it starts you over, and
   in the playpen it moves nobody. A tortoise can only be restyled on its back, which doesn't move
   it.
+- The page reads what's saved again before each change to a hairdo. That every flipped tortoise then
+  wears the saved one is only tested, after every event of the page's tests.
 - The comb never changes a tuft's length, and a stroke of the scissors takes off one length at most,
   down to short.
 
