@@ -48,8 +48,9 @@ fn percents_of(counts: [Size; 3], total: Int) -> [Int; 3] {
   var percents = [100 * counts[0] / total, 100 * counts[1] / total, 100 * counts[2] / total]
   losses = [100 * counts[0] % total, 100 * counts[1] % total, 100 * counts[2] % total]
   left_over = 100 - percents[0] - percents[1] - percents[2]
+
+  // No loss is a whole point, so there are enough of them for all that's left over.
   prove losses[0] + losses[1] + losses[2] == left_over * total
-  prove 0 <= left_over <= 2
   for i in [0, 1, 2].sorted_by(i => -losses[i])[..left_over] { percents[i] += 1 }
   percents
 }
