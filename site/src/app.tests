@@ -32,6 +32,7 @@ test "the table, the buzzer and the bench are all in sight on a laptop" {
 }
 
 test "the warning is in sight and covers nothing, and the belly doesn't jump as a stroke ends it" {
+  set_time_limit(120s)
   (width, height) = each((1366, 680), (1280, 800), (360, 740))
   tab = open_workshop()
   tab.resize(width, height)

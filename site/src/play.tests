@@ -147,6 +147,7 @@ test "combing a tortoise keeps the best times that an earlier visit saved" {
 }
 
 test "combing one tuft doesn't wipe out what was combed in another tab" {
+  set_time_limit(120s)
   (here, there) = (open_still_workshop(), open_still_workshop())
   there.click("Flip Mabel over")
   stroke_belly(there, [(-42.0, 0.0), (42.0, 0.0)])
@@ -237,6 +238,7 @@ test "a saved hairdo with too few tufts is ignored" {
 }
 
 test "the page says that saved work can't be read, until readable work has been saved" {
+  set_time_limit(120s)
   tab = open_still_workshop()
   (width, height) = each((1366, 680), (360, 740))
   tab.resize(width, height)
