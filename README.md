@@ -56,6 +56,27 @@ as the last one goes, and lost if Grandpa is moved off his spot first, or in tha
 **Combing in one tab never wipes out what another has saved.** Every tortoise that's on its back
 wears its newest saved hairdo, on the bench or not, and each change starts from that.
 
+**However a course arrives, by editing, a link or storage, it keeps these rules,** so nothing on it
+moves or is eaten before the first shake. A change that breaks one is refused, with the reason.
+
+- It has 1 to 6 of the cast, each once at most and facing in steps of 15°, up to 20 pots of radius
+  30 to 80, and 1 to 10 lettuces. Its name has 1 to 30 characters.
+- A tortoise is yours, or on loan with a copy of the hairdo that it had in the playpen when it was
+  lent. Grandpa alone may be asleep, with his copied likewise. Someone must be awake.
+- No shell, head, pot or lettuce overlaps another piece or crosses the fence, though edges may meet.
+
+**A link opens as exactly the course that was shared.** It holds the name and the layout, and saves
+nothing until you agree. One that's cut short, can't be read or breaks a rule opens the playpen.
+
+**A best time is never lost, and only shows for the layout that it was won on.** A layout is the
+pieces, with their places, sizes, facings, roles and copied hairdos. The name and the order of
+placing are no part of it. What you comb in a course is kept for that course alone, until it's
+deleted.
+
+**Each edit starts from the newest saved course,** and Undo doesn't go back past another tab's. A
+course that you're playing keeps the layout that you entered, and nothing that you do there brings
+it back once it's deleted.
+
 ## Limits
 
 - Only a pointer pushes a tortoise, or combs in steps of 15°, where the keys go by 45°. No puzzle
