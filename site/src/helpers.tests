@@ -2,6 +2,11 @@
 import test_tabs { BrowserTab, TestColor, css, open_tab, role }
 import ./paint/scenery { margin, picture_width }
 import ./rules/cast { Character }
+import ./rules/course { Course, Name }
+import ./rules/cut { Cut }
+import ./rules/piece { Piece }
+import ./rules/plan { Plan }
+import ./rules/tortoise { Hairdo, tuft_count }
 
 // Every frame has to be drawn, so a low rate keeps the tests quick.
 pub fn open_workshop(frames_per_second: Int = 5) -> BrowserTab {
@@ -95,4 +100,11 @@ pub fn stroke_belly(tab: BrowserTab, path: [(F64, F64)]) {
 
 pub fn tuft_label(tab: BrowserTab, number: Int) -> Text {
   tab.attribute(css(".marker:nth-child({number}) .tuft"), "aria-label") else panic("no such tuft")
+}
+
+// All twelve tufts long, and 40° to the tail.
+pub fn combed_straight() -> Hairdo { List.filled(tuft_count, Cut { slant: 40 }) }
+
+pub fn course_of(pieces: [Piece], name: Name = "My course") -> Course {
+  Course { name, plan: Plan.of(pieces) catch fault { panic("these pieces break a rule") } }
 }

@@ -46,7 +46,7 @@ test "a solved puzzle is ticked, and a slower win doesn't replace the best time"
 // What's saved when all twelve tufts of one tortoise have the same cut.
 fn notes_with(whose: Str, cut: Str) -> Text {
   cuts = List.filled(12, cut).join(",")
-  `{"hairdos":{"` + whose + `":[` + cuts + `]},"best_steps":{}}`
+  `{"hairdos":{"` + whose + `":[` + cuts + `]},"best_steps":{},"courses":{},"best_by_plan":[]}`
 }
 
 test "the time that's shown and saved doesn't depend on what was played before" {

@@ -3,7 +3,7 @@ import icons { Icon }
 import widgets/tabs
 import ./play
 import ./rules/body { table_height }
-import ./rules/stages { Stage }
+import ./rules/stages { built_in }
 import ./wording
 
 pub view StageTabs() {
@@ -11,7 +11,7 @@ pub view StageTabs() {
     id="stages"
     class="stages"
     aria-label="Stages"
-    items={Stage.all}
+    items={built_in}
     selected={play.stage}
     on.select={play.enter(value)}
   >

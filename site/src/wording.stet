@@ -13,6 +13,7 @@ pub table brief(stage: Stage) -> Str {
   :roundabout       => "Take Fig round the big pot. Tufts with less slant take shorter strides, so try combing one side more gently than the other."
   :nap_time         => "Get Dizzy to the lettuce without shaking Grandpa out of his place. There's one rhythm that he sleeps through."
   :dinner_for_three => "Three tortoises face three different ways. Can you comb them so that a single rhythm feeds them all?"
+  :course(_, _)     => "Get the tortoises to all the lettuce, as quickly as you can."
 }
 
 // A puzzle's time, which is rounded down to a tenth of a second.

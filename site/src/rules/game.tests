@@ -3,6 +3,7 @@ import ./buzzer { Notch, Rhythm }
 import ./cast { everyone }
 import ./cut { Cut }
 import ./flex { steps_per_second }
+import ./stages { built_in }
 import ./styles { uncombed }
 import ./tortoise { tuft_count }
 
@@ -42,7 +43,7 @@ test "Fig and Grandpa come to rest when a frantic buzzer is switched off" {
 }
 
 test "on any stage, a tortoise with upright tufts isn't drawn toward the lettuce or anything else" {
-  stage = each(Stage.all.filter(it => it.layout().entrants.all(who => who.role == :yours)))
+  stage = each(built_in.filter(it => it.layout().entrants.all(who => who.role == :yours)))
   var notebook = Notebook()
   for entrant in stage.layout().entrants {
     notebook.note_hairdo(stage, entrant.character, uncombed())

@@ -68,8 +68,7 @@ pub fn Piece.is_fenced_in(self) -> Bool {
     and (if @head() is some(head) { is_inside_fence(head) } else { true })
 }
 
-pub fn Piece.entrant(self) -> Entrant? {
-  toy = try @toy()
+pub fn Piece.entrant(self, toy: Toy) -> Entrant {
   (character, body) = (toy.character, @body())
   match toy.part {
     :yours => Entrant { character, body, hairdo: uncombed() }

@@ -1,20 +1,30 @@
-// The playpen and the puzzles, and how each one's table is laid.
+// The playpen, the puzzles and the player's courses, and how each one's table is laid.
 import math { pi }
 import ./body { Body }
 import ./cast { Character, Entrant, everyone }
+import ./course { Course, CourseId }
+import ./plan { Plan }
 import ./pushes { Disc }
 import ./styles { hairdo_of, uncombed }
 import ./vector { Vector }
 
-pub table Stage    | title: Str {
-  playpen          | "Playpen"
-  first_steps      | "First steps"
-  remote_control   | "Remote control"
-  there_and_back   | "There and back"
-  roundabout       | "Roundabout"
-  nap_time         | "Nap time"
-  dinner_for_three | "Dinner for three"
+// `title` is that of its tab, and `key` is what it's saved under. A course is played as it was when
+// it was entered, whatever becomes of the saved one.
+pub table Stage                        | title: Str | key: Str = name {
+  playpen                              | "Playpen"
+  first_steps                          | "First steps"
+  remote_control                       | "Remote control"
+  there_and_back                       | "There and back"
+  roundabout                           | "Roundabout"
+  nap_time                             | "Nap time"
+  dinner_for_three                     | "Dinner for three"
+  course(id: CourseId, course: Course) | "My courses"
 }
+
+pub const built_in: List<Stage> = [
+  :playpen, :first_steps, :remote_control, :there_and_back, :roundabout, :nap_time,
+  :dinner_for_three,
+]
 
 pub fn Stage.is_puzzle(self) -> Bool {
   claim result == not @layout().leaves.is_empty()
@@ -22,7 +32,7 @@ pub fn Stage.is_puzzle(self) -> Bool {
   self != :playpen
 }
 
-pub fn Stage.next(self) -> Stage? { Stage.all.get(Int(self) + 1) }
+pub fn Stage.next(self) -> Stage? { built_in.get((try built_in.find(self)) + 1) }
 
 pub data Layout { entrants: List<Entrant>, pots: List<Disc> = [], leaves: List<Vector> = [] }
 
@@ -50,7 +60,21 @@ pub fn Stage.layout(self) -> Layout {
     }
     :nap_time => nap_time()
     :dinner_for_three => dinner_for_three()
+    :course(_, course) => laid_out(course.plan)
   }
+}
+
+fn laid_out(plan: Plan) -> Layout {
+  var layout = Layout { entrants: [] }
+  for piece in plan.pieces {
+    match piece.kind {
+      :tortoise(toy) => layout.entrants.push(piece.entrant(toy))
+      :pot(_) => layout.pots.push(piece.disc())
+      :lettuce => layout.leaves.push(piece.center())
+    }
+  }
+
+  layout
 }
 
 fn remote_control() -> Layout {

@@ -31,7 +31,7 @@ fn lopsided() -> Hairdo {
 }
 
 test "no puzzle solves itself at any one rhythm, and nothing begins in a collision" {
-  var game = Game(each(Stage.all))
+  var game = Game(each(built_in))
   game.advance(1.0)
   expect game.top.tortoises.map(it => it.body) == game.stage.layout().entrants.map(it => it.body)
   expect game.attempt.eaten_count() == 0 and game.attempt.steps == 0
@@ -41,7 +41,7 @@ test "no puzzle solves itself at any one rhythm, and nothing begins in a collisi
 test "going on from the playpen leads through every puzzle in turn" {
   var visited: List<Stage> = [:playpen]
   while visited[visited.size - 1].next() is some(stage) { visited.push(stage) }
-  expect visited == Stage.all
+  expect visited == built_in
 }
 
 test "First steps is won by combing toward the tail" {
