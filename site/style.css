@@ -37,13 +37,13 @@ html, body { background: #14241d }
 .workshop > header { display: flex; flex-wrap: wrap; gap: 2px 20px; align-items: center; min-width: 0 }
 .workshop h1 { margin: 0; color: #f6ecd0; font-size: 26px; white-space: nowrap }
 
+.panel { margin: 0; padding: 0 }
+
 .floor {
   display: grid;
   grid-template-columns: minmax(0, var(--table-width)) var(--bench-width);
   gap: 22px;
   justify-content: center;
-  margin: 0;
-  padding: 0;
 }
 
 .play-area { display: grid; gap: 10px; align-content: start }

@@ -1,15 +1,20 @@
+import widgets/dialog
 import widgets/tabs
 import widgets/tooltips
 import ./bench
 import ./bench_view { BenchView }
 import ./buzzer_view { BuzzerView }
+import ./course_list_view { CourseList }
+import ./courses
 import ./keys
 import ./play
 import ./rules/game { Game }
+import ./rules/notebook { Notebook }
+import ./screens
 import ./stage_view { Brief, StageTabs, Verdict }
 import ./table_view { TableView }
 import ./toolbar_view { Toolbar }
-import ./warning_view { Warning }
+import ./warning_view { Warnings }
 
 // A drag only comes from a pointer that moves on the table, and time only passes with the frames.
 claim never uses Game.press except [TableView]
@@ -23,6 +28,10 @@ claim never uses play.restyle except [bench.restyle, bench.continue_stroke, benc
 // Nor does it do so without a look at what other tabs have saved.
 claim before play.restyle(_) { play.read_notebook called }
 
+// Deleting a course asks first.
+claim never uses Notebook.delete_course except [courses.delete]
+claim before courses.delete(_) { dialog.confirm returned true }
+
 view Page() {
   <main class="dark workshop" on.keydown={keys.press(event)}>
     <header>
@@ -30,15 +39,25 @@ view Page() {
       <StageTabs/>
       <Toolbar/>
     </header>
-    <tabs.Panel id="stages" class="floor">
-      <div class="play-area">
-        <Warning key={play.stage}/>
-        <Brief/>
-        <div class="stage"><TableView/><Verdict/></div>
-        <BuzzerView/>
-      </div>
-      <BenchView/>
+    <tabs.Panel id="stages" class="panel">
+      match screens.screen {
+        :playing => <Playing/>
+        :course_list => <CourseList/>
+      }
     </tabs.Panel>
+    <dialog.ConfirmDialog/>
     <tooltips.Tooltips/>
   </main>
+}
+
+view Playing() {
+  <div class="floor">
+    <div class="play-area">
+      <Warnings key={play.stage.key}/>
+      <Brief/>
+      <div class="stage"><TableView/><Verdict/></div>
+      <BuzzerView/>
+    </div>
+    <BenchView/>
+  </div>
 }

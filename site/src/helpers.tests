@@ -1,9 +1,11 @@
 // Ways for a page test to handle the table, and to read back what's drawn on it.
-import test_tabs { BrowserTab, TestColor, css, open_tab, role }
+import json
+import test_tabs { BrowserTab, TestColor, becomes_true, css, open_tab, role }
 import ./paint/scenery { margin, picture_width }
 import ./rules/cast { Character }
 import ./rules/course { Course, Name }
 import ./rules/cut { Cut }
+import ./rules/notebook { Notebook }
 import ./rules/piece { Piece }
 import ./rules/plan { Plan }
 import ./rules/tortoise { Hairdo, tuft_count }
@@ -107,4 +109,49 @@ pub fn combed_straight() -> Hairdo { List.filled(tuft_count, Cut { slant: 40 }) 
 
 pub fn course_of(pieces: [Piece], name: Name = "My course") -> Course {
   Course { name, plan: Plan.of(pieces) catch fault { panic("these pieces break a rule") } }
+}
+
+// Saved work with these courses, whose ids are "0", "1" and so on. Mabel is combed straight in
+// each.
+pub fn notes_of(courses: [Course]) -> Text {
+  var notebook = Notebook()
+  for i, course in courses {
+    notebook.add_course("{i}", course)
+    notebook.note_hairdo(:course("{i}", course), :mabel, combed_straight())
+  }
+
+  json.encode(notebook)
+}
+
+pub fn open_course_list(courses: [Course] = []) -> BrowserTab {
+  tab = open_workshop()
+  if not courses.is_empty() { tab.store(:local, "tortoises", notes_of(courses)) }
+  tab.click(role(:tab, "My courses"))
+  tab
+}
+
+pub fn saved_notebook(tab: BrowserTab) -> Notebook {
+  json.try_decode<Notebook>(tab.stored(:local, "tortoises") else "\{}") else panic("it's damaged")
+}
+
+// Goes to the list, and reads each course's name and best time.
+pub fn listed(tab: BrowserTab) -> List<Text> {
+  tab.click(role(:tab, "My courses"))
+  (names, bests) = (tab.texts(css("td .name")), tab.texts(css("td .best")))
+  List.filled_by(names.size, i => "{names[i]}: {bests[i]}")
+}
+
+// Flips Mabel, checks that her tufts are upright, combs them straight and sets her down.
+pub fn comb_fresh_mabel(tab: BrowserTab) {
+  tab.click("Flip Mabel over")
+  expect tab.is_disabled("Fresh tufts")
+  for y in [-29.0, -10.0, 10.0, 29.0] { stroke_belly(tab, [(42.0, y), (-42.0, y)]) }
+  tab.click("Set Mabel down")
+}
+
+// Plays a rhythm until there's a result, and reads the card.
+pub fn result_of(tab: BrowserTab, rhythm: Str) -> Text {
+  tab.click(rhythm)
+  expect becomes_true(10s, () => tab.count(css(".card")) == 1)
+  tab.texts(css(".card h2, .card p"))[..2].join(" ")
 }

@@ -5,6 +5,7 @@ import ./options
 import ./play
 import ./rules/buzzer { Rhythm }
 import ./rules/grooming { Tool }
+import ./screens
 
 pub type Shortcut =
   | rhythm(Rhythm)
@@ -36,6 +37,7 @@ var listener = shortcuts.Listener()
 
 // Most of these toggle something, so a key that's held down counts once.
 pub fn press(event: KeyEvent) {
+  if not screens.is_playing { return }
   shortcut = @listener.press(event, commands) else return
   if event.repeat { return }
   match shortcut {

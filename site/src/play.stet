@@ -8,12 +8,13 @@ import ./rules/notebook { Notebook }
 import ./rules/stages { Stage }
 import ./rules/tortoise { Hairdo }
 import ./rules/vector { Vector }
+import ./screens
 import ./sound
 
 // A hidden tab gets no frames, and the table waits for it.
 const longest_frame_seconds = 0.25
 
-live saved = storage.slot("tortoises", Notebook(), on.outside_change: catch_up())
+pub live saved = storage.slot("tortoises", Notebook(), on.outside_change: catch_up())
 pub live notebook = @saved.value
 pub live is_notebook_unreadable = @saved.is_unreadable
 
@@ -46,6 +47,8 @@ tested claim every i, look in @game.looks {
 }
 
 task run_table {
+  run while screens.is_playing
+
   var last_frame = await Window.next_frame()
   loop {
     now = await Window.next_frame()
@@ -65,7 +68,6 @@ fn advance(seconds: F64) {
 }
 
 pub fn enter(next: Stage) {
-  if next == @stage { return }
   @game = Game(next, notebook: @notebook)
   @chosen = 0
 }

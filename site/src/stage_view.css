@@ -5,6 +5,7 @@
 
 .brief { display: flex; gap: 6px 14px; align-items: center; min-height: 40px }
 .brief p { flex: 1; margin: 0; line-height: 1.35 }
+.name { display: block; color: #f6ecd0; overflow-wrap: anywhere }
 .brief button { flex: none }
 
 .score {

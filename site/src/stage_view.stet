@@ -3,22 +3,44 @@ import icons { Icon }
 import widgets/tabs
 import ./play
 import ./rules/body { table_height }
-import ./rules/stages { built_in }
+import ./rules/stages { Stage, built_in }
+import ./screens
 import ./wording
 
+type Tab = stage(Stage) | courses
+
+const all_tabs: List<Tab> = built_in.map(it => Tab.stage(it)) + [Tab.courses]
+
 pub view StageTabs() {
+  live current: Tab = if screens.is_playing and play.stage is not :course(_, _) {
+    :stage(play.stage)
+  } else {
+    :courses
+  }
+
+  fn choose(tab: Tab) {
+    match tab {
+      :stage(stage) => if tab != @current { screens.enter(stage) }
+      :courses => screens.show(:course_list)
+    }
+  }
+
   <tabs.Tabs
     id="stages"
     class="stages"
     aria-label="Stages"
-    items={built_in}
-    selected={play.stage}
-    on.select={play.enter(value)}
+    items={all_tabs}
+    selected={@current}
+    on.select={choose(value)}
   >
-    view label(stage) {
-      {stage.title}
-      if play.notebook.best(stage) is not none {
-        <span class="solved"><Icon name={icons.check}/></span>
+    view label(tab) {
+      if tab is :stage(stage) {
+        {stage.title}
+        if play.notebook.best(stage) is not none {
+          <span class="solved"><Icon name={icons.check}/></span>
+        }
+      } else {
+        "My courses"
       }
     }
   </tabs.Tabs>
@@ -26,7 +48,10 @@ pub view StageTabs() {
 
 pub view Brief() {
   <div class="brief">
-    <p>{wording.brief(play.stage)}</p>
+    <p>
+      if play.stage is :course(_, course) { <b class="name">{course.name}</b> }
+      {wording.brief(play.stage)}
+    </p>
     if play.stage.is_puzzle() {
       <span class="score" role="timer">
         <Icon name={icons.leafy_green}/>
@@ -54,7 +79,12 @@ pub view Verdict() {
           <h2>"You woke Grandpa!"</h2>
           <p>"Choose him on the bench, and see which rhythm he sleeps through."</p>
         </div>
-        <button class="primary" autofocus on.click={play.start_over()}>"Try again"</button>
+        <div class="row">
+          <button class="primary" autofocus on.click={play.start_over()}>"Try again"</button>
+          if play.stage is :course(_, _) {
+            <button on.click={screens.show(:course_list)}>"Back to my courses"</button>
+          }
+        </div>
       </div>
     }
   </div>
@@ -73,9 +103,15 @@ view Victory() {
     </div>
     <div class="row">
       <button on.click={play.start_over()}>"Try again"</button>
-      <button class="primary" autofocus on.click={play.enter(play.stage.next() else :playpen)}>
-        if play.stage.next() is none { "Back to the playpen" } else { "Next puzzle" }
-      </button>
+      if play.stage is :course(_, _) {
+        <button class="primary" autofocus on.click={screens.show(:course_list)}>
+          "Back to my courses"
+        </button>
+      } else {
+        <button class="primary" autofocus on.click={screens.enter(play.stage.next() else :playpen)}>
+          if play.stage.next() is none { "Back to the playpen" } else { "Next puzzle" }
+        </button>
+      }
     </div>
   </div>
 }

@@ -1,7 +1,8 @@
-// Says so while the saved work can't be read.
+// Says so while the saved work can't be read, or if the page had to come to this screen.
 import ./play
+import ./screens
 
-pub view Warning() {
+pub view Warnings() {
   // A stroke of the comb often ends it. It leaves its room empty, so that the belly doesn't jump.
   var has_shown = false
 
@@ -16,4 +17,5 @@ pub view Warning() {
       "Your saved hairdos and best times can't be read, but you can still play."
     </p>
   }
+  if screens.notice is some(notice) { <p class="alert warning" role="alert">{notice}</p> }
 }

@@ -30,7 +30,7 @@ pub type Notebook {
     identical(@best_steps, old @best_steps) and identical(@best_by_plan, old @best_by_plan)
   }
   // Playing never changes a course, nor brings back one that has been deleted.
-  claim every method except [add_course] {
+  claim every method except [add_course, delete_course] {
     every id: CourseId { @course(id) == old @course(id) }
   }
 
@@ -109,6 +109,16 @@ pub fn Notebook.add_course(edit self, id: CourseId, course: Course) {
   }
 
   @courses[id] = Kept { course }
+}
+
+pub fn Notebook.delete_course(edit self, id: CourseId) {
+  // Its combing goes with it, and all else stays as it was.
+  claim not @courses.has(id) and identical(@hairdos, old @hairdos)
+  claim every other: CourseId {
+    other == id or @courses.get(other) == old @courses.get(other)
+  }
+
+  @courses.retain((other, _) => other != id)
 }
 
 test "a slower win leaves the best time alone" {

@@ -1,0 +1,44 @@
+// Making, playing and deleting the player's own courses.
+import uuid
+import widgets/dialog
+import ./play
+import ./rules/course { Course, CourseId }
+import ./screens
+
+// Returns the newest saved course. If it has gone, this says so and goes back to the list.
+fn newest(id: CourseId) -> Course? {
+  play.read_notebook()
+  course = play.notebook.course(id)
+  if course is none {
+    screens.show(:course_list, why: "That course was deleted in another tab.")
+  }
+
+  course
+}
+
+// A counter would begin again if storage were cleared, while another tab still held the old ids.
+fn new_id() -> CourseId { "{uuid.v4(Random.bytes(16))}" }
+
+pub fn create() {
+  id = new_id()
+  play.saved.change(it => it.add_course(id, Course()))
+}
+
+pub fn enter(id: CourseId) { screens.enter(:course(id, newest(id) else return)) }
+
+pub action ask_to_delete(id: CourseId) {
+  skip if running
+
+  course = newest(id) else return
+  detail = "Your combing there goes with it. Best times are kept, in case you lay it out again."
+  if await dialog.confirm(
+    "Delete “{course.name}”?",
+    detail: detail,
+    accept: "Delete",
+    is_destructive: true,
+  ) {
+    delete(id)
+  }
+}
+
+pub fn delete(id: CourseId) { play.saved.change(it => it.delete_course(id)) }
