@@ -6,7 +6,7 @@ import ./rules/cast { Character }
 import ./rules/course { Course, Name }
 import ./rules/cut { Cut }
 import ./rules/notebook { Notebook }
-import ./rules/piece { Piece }
+import ./rules/piece { Piece, lettuce_at, pot_at, tortoise_at }
 import ./rules/plan { Plan }
 import ./rules/tortoise { Hairdo, tuft_count }
 
@@ -154,4 +154,11 @@ pub fn result_of(tab: BrowserTab, rhythm: Str) -> Text {
   tab.click(rhythm)
   expect becomes_true(10s, () => tab.count(css(".card")) == 1)
   tab.texts(css(".card h2, .card p"))[..2].join(" ")
+}
+
+// As many pieces as a course can have, with everyone on loan in this hairdo.
+pub fn fullest_pieces(hairdo: Hairdo) -> List<Piece> {
+  cast = Character.all.map(who => tortoise_at(who, 100 + 150 * Int(who), 100, part: :on_loan(hairdo)))
+  pots = List.filled_by(20, i => pot_at(48 + 96 * (i % 10), 250 + 100 * (i / 10), 30))
+  cast + pots + List.filled_by(10, i => lettuce_at(48 + 96 * i, 520))
 }

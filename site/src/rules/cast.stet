@@ -20,7 +20,7 @@ pub type Role = yours | on_loan | asleep
 pub data Entrant { character: Character, body: Body, hairdo: Hairdo, role: Role = :yours }
 
 // No rhythm moves them all alike.
-fn own_hairdo(character: Character) -> Hairdo {
+pub fn own_hairdo(character: Character) -> Hairdo {
   match character {
     :mabel => hairdo_of(:forward, :spin_right, :backward)
     :dizzy => hairdo_of(:spin_right, :circle_left, :spin_left)

@@ -30,7 +30,7 @@ pub type Notebook {
     identical(@best_steps, old @best_steps) and identical(@best_by_plan, old @best_by_plan)
   }
   // Playing never changes a course, nor brings back one that has been deleted.
-  claim every method except [add_course, delete_course] {
+  claim every method except [add_course, revise_course, delete_course] {
     every id: CourseId { @course(id) == old @course(id) }
   }
 
@@ -109,6 +109,20 @@ pub fn Notebook.add_course(edit self, id: CourseId, course: Course) {
   }
 
   @courses[id] = Kept { course }
+}
+
+// Returns false, and changes nothing, unless the saved course is still the one that was edited.
+pub fn Notebook.revise_course(edit self, id: CourseId, edited: Course, next: Course) -> Bool {
+  claim result == (old @course(id) == edited)
+  claim if result { @course(id) == next } else { identical(self, old self) }
+
+  // Its combing is kept, and all else stays as it was.
+  claim @courses.get(id)?.combing == old @courses.get(id)?.combing and identical(@hairdos, old @hairdos)
+  claim every other: CourseId { other == id or @courses.get(other) == old @courses.get(other) }
+
+  if @course(id) != edited { return false }
+  @courses[id].course = next
+  true
 }
 
 pub fn Notebook.delete_course(edit self, id: CourseId) {

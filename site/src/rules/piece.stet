@@ -1,7 +1,7 @@
 // One of the things that a player lays out on a course, and the room that it takes up.
 import ./attempt { leaf_radius }
 import ./body { Body, shell_radius, table_height, table_width }
-import ./cast { Character, Entrant }
+import ./cast { Character, Entrant, Role }
 import ./pushes { Disc, head_of, is_inside_fence, shell_of }
 import ./styles { uncombed }
 import ./tortoise { Hairdo }
@@ -9,6 +9,14 @@ import ./vector { Vector }
 
 // A tortoise that isn't the player's has its own copy of a hairdo.
 pub type Part = yours | on_loan(Hairdo) | asleep(Hairdo)
+
+pub fn Part.role(self) -> Role {
+  match self {
+    :yours => :yours
+    :on_loan(_) => :on_loan
+    :asleep(_) => :asleep
+  }
+}
 
 // `facing` is in degrees, clockwise from the right.
 pub data Toy { character: Character, facing: Int = 0, part: Part = :yours }
@@ -69,12 +77,12 @@ pub fn Piece.is_fenced_in(self) -> Bool {
 }
 
 pub fn Piece.entrant(self, toy: Toy) -> Entrant {
-  (character, body) = (toy.character, @body())
-  match toy.part {
-    :yours => Entrant { character, body, hairdo: uncombed() }
-    :on_loan(hairdo) => Entrant { character, body, hairdo, role: :on_loan }
-    :asleep(hairdo) => Entrant { character, body, hairdo, role: :asleep }
+  hairdo = match toy.part {
+    :yours => uncombed()
+    :on_loan(copied) | :asleep(copied) => copied
   }
+
+  Entrant { character: toy.character, body: @body(), hairdo, role: toy.part.role() }
 }
 
 // Pieces are kept in this order: the cast, then the pots and then the lettuces, each from the top.

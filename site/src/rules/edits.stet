@@ -1,0 +1,48 @@
+// What the editor has to work out for a change.
+import ./cast { Role, own_hairdo }
+import ./notebook { Notebook }
+import ./piece { Kind, Part, Piece, Toy }
+import ./plan { Plan }
+
+const search_step = 10
+
+// A new piece, at a clear place that's near the middle of the table.
+pub fn room_for(plan: Plan, kind: Kind) -> Piece? {
+  var places = List<(Int, Int)>()
+  for y in -300..=300 by search_step {
+    for x in -480..=480 by search_step { places.push((x, y)) }
+  }
+
+  places.sort_by(((x, y)) => x * x + y * y)
+  for (x, y) in places {
+    piece = Piece { x: 480 + x, y: 300 + y, kind }
+    if piece.is_fenced_in() and not plan.pieces.any(it => it.overlaps(piece)) { return piece }
+  }
+
+  none
+}
+
+// What a piece of an earlier layout has become, if that can be told. A tortoise is known by its
+// name, and a pot or a lettuce by its place, or else by being the only one of its sort to change.
+pub fn heir_of(piece: Piece, earlier: Plan, plan: Plan) -> Piece? {
+  claim if result is some(heir) { plan.pieces.has(heir) }
+
+  sort = piece.rank().0
+  if plan.pieces.first_where(it => it.rank() == piece.rank()) is some(same) { return same }
+  gone = earlier.pieces.filter(it => it.rank().0 == sort and not plan.pieces.has(it))
+  come = plan.pieces.filter(it => it.rank().0 == sort and not earlier.pieces.has(it))
+  if gone.size == 1 and come.size == 1 { come[0] } else { none }
+}
+
+// A tortoise that changes to a role in which it can't be combed takes a copy of its playpen hairdo.
+pub fn cast_as(toy: Toy, role: Role, notebook: Notebook) -> Toy {
+  if role == toy.part.role() { return toy }
+  hairdo = notebook.hairdo(:playpen, toy.character) else own_hairdo(toy.character)
+  part: Part = match role {
+    :yours => :yours
+    :on_loan => :on_loan(hairdo)
+    :asleep => :asleep(hairdo)
+  }
+
+  Toy { ..toy, part }
+}

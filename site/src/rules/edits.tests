@@ -1,0 +1,78 @@
+import ../helpers { combed_straight, course_of, fullest_pieces }
+import ./course { Course }
+import ./piece { lettuce_at, pot_at, tortoise_at }
+import ./plan { Fault }
+import ./styles { uncombed }
+
+const mabel = tortoise_at(:mabel, 260, 300)
+const lettuce = lettuce_at(680, 300)
+
+test "the last lettuce can't be removed, and nor can the last tortoise who's awake" {
+  plan = Course().plan.plus(tortoise_at(:grandpa, 480, 150, part: :asleep(uncombed())))
+  expect plan.without(lettuce) fails :no_lettuce
+  expect plan.without(mabel) fails :nobody_awake
+}
+
+test "the fullest course takes no 21st pot and no 11th lettuce" {
+  plan = Plan.of(fullest_pieces(uncombed()))
+  expect plan.plus(pot_at(480, 430, 30)) fails :too_many_pots
+  expect plan.plus(lettuce_at(480, 430)) fails :too_many_lettuces
+}
+
+test "a layout that's put back by another road is the same layout" {
+  near = Course().plan.replacing(lettuce, lettuce_at(500, 300))
+  expect near != Course().plan
+  expect near.plus(lettuce).without(lettuce_at(500, 300)) == Course().plan
+}
+
+test "new pieces go to the middle, and then to clear places, until the course is full" {
+  var plan = Course().plan
+  expect room_for(plan, :lettuce) == lettuce_at(480, 300)
+  for piece in fullest_pieces(uncombed())[1..35] {
+    plan = plan.plus(room_for(plan, piece.kind) else panic("there's no room"))
+  }
+
+  expect plan.pieces.size == 36
+}
+
+test "a table that's crowded with pots may have no room for another tortoise" {
+  pots = List.filled_by(18, i => pot_at(80 + 160 * (i % 6), 110 + 190 * (i / 6), 80))
+  plan = Plan.of(pots[1..] + [tortoise_at(:mabel, 80, 110), lettuce_at(160, 205)])
+  expect room_for(plan, :tortoise(Toy { character: :pip })) is none
+}
+
+test "a piece is followed through a change, unless it can't be told from another" {
+  (other, pot) = (lettuce_at(680, 100), pot_at(480, 300, 30))
+  plan = Plan.of([mabel, lettuce, other, pot])
+  for (piece, next) in [
+    (mabel, tortoise_at(:mabel, 100, 100, facing: 90)),
+    (pot, pot_at(480, 300, 50)),
+    (other, lettuce_at(680, 500)),
+  ] {
+    expect heir_of(piece, plan, plan.replacing(piece, next)) == next
+    expect heir_of(lettuce, plan, plan.replacing(piece, next)) == lettuce
+  }
+
+  expect heir_of(other, plan, plan.without(other)) is none
+  expect heir_of(other, plan, Plan.of([mabel, lettuce_at(500, 500)])) is none
+}
+
+test "lending copies the playpen's hairdo as it is then" {
+  var notebook = Notebook()
+  lent = cast_as(Toy { character: :grandpa }, :on_loan, notebook)
+  expect lent.part == :on_loan(own_hairdo(:grandpa))
+  notebook.note_hairdo(:playpen, :grandpa, combed_straight())
+  expect cast_as(lent, :on_loan, notebook) == lent
+  expect cast_as(lent, :asleep, notebook).part == :asleep(combed_straight())
+  expect cast_as(lent, :yours, notebook).part == :yours
+}
+
+test "an edit of a course that has changed or gone isn't saved" {
+  (first, near) = (Course(), course_of([mabel, lettuce_at(500, 300)]))
+  var notebook = Notebook()
+  notebook.add_course("a", first)
+  expect notebook.revise_course("a", first, near)
+  expect not notebook.revise_course("a", first, first) and notebook.course("a") == near
+  notebook.delete_course("a")
+  expect not notebook.revise_course("a", near, first) and notebook.courses.is_empty()
+}
