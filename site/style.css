@@ -27,7 +27,7 @@ html, body { background: #14241d }
   display: grid;
   grid-template-columns: minmax(0, 1fr);
   gap: 10px;
-  max-width: max(1180px, var(--table-width) + var(--bench-width) + 70px);
+  max-width: max(1400px, var(--table-width) + var(--bench-width) + 70px);
   margin: 0 auto;
   padding: 12px 24px 14px;
   background: none;
@@ -46,8 +46,12 @@ html, body { background: #14241d }
   justify-content: center;
 }
 
-.play-area { display: grid; gap: 10px; align-content: start }
+.play-area { display: grid; grid-template-columns: minmax(0, 1fr); gap: 10px; align-content: start }
 .stage { position: relative; margin-bottom: 10px }
+
+@media (max-width: 1400px) {
+  .workshop h1 { font-size: 22px }
+}
 
 @media (max-width: 980px) {
   .workshop { padding: 10px 10px 20px }

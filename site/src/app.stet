@@ -6,6 +6,8 @@ import ./bench_view { BenchView }
 import ./buzzer_view { BuzzerView }
 import ./course_list_view { CourseList }
 import ./courses
+import ./editor
+import ./editor_view { EditorView }
 import ./keys
 import ./play
 import ./rules/game { Game }
@@ -43,6 +45,7 @@ view Page() {
       match screens.screen {
         :playing => <Playing/>
         :course_list => <CourseList/>
+        :editor => if editor.current is some(work) { <EditorView work={work}/> }
       }
     </tabs.Panel>
     <dialog.ConfirmDialog/>

@@ -3,6 +3,7 @@ import ./helpers {
   belly_pixel, damaged_notes, is_warning, point_on_belly, stroke_belly, open_still_workshop,
   open_workshop, shell_at, table_pixel, tuft_label,
 }
+import ./rules/stages { built_in }
 
 with test_tabs
 
@@ -29,6 +30,14 @@ test "the table, the buzzer and the bench are all in sight on a laptop" {
     box = tab.bounding_box(part)
     expect box.y + box.height <= 680.0
   }
+}
+
+test "My courses is in sight on a laptop, with all six puzzles ticked" {
+  tab = open_workshop()
+  tab.resize(each(1000, 1241, 1366, 1401), 680)
+  bests = built_in[1..].map(it => "\"{it.key}\":2400").join(",")
+  tab.store(:local, "tortoises", "\{\"best_steps\":\{{bests}}}")
+  expect tab.count(css(".solved")) == 6 and not tab.overflows_horizontally(css(".stages"))
 }
 
 test "the warning is in sight and covers nothing, and the belly doesn't jump as a stroke ends it" {

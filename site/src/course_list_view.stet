@@ -3,6 +3,7 @@ import fields
 import icons { Icon }
 import extra/data_table
 import ./courses
+import ./editor
 import ./icon_button { IconButton }
 import ./play
 import ./rules/course { CourseId }
@@ -61,6 +62,9 @@ view Actions(id: CourseId, name: Str) {
     <button class="small" aria-label="Play {name}" on.click={courses.enter(id)}>
       <Icon name={icons.play}/>"Play"
     </button>
+    <IconButton label="Edit {name}" on.click={editor.open(id)}>
+      <Icon name={icons.pencil}/>
+    </IconButton>
     <IconButton label="Delete {name}" on.click={courses.ask_to_delete(id)}>
       <Icon name={icons.trash_2}/>
     </IconButton>

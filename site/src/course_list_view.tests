@@ -12,7 +12,7 @@ with test_tabs
 test "a new course is a puzzle of its own, and its hairdo and time outlast a reload" {
   set_time_limit(120s)
   tab = open_course_list()
-  for label in ["New course", "Play My course"] { tab.click(label) }
+  for label in ["New course", "Play"] { tab.click(label) }
   comb_fresh_mabel(tab)
   expect result_of(tab, "Slow") == "Munch, munch! All eaten in 6.5 s."
   tab.click("Back to my courses")

@@ -1,19 +1,28 @@
 // Making, playing and deleting the player's own courses.
 import uuid
 import widgets/dialog
+import ./editor
 import ./play
 import ./rules/course { Course, CourseId }
 import ./screens
 
 // Returns the newest saved course. If it has gone, this says so and goes back to the list.
-fn newest(id: CourseId) -> Course? {
+pub fn newest(id: CourseId) -> Course? {
   play.read_notebook()
   course = play.notebook.course(id)
-  if course is none {
-    screens.show(:course_list, why: "That course was deleted in another tab.")
+  if course is none { report_deleted() }
+  course
+}
+
+// If it has gone because saved work can't be read, the page says that already.
+pub fn report_deleted() {
+  why: Text? = if play.is_notebook_unreadable {
+    none
+  } else {
+    "That course was deleted in another tab."
   }
 
-  course
+  screens.show(:course_list, why: why)
 }
 
 // A counter would begin again if storage were cleared, while another tab still held the old ids.
@@ -22,6 +31,7 @@ fn new_id() -> CourseId { "{uuid.v4(Random.bytes(16))}" }
 pub fn create() {
   id = new_id()
   play.saved.change(it => it.add_course(id, Course()))
+  editor.open(id)
 }
 
 pub fn enter(id: CourseId) { screens.enter(:course(id, newest(id) else return)) }
@@ -41,4 +51,7 @@ pub action ask_to_delete(id: CourseId) {
   }
 }
 
-pub fn delete(id: CourseId) { play.saved.change(it => it.delete_course(id)) }
+pub fn delete(id: CourseId) {
+  play.saved.change(it => it.delete_course(id))
+  editor.catch_up()
+}

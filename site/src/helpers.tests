@@ -158,7 +158,30 @@ pub fn result_of(tab: BrowserTab, rhythm: Str) -> Text {
 
 // As many pieces as a course can have, with everyone on loan in this hairdo.
 pub fn fullest_pieces(hairdo: Hairdo) -> List<Piece> {
-  cast = Character.all.map(who => tortoise_at(who, 100 + 150 * Int(who), 100, part: :on_loan(hairdo)))
+  cast =
+    Character.all.map(who => tortoise_at(who, 100 + 150 * Int(who), 100, part: :on_loan(hairdo)))
   pots = List.filled_by(20, i => pot_at(48 + 96 * (i % 10), 250 + 100 * (i / 10), 30))
   cast + pots + List.filled_by(10, i => lettuce_at(48 + 96 * i, 520))
 }
+
+pub fn open_editor(course: Course = Course()) -> BrowserTab {
+  tab = open_course_list(courses: [course])
+  tab.click("Edit {course.name}")
+  tab
+}
+
+pub fn enter_text(tab: BrowserTab, field: Str, text: Str) {
+  tab.type(field, text)
+  tab.press("enter")
+}
+
+// Types a place for the chosen piece.
+pub fn place_at(tab: BrowserTab, x: Int, y: Int) {
+  tab.type("X", "{x}")
+  enter_text(tab, "Y", "{y}")
+}
+
+// The editor's list of pieces, its chosen piece's numbers, and why it has refused a change.
+pub fn pieces_shown(tab: BrowserTab) -> List<Text> { tab.texts(css("option")) }
+pub fn place_shown(tab: BrowserTab) -> Text { "{tab.value("X")}, {tab.value("Y")}" }
+pub fn refusal(tab: BrowserTab) -> Text { tab.texts(css(".refusal")).join("") }

@@ -1,5 +1,6 @@
 // The game in progress, and the things that a player can do to it.
 import storage
+import ./editor
 import ./options
 import ./rules/buzzer { Notch, Rhythm }
 import ./rules/forecast { pace_of }
@@ -14,7 +15,7 @@ import ./sound
 // A hidden tab gets no frames, and the table waits for it.
 const longest_frame_seconds = 0.25
 
-pub live saved = storage.slot("tortoises", Notebook(), on.outside_change: catch_up())
+pub live saved = storage.slot("tortoises", Notebook(), on.outside_change: hear_of_save())
 pub live notebook = @saved.value
 pub live is_notebook_unreadable = @saved.is_unreadable
 
@@ -97,6 +98,11 @@ pub fn flip(index: Int) {
   choose(index)
   @game.flip(index)
   catch_up()
+}
+
+fn hear_of_save() {
+  catch_up()
+  editor.catch_up()
 }
 
 // Another tab may have combed a tortoise since this one read the notebook. Each one that's on its

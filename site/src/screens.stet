@@ -2,7 +2,7 @@
 import ./play
 import ./rules/stages { Stage }
 
-pub type Screen = playing | course_list
+pub type Screen = playing | course_list | editor
 
 pub var screen = Screen.playing
 pub live is_playing = @screen is :playing

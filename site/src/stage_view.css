@@ -1,5 +1,6 @@
 .stages { flex: 1 1 0; gap: 0; min-width: 0; border: 0; box-shadow: none; scrollbar-width: none }
-.stages :global([role="tab"]) { flex: none; gap: 4px; padding-inline: 10px; font-size: 13.5px }
+.stages :global([role="tab"]) { position: relative; flex: none; gap: 4px; padding-inline: 10px; font-size: 13.5px }
+.whole-tab::after { content: ""; position: absolute; inset: 0 }
 
 .solved { display: flex; color: #b9e58a }
 
@@ -53,11 +54,17 @@
 
 @keyframes pop { from { opacity: 0; scale: 0.7 } }
 
-@media (max-width: 1150px) {
+/* Here the tabs only just fit beside the title, once they're all ticked. */
+@media (1240px < width <= 1400px) {
+  .stages { max-width: 860px }
+  .stages :global([role="tab"]) { flex-grow: 1; justify-content: center; padding-inline: 6px }
+}
+
+@media (max-width: 1240px) {
   .stages { flex-basis: 100%; order: 1 }
 }
 
 @media (max-width: 700px) {
   .brief { flex-wrap: wrap; justify-content: space-between }
-  .brief p { flex-basis: 100% }
+  .brief p { flex-basis: calc(100% - 50px) }
 }

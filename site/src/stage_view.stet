@@ -1,6 +1,8 @@
 // Choosing a stage, what it asks for, and how it turned out.
 import icons { Icon }
 import widgets/tabs
+import ./editor
+import ./icon_button { IconButton }
 import ./play
 import ./rules/body { table_height }
 import ./rules/stages { Stage, built_in }
@@ -20,7 +22,7 @@ pub view StageTabs() {
 
   fn choose(tab: Tab) {
     match tab {
-      :stage(stage) => if tab != @current { screens.enter(stage) }
+      :stage(stage) => screens.enter(stage)
       :courses => screens.show(:course_list)
     }
   }
@@ -40,7 +42,8 @@ pub view StageTabs() {
           <span class="solved"><Icon name={icons.check}/></span>
         }
       } else {
-        "My courses"
+        // A tab that's selected already sends no `select`, but this one still leads to the list.
+        <span class="whole-tab" role="presentation" on.click={choose(:courses)}>"My courses"</span>
       }
     }
   </tabs.Tabs>
@@ -48,6 +51,7 @@ pub view StageTabs() {
 
 pub view Brief() {
   <div class="brief">
+    if play.stage is :course(_, _) { <BackToList/> }
     <p>
       if play.stage is :course(_, course) { <b class="name">{course.name}</b> }
       {wording.brief(play.stage)}
@@ -61,7 +65,16 @@ pub view Brief() {
     <button class="small" on.click={play.start_over()}>
       <Icon name={icons.rotate_ccw}/>"Start over"
     </button>
+    if play.stage is :course(id, _) {
+      <button class="small" on.click={editor.open(id)}><Icon name={icons.pencil}/>"Edit"</button>
+    }
   </div>
+}
+
+pub view BackToList() {
+  <IconButton label="All my courses" on.click={screens.show(:course_list)}>
+    <Icon name={icons.arrow_left}/>
+  </IconButton>
 }
 
 pub view Verdict() {

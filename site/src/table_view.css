@@ -17,7 +17,7 @@
   box-shadow: 0 7px 0 #2c5234, 0 18px 36px rgb(0 0 0 / 0.4);
 }
 
-canvas {
+.boards :global(canvas) {
   position: absolute;
   inset: 0;
   width: 100%;

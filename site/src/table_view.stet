@@ -79,14 +79,21 @@ pub view TableView() {
     on.pointerup={lift(event)}
     on.pointercancel={if @holder == event.id { let_go() }}
   >
-    <div class="boards" style.translate="{(play.game.shake * 1.5).round_to(1)}px">
-      <canvas aria-hidden="true" on.mount={keep_scenery_painted(element)}></canvas>
+    <Boards style.translate="{(play.game.shake * 1.5).round_to(1)}px">
       <canvas
         id="table"
         role="img"
         aria-label="The table"
         on.mount={await keep_painting(element, picture_width, picture_height, paint)}
       ></canvas>
-    </div>
+    </Boards>
+  </div>
+}
+
+// The scenery, with a canvas to go over it.
+pub view Boards(children: view(), ...div) {
+  <div class="boards" ...>
+    <canvas aria-hidden="true" on.mount={keep_scenery_painted(element)}></canvas>
+    children()
   </div>
 }

@@ -3,6 +3,8 @@ import ./rules/attempt { ticks_per_second }
 import ./rules/cut { Cut, Length }
 import ./rules/flex { response }
 import ./rules/game { Game }
+import ./rules/piece { Piece }
+import ./rules/plan { Fault }
 import ./rules/stages { Stage }
 
 pub table brief(stage: Stage) -> Str {
@@ -13,7 +15,7 @@ pub table brief(stage: Stage) -> Str {
   :roundabout       => "Take Fig round the big pot. Tufts with less slant take shorter strides, so try combing one side more gently than the other."
   :nap_time         => "Get Dizzy to the lettuce without shaking Grandpa out of his place. There's one rhythm that he sleeps through."
   :dinner_for_three => "Three tortoises face three different ways. Can you comb them so that a single rhythm feeds them all?"
-  :course(_, _)     => "Get the tortoises to all the lettuce, as quickly as you can."
+  :course(_, _)     => "Get all the lettuce eaten, as fast as you can."
 }
 
 // A puzzle's time, which is rounded down to a tenth of a second.
@@ -63,3 +65,36 @@ expect tuft_report(0, Cut {}) == "Tuft 1: long, upright"
 
 expect tuft_report(11, Cut { length: :short, bearing: 345, slant: 5 })
   == "Tuft 12: short, 5° to the nose"
+
+pub fn piece_report(piece: Piece) -> Text {
+  what = match piece.kind {
+    :tortoise(toy) => toy.character.label
+    :pot(_) => "Pot"
+    :lettuce => "Lettuce"
+  }
+
+  "{what} at {piece.x}, {piece.y}"
+}
+
+fn noun(piece: Piece, article: Str) -> Text {
+  match piece.kind {
+    :tortoise(toy) => toy.character.label
+    :pot(_) => "{article} pot"
+    :lettuce => "{article} lettuce"
+  }
+}
+
+pub fn refusal(fault: Fault) -> Text {
+  match fault {
+    :nobody_awake => "A course needs a tortoise who's awake."
+    :no_lettuce => "A course needs at least one lettuce."
+    :too_many_pots => "A course can have 20 pots at most."
+    :too_many_lettuces => "A course can have 10 lettuces at most."
+    :odd_facing => "A tortoise faces in steps of 15°."
+    :odd_pot => "A pot's radius is from 30 to 80."
+    :wrong_sleeper => "Only Grandpa can be asleep."
+    :twice(character) => "{character.label} is on the table already."
+    :over_fence(piece) => "{noun(piece, "The")} would cross the fence."
+    :overlap(one, other) => "{noun(one, "A")} would overlap {noun(other, "a")}."
+  }
+}

@@ -62,7 +62,13 @@ fn paint_choice(pen: Pen, tortoise: Tortoise, paces: [Pace]) {
   if tortoise.is_flipped { paint_forecast(pen, tortoise.body, paces) }
 }
 
-fn paint_tortoise(pen: Pen, tortoise: Tortoise, look: Look, is_asleep: Bool, is_see_through: Bool) {
+pub fn paint_tortoise(
+  pen: Pen,
+  tortoise: Tortoise,
+  look: Look,
+  is_asleep: Bool,
+  is_see_through: Bool,
+) {
   body = tortoise.body
   pen.save()
   pen.translate(body.center.x, body.center.y)

@@ -2,7 +2,38 @@
 import ./cast { Role, own_hairdo }
 import ./notebook { Notebook }
 import ./piece { Kind, Part, Piece, Toy }
-import ./plan { Plan }
+import ./plan { Plan, facing_step }
+
+// A piece's numbers. `step` is how far a button or a key changes one.
+pub table Measure | label: Str | step: Int {
+  x               | "X"        | 1
+  y               | "Y"        | 1
+  facing          | "Facing"   | facing_step
+  radius          | "Radius"   | 5
+}
+
+pub fn measure_of(piece: Piece, measure: Measure) -> Int? {
+  match measure {
+    :x => piece.x
+    :y => piece.y
+    :facing => piece.toy()?.facing
+    :radius => if piece.kind is :pot(radius) { radius } else { none }
+  }
+}
+
+// The piece with one of its numbers changed, if it has that one. A facing goes round.
+pub fn measured(take piece: Piece, measure: Measure, number: Int) -> Piece {
+  match (measure, piece.kind) {
+    (:x, _) => Piece { ..piece, x: number }
+    (:y, _) => Piece { ..piece, y: number }
+    (:facing, :tortoise(toy)) => Piece {
+      ..piece,
+      kind: :tortoise(Toy { ..toy, facing: number.floor_mod(360) }),
+    }
+    (:radius, :pot(_)) => Piece { ..piece, kind: :pot(number) }
+    else => piece
+  }
+}
 
 const search_step = 10
 

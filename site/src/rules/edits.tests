@@ -9,8 +9,8 @@ const lettuce = lettuce_at(680, 300)
 
 test "the last lettuce can't be removed, and nor can the last tortoise who's awake" {
   plan = Course().plan.plus(tortoise_at(:grandpa, 480, 150, part: :asleep(uncombed())))
-  expect plan.without(lettuce) fails :no_lettuce
-  expect plan.without(mabel) fails :nobody_awake
+  expect plan.replacing(lettuce, none) fails :no_lettuce
+  expect plan.replacing(mabel, none) fails :nobody_awake
 }
 
 test "the fullest course takes no 21st pot and no 11th lettuce" {
@@ -22,7 +22,7 @@ test "the fullest course takes no 21st pot and no 11th lettuce" {
 test "a layout that's put back by another road is the same layout" {
   near = Course().plan.replacing(lettuce, lettuce_at(500, 300))
   expect near != Course().plan
-  expect near.plus(lettuce).without(lettuce_at(500, 300)) == Course().plan
+  expect near.plus(lettuce).replacing(lettuce_at(500, 300), none) == Course().plan
 }
 
 test "new pieces go to the middle, and then to clear places, until the course is full" {
@@ -53,7 +53,7 @@ test "a piece is followed through a change, unless it can't be told from another
     expect heir_of(lettuce, plan, plan.replacing(piece, next)) == lettuce
   }
 
-  expect heir_of(other, plan, plan.without(other)) is none
+  expect heir_of(other, plan, plan.replacing(other, none)) is none
   expect heir_of(other, plan, Plan.of([mabel, lettuce_at(500, 500)])) is none
 }
 

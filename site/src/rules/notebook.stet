@@ -117,8 +117,11 @@ pub fn Notebook.revise_course(edit self, id: CourseId, edited: Course, next: Cou
   claim if result { @course(id) == next } else { identical(self, old self) }
 
   // Its combing is kept, and all else stays as it was.
-  claim @courses.get(id)?.combing == old @courses.get(id)?.combing and identical(@hairdos, old @hairdos)
-  claim every other: CourseId { other == id or @courses.get(other) == old @courses.get(other) }
+  claim @courses.get(id)?.combing == old @courses.get(id)?.combing
+    and identical(@hairdos, old @hairdos)
+  claim every other: CourseId {
+    other == id or @courses.get(other) == old @courses.get(other)
+  }
 
   if @course(id) != edited { return false }
   @courses[id].course = next

@@ -72,10 +72,9 @@ pub fn Plan.of(pieces: [Piece]) -> Plan {
 
 // These fail as `Plan.of` does.
 pub fn Plan.plus(self, piece: Piece) -> Plan { Plan.of(@pieces + [piece]) }
-pub fn Plan.without(self, piece: Piece) -> Plan { Plan.of(@pieces.filter(it => it != piece)) }
 
-pub fn Plan.replacing(self, piece: Piece, next: Piece) -> Plan {
-  Plan.of(@pieces.map(it => if it == piece { next } else { it }))
+pub fn Plan.replacing(self, piece: Piece, next: Piece?) -> Plan {
+  Plan.of(@pieces.filter_map(it => if it == piece { next } else { it }))
 }
 
 fn fault_in(pieces: [Piece]) -> Fault? {

@@ -1,0 +1,181 @@
+// The course that's being laid out, and the changes that can be made to it.
+import extra/undo { History }
+import ./courses
+import ./play
+import ./rules/cast { Role }
+import ./rules/course { Course, CourseId, Name }
+import ./rules/edits { Measure, cast_as, heir_of, measure_of, measured, room_for }
+import ./rules/piece { Kind, Piece }
+import ./rules/plan { Plan }
+import ./screens
+import ./wording
+
+// `history` has this tab's own changes, which led up to `course`.
+pub data Work {
+  id: CourseId,
+  course: Course,
+  chosen: Piece?,
+  history: History<Course> = History<Course>.new(),
+}
+
+// This outlasts a try of the course, so Undo does too.
+pub var current: Work? = none
+
+// Why the last change was refused.
+pub var refusal: Text? = none
+
+// Numbers that were typed and refused. They're tried again with the next that's typed, so that a
+// piece can go to a clear place even if the place halfway, with just its new x, is taken.
+pub var typed = Map<Measure, Text>()
+
+// What's on the screen is what's saved.
+tested claim if @current is some(work) { play.notebook.course(work.id) == work.course }
+
+pub fn open(id: CourseId) {
+  course = courses.newest(id) else return
+  if @current?.id != id {
+    @current = Work { id, course, chosen: course.plan.pieces.first() }
+  }
+
+  clear_refusal()
+  screens.show(:editor)
+}
+
+// Takes up another tab's edit, and forgets the changes that came before it.
+pub fn catch_up() {
+  work = @current else return
+  course = play.notebook.course(work.id) else {
+    @current = none
+    if screens.screen is :editor { courses.report_deleted() }
+    return
+  }
+
+  if course != work.course {
+    @current = Work { id: work.id, course, chosen: chosen_in(course.plan) }
+  }
+}
+
+fn chosen_in(plan: Plan) -> Piece? {
+  work = try @current
+  heir_of(try work.chosen, work.course.plan, plan)
+}
+
+// The news of another tab's save can be late or lost, so every change begins with this.
+fn newest_work() -> Work? {
+  play.read_notebook()
+  @current
+}
+
+fn clear_refusal() {
+  @refusal = none
+  forget_typing()
+}
+
+pub fn forget_typing() { @typed.clear() }
+
+pub fn choose(piece: Piece) {
+  if edit @current is some(work) { work.chosen = piece }
+  clear_refusal()
+}
+
+// Saves work that has been changed from `edited`. If another tab has saved in the instant since
+// that was read, its course stands.
+fn save(edited: Course, next: Work) {
+  @current = next
+  clear_refusal()
+  if not play.saved.change(it => it.revise_course(next.id, edited, next.course)) {
+    @refusal = "Another tab changed this course just then. Try that again."
+    catch_up()
+  }
+}
+
+// Makes a change that Undo takes back.
+fn revise(work: Work, course: Course, chosen: Piece?) {
+  if course == work.course { return clear_refusal() }
+  var next = Work { ..work, course, chosen }
+  next.history.record(work.course)
+  save(work.course, next)
+}
+
+pub fn take_back() {
+  work = newest_work() else return
+  var next = copy work
+  if not next.history.undo(edit next.course) { return }
+  next.chosen = chosen_in(next.course.plan)
+  save(work.course, next)
+}
+
+pub fn rename(text: Str) {
+  work = newest_work() else return
+  name = Name.of(Text(text)) else {
+    @refusal = "A name has 1 to 30 characters."
+    return
+  }
+
+  revise(work, Course { ..work.course, name }, work.chosen)
+}
+
+pub fn add(kind: Kind) {
+  work = newest_work() else return
+  piece = room_for(work.course.plan, kind)
+  plan = work.course.plan.plus(piece else Piece { x: 0, y: 0, kind }) catch fault {
+    @refusal = if fault is :over_fence(_) {
+      "There's no room for that. Clear some first."
+    } else {
+      wording.refusal(fault)
+    }
+
+    return
+  }
+
+  revise(work, Course { ..work.course, plan }, piece)
+}
+
+// Puts another piece in place of the chosen one, or with none, removes it.
+fn change_chosen(change: fn(Piece) -> Piece?) {
+  work = newest_work() else return
+  piece = work.chosen else {
+    @refusal = "Choose a piece first."
+    return
+  }
+
+  next = change(piece)
+  plan = work.course.plan.replacing(piece, next) catch fault {
+    @refusal = wording.refusal(fault)
+    return
+  }
+
+  revise(work, Course { ..work.course, plan }, next)
+}
+
+pub fn remove() { change_chosen(_ => none) }
+
+pub fn nudge(measure: Measure, amount: Int) {
+  change_chosen(
+    piece => measured(piece, measure, (measure_of(piece, measure) else return piece) + amount)
+  )
+}
+
+pub fn type_number(measure: Measure, text: Str) {
+  @typed[measure] = text
+  var numbers = Map<Measure, Int>()
+  for which, entry in @typed {
+    numbers[which] = entry.trim().to_int() else {
+      @refusal = "Places, facings and sizes are whole numbers."
+      return
+    }
+  }
+
+  change_chosen(piece => {
+    var next = copy piece
+    for which, number in numbers { next = measured(next, which, number) }
+    next
+  })
+}
+
+pub fn give_role(role: Role) {
+  change_chosen(piece => {
+    toy = piece.toy() else return piece
+    Piece { ..piece, kind: :tortoise(cast_as(toy, role, play.notebook)) }
+  })
+}

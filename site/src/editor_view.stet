@@ -1,0 +1,67 @@
+// The screen on which a course is laid out.
+import icons { Icon }
+import ./courses
+import ./editor { Work }
+import ./icon_button { IconButton }
+import ./piece_view { PieceView }
+import ./plan_view { PlanView }
+import ./play
+import ./rules/cast { Character }
+import ./rules/piece { Toy }
+import ./rules/plan { smallest_pot }
+import ./stage_view { BackToList }
+import ./warning_view { Warnings }
+import ./wording
+
+pub view EditorView(work: Work) {
+  <div class="floor" on.focusin={editor.forget_typing()}>
+    <div class="play-area">
+      <Warnings/>
+      <div class="heading">
+        <BackToList/>
+        <input aria-label="Name" value={Text(work.course.name)} on.change={editor.rename(value)}/>
+        <span class="best">
+          if play.notebook.best(:course(work.id, work.course)) is some(best) {
+            "Best {wording.clock(best)}"
+          }
+        </span>
+        <IconButton
+          label="Undo"
+          disabled={not work.history.can_undo()}
+          on.click={editor.take_back()}
+        >
+          <Icon name={icons.undo_2}/>
+        </IconButton>
+        <button class="primary" on.click={courses.enter(work.id)}>
+          <Icon name={icons.play}/>"Play"
+        </button>
+      </div>
+      <PlanView/>
+      <p class="refusal" role="alert">{editor.refusal else ""}</p>
+      <Supplies work={work}/>
+    </div>
+    <PieceView work={work}/>
+  </div>
+}
+
+view Supplies(work: Work) {
+  live present = work.course.plan.pieces.filter_map(it => it.toy()?.character)
+
+  <div class="supplies" role="group" aria-label="Add a piece">
+    <button class="small" aria-label="Add a pot" on.click={editor.add(:pot(smallest_pot))}>
+      <Icon name={icons.plus}/>"Pot"
+    </button>
+    <button class="small" aria-label="Add a lettuce" on.click={editor.add(:lettuce)}>
+      <Icon name={icons.plus}/>"Lettuce"
+    </button>
+    for character in Character.all if not @present.has(character) {
+      <button
+        class="small"
+        aria-label="Add {character.label}"
+        on.click={editor.add(:tortoise(Toy { character }))}
+      >
+        <Icon name={icons.plus}/>{character.label}
+      </button>
+    }
+  </div>
+}

@@ -1,0 +1,99 @@
+// The chosen piece's numbers and role, beside the table.
+import icons { Icon }
+import ./editor { Work }
+import ./rules/cast { Role }
+import ./rules/edits { Measure, measure_of }
+import ./rules/piece { Piece, Toy }
+import ./wording
+
+pub view PieceView(work: Work) {
+  live pieces = work.course.plan.pieces
+  live index = @pieces.find_where(it => it == work.chosen)
+
+  <section class="sheet" aria-label="The chosen piece">
+    <select
+      aria-label="Piece"
+      value={@index}
+      on.change={if value is some(i) { editor.choose(@pieces[i]) }}
+    >
+      if @index is none { <option value="">"Choose a piece"</option> }
+      for i, piece in @pieces key i { <option value={i}>{wording.piece_report(piece)}</option> }
+    </select>
+    if work.chosen is some(piece) {
+      <Numbers piece={piece}/>
+      if piece.toy() is some(toy) { <Roles toy={toy}/> }
+      <div class="buttons">
+        <Steps piece={piece}/>
+        <button class="small" on.click={editor.remove()}>
+          <Icon name={icons.trash_2}/>"Remove"
+        </button>
+      </div>
+    }
+  </section>
+}
+
+// A number that's refused stays in its field only while the focus goes on to another of these.
+view Numbers(piece: Piece) {
+  <div
+    class="numbers"
+    on.focusin={event.stop_propagation()}
+    on.keyup.enter={editor.forget_typing()}
+  >
+    for measure in Measure.all {
+      number = measure_of(piece, measure) else continue
+      <label>
+        {measure.label}
+        <input
+          type="number"
+          step={if measure == :facing { measure.step } else { 1 }}
+          aria-invalid={editor.typed.has(measure)}
+          value={editor.typed.get(measure) else "{number}"}
+          on.change={editor.type_number(measure, value)}
+        />
+      </label>
+    }
+  </div>
+}
+
+view Steps(piece: Piece) {
+  match piece.kind {
+    :tortoise(_) => {
+      <StepButton measure={:facing} sign={-1}>
+        <Icon name={icons.rotate_ccw}/>"Turn left"
+      </StepButton>
+      <StepButton measure={:facing} sign={1}><Icon name={icons.rotate_cw}/>"Turn right"</StepButton>
+    }
+    :pot(_) => {
+      <StepButton measure={:radius} sign={-1}><Icon name={icons.shrink}/>"Smaller"</StepButton>
+      <StepButton measure={:radius} sign={1}><Icon name={icons.expand}/>"Larger"</StepButton>
+    }
+    :lettuce => {}
+  }
+}
+
+view StepButton(measure: Measure, sign: Int, children: view()) {
+  <button class="small" on.click={editor.nudge(measure, sign * measure.step)}>children()</button>
+}
+
+table role_label(role: Role) -> Str {
+  :yours   => "Yours"
+  :on_loan => "On loan"
+  :asleep  => "Asleep"
+}
+
+table role_advice(role: Role) -> Str {
+  :yours   => "Whoever plays combs this one, and it begins with fresh tufts."
+  :on_loan => "Nobody can comb it. It keeps the hairdo that it had in the playpen when it was lent."
+  :asleep  => "Waking him loses. He keeps the hairdo that he had in the playpen when he dozed off."
+}
+
+view Roles(toy: Toy) {
+  <div class="segmented" role="group" aria-label="Role">
+    for role in Role.all if role != :asleep or toy.character == :grandpa {
+      <button aria-pressed={toy.part.role() == role} on.click={editor.give_role(role)}>
+        {role_label(role)}
+      </button>
+    }
+  </div>
+  <p class="advice">{role_advice(toy.part.role())}</p>
+}
