@@ -24,8 +24,8 @@ pub var current: Work? = none
 // Why the last change was refused.
 pub var refusal: Text? = none
 
-// Numbers that were typed and refused. They're tried again with the next that's typed, so that a
-// piece can go to a clear place even if the place halfway, with just its new x, is taken.
+// Numbers that are being typed. One that's refused is tried again with the next, so that a piece
+// can go to a clear place even if the place halfway, with just its new x, is taken.
 pub var typed = Map<Measure, Text>()
 
 // What's on the screen is what's saved.
@@ -75,7 +75,10 @@ pub fn forget_typing() { @typed.clear() }
 
 pub fn choose(piece: Piece) {
   if edit @current is some(work) { work.chosen = piece }
-  clear_refusal()
+
+  // If this press has just ended some typing that was refused, the reason stays to be read.
+  if @typed.is_empty() { @refusal = none }
+  forget_typing()
 }
 
 // Saves work that has been changed from `edited`. If another tab has saved in the instant since
@@ -150,14 +153,18 @@ fn change_chosen(change: fn(Piece) -> Piece?) {
 
 pub fn remove() { change_chosen(_ => none) }
 
+pub fn move_to(x: Int, y: Int) { change_chosen(piece => Piece { ..piece, x, y }) }
+
 pub fn nudge(measure: Measure, amount: Int) {
   change_chosen(
     piece => measured(piece, measure, (measure_of(piece, measure) else return piece) + amount)
   )
 }
 
-pub fn type_number(measure: Measure, text: Str) {
-  @typed[measure] = text
+pub fn type_number(measure: Measure, text: Str) { @typed[measure] = text }
+
+pub fn finish_typing() {
+  if @typed.is_empty() { return }
   var numbers = Map<Measure, Int>()
   for which, entry in @typed {
     numbers[which] = entry.trim().to_int() else {

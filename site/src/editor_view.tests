@@ -121,6 +121,16 @@ test "a clear place can be typed even if the place halfway is taken" {
   expect refusal(tab) == "Mabel would overlap a lettuce." and place_shown(tab) == "680, 100"
 }
 
+test "a facing can be typed a key at a time, with a minus sign, or stepped with the arrows" {
+  tab = open_editor()
+  tab.focus("Facing")
+  for key in ["ctrl+a", "backspace", "-", "9", "0", "enter"] { tab.press(key) }
+  expect refusal(tab) == "" and tab.value("Facing") == "270"
+  tab.press("up")
+  expect saved_notebook(tab).course("0")
+    == course_of([tortoise_at(:mabel, 260, 300, facing: 285), lettuce_at(680, 300)])
+}
+
 test "tortoises who are lent or asleep keep their hairdos, whatever happens in the playpen" {
   set_time_limit(120s)
   tab = open_editor()

@@ -46,9 +46,10 @@ view Numbers(piece: Piece) {
         <input
           type="number"
           step={if measure == :facing { measure.step } else { 1 }}
-          aria-invalid={editor.typed.has(measure)}
+          aria-invalid={editor.typed.has(measure) and editor.refusal is not none}
           value={editor.typed.get(measure) else "{number}"}
-          on.change={editor.type_number(measure, value)}
+          on.input={editor.type_number(measure, value)}
+          on.change={editor.finish_typing()}
         />
       </label>
     }

@@ -19,7 +19,7 @@ fn paint(pen: Pen) {
 }
 
 // Converts pixels in a picture that's `width` across to a spot on the table.
-fn table_spot(x: F64, y: F64, width: F64) -> Vector {
+pub fn table_spot(x: F64, y: F64, width: F64) -> Vector {
   Vector { x, y } * (picture_width / width) - margin
 }
 

@@ -26,6 +26,20 @@ pub fn paint_plan(pen: Pen, plan: Plan, chosen: Piece?) {
   for piece in plan.pieces { paint_piece(pen, piece) }
 }
 
+// Over that, a ghost of a piece where it would be put down, which is on red if it can't go there.
+pub fn paint_carried(pen: Pen, plan: Plan, piece: Piece, landing: Piece) {
+  is_clear =
+    landing.is_fenced_in() and plan.pieces.all(it => it == piece or not it.overlaps(landing))
+  shift = landing.center() - piece.center()
+  pen.save()
+  pen.translate(shift.x, shift.y)
+  circle(pen, piece.center(), piece.radius() + 14.0)
+  fill(pen, if is_clear { "rgb(255 255 255 / 0.6)" } else { "rgb(220 40 30 / 0.7)" })
+  pen.global_alpha = 0.75
+  paint_piece(pen, piece)
+  pen.restore()
+}
+
 fn paint_piece(pen: Pen, piece: Piece) {
   match piece.kind {
     :tortoise(toy) => {

@@ -3,6 +3,7 @@ import ./cast { Role, own_hairdo }
 import ./notebook { Notebook }
 import ./piece { Kind, Part, Piece, Toy }
 import ./plan { Plan, facing_step }
+import ./vector { Vector }
 
 // A piece's numbers. `step` is how far a button or a key changes one.
 pub table Measure | label: Str | step: Int {
@@ -32,6 +33,31 @@ pub fn measured(take piece: Piece, measure: Measure, number: Int) -> Piece {
     }
     (:radius, :pot(_)) => Piece { ..piece, kind: :pot(number) }
     else => piece
+  }
+}
+
+// The piece that's nearest to a spot, if that's within `reach` of its edge.
+pub fn piece_near(plan: Plan, spot: Vector, reach: F64) -> Piece? {
+  nearest = try plan.pieces.min_by(piece => gap(piece, spot))
+  if gap(nearest, spot) <= reach { nearest } else { none }
+}
+
+fn gap(piece: Piece, spot: Vector) -> F64 {
+  head = piece.head() else piece.disc()
+  min(
+    (spot - piece.center()).length() - piece.radius(),
+    (spot - head.center).length() - head.radius,
+  )
+}
+
+// The piece at the whole place that's nearest to where a shift takes it.
+pub fn carried(piece: Piece, shift: Vector) -> Piece {
+  place = piece.center() + shift
+  (x, y) = (place.x.round().to_int(), place.y.round().to_int())
+  Piece {
+    ..piece,
+    x: x else panic("a pointer is on the screen"),
+    y: y else panic("a pointer is on the screen"),
   }
 }
 

@@ -1,0 +1,2 @@
+.plan { border-radius: 18px; touch-action: none; user-select: none; cursor: grab }
+.carrying { cursor: grabbing }

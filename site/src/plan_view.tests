@@ -1,0 +1,102 @@
+import test_tabs { BrowserTab, css, wait }
+import ./helpers {
+  click_on_table, color_on_table, course_of, hue_of, open_editor, pieces_shown, place_shown,
+  point_on_table, refusal, saved_notebook, shell_at, table_pixel,
+}
+import ./rules/course { Course }
+
+with test_tabs
+
+fn is_near(tab: BrowserTab, x: Int, y: Int, slack: Int) -> Bool {
+  (across, down) = (tab.value("X").to_int() else -99, tab.value("Y").to_int() else -99)
+  (across - x).abs() <= slack and (down - y).abs() <= slack
+}
+
+test "a click chooses a piece, even by its head, and moves nothing" {
+  tab = open_editor()
+  click_on_table(tab, 690.0, 310.0)
+  expect place_shown(tab) == "680, 300"
+  click_on_table(tab, 100.0, 100.0)
+  expect place_shown(tab) == "680, 300"
+  click_on_table(tab, 320.0, 300.0)
+  expect place_shown(tab) == "260, 300" and tab.is_disabled("Undo")
+}
+
+test "a piece is carried over another by the spot that was pressed, as one step of Undo" {
+  tab = open_editor()
+  point_on_table(tab, 270.0, 320.0)
+  tab.pointer_down()
+  point_on_table(tab, 690.0, 320.0)
+  wait(400ms)
+  expect hue_of(color_on_table(tab, 680.0, 245.0)) < 10
+    and saved_notebook(tab).course("0") == Course()
+  point_on_table(tab, 810.0, 120.0)
+  tab.pointer_up()
+  wait(400ms)
+  expect is_near(tab, 800, 100, 1) and shell_at(tab, 800.0, 100.0) == :mabel
+  expect shell_at(tab, 260.0, 300.0) is none and saved_notebook(tab).course("0") != Course()
+  tab.click("Undo")
+  expect saved_notebook(tab).course("0") == Course() and tab.is_disabled("Undo")
+}
+
+test "a piece that's put down on another, or off the table, stays where it was" {
+  (x, y, reason) = each(
+    (260.0, 300.0, "Mabel would overlap a lettuce."),
+    (1100.0, 300.0, "The lettuce would cross the fence."),
+  )
+
+  tab = open_editor()
+  point_on_table(tab, 680.0, 300.0)
+  tab.pointer_down()
+  point_on_table(tab, x, y)
+  tab.pointer_up()
+  expect refusal(tab) == reason and saved_notebook(tab).course("0") == Course()
+}
+
+type Mishap = nothing | other_finger | canceled | window_left
+
+test "on a phone, a finger near a lettuce carries it for as long as its own touch lasts" {
+  set_time_limit(120s)
+  mishap = each(Mishap.all)
+  tab = open_editor()
+  tab.resize(360, 740)
+  (plan, path) = (css(".plan"), [345.0, 400.0, 545.0].map(y => table_pixel(tab, 680.0, y)))
+  tab.finger_down(plan, path[0].0, path[0].1)
+  tab.finger_move(plan, path[1].0, path[1].1)
+  match mishap {
+    :nothing => {}
+    :other_finger => {
+      (x, y) = table_pixel(tab, 260.0, 300.0)
+      tab.finger_down(plan, x, y, finger: 2)
+      tab.finger_up(finger: 2)
+    }
+    :canceled => tab.cancel_touch()
+    :window_left => {
+      tab.hide()
+      tab.show()
+    }
+  }
+
+  if mishap != :canceled {
+    tab.finger_move(plan, path[2].0, path[2].1)
+    tab.finger_up()
+  }
+
+  expect is_near(tab, 680, if mishap is :nothing | :other_finger { 500 } else { 300 }, 3)
+}
+
+test "a number that's still being typed goes to its own piece, when another is pressed" {
+  tab = open_editor()
+  tab.type("Y", "100")
+  (x, y) = table_pixel(tab, 680.0, 300.0)
+  if each(true, false) {
+    click_on_table(tab, 680.0, 300.0)
+  } else {
+    tab.finger_down(css(".plan"), x, y)
+    tab.finger_up()
+  }
+
+  tab.focus("Name")
+  expect pieces_shown(tab) == ["Mabel at 260, 100", "Lettuce at 680, 300"]
+  expect place_shown(tab) == "680, 300"
+}
