@@ -81,6 +81,12 @@ pub fn choose(piece: Piece) {
   forget_typing()
 }
 
+pub fn choose_next() {
+  work = @current else return
+  pieces = work.course.plan.pieces
+  choose(pieces[((pieces.find_where(it => it == work.chosen) else -1) + 1) % pieces.size])
+}
+
 // Saves work that has been changed from `edited`. If another tab has saved in the instant since
 // that was read, its course stands.
 fn save(edited: Course, next: Work) {
@@ -155,9 +161,13 @@ pub fn remove() { change_chosen(_ => none) }
 
 pub fn move_to(x: Int, y: Int) { change_chosen(piece => Piece { ..piece, x, y }) }
 
-pub fn nudge(measure: Measure, amount: Int) {
+pub fn nudge(measure: Measure, steps: Int) {
   change_chosen(
-    piece => measured(piece, measure, (measure_of(piece, measure) else return piece) + amount)
+    piece => measured(
+      piece,
+      measure,
+      (measure_of(piece, measure) else return piece) + steps * measure.step,
+    )
   )
 }
 

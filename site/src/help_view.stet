@@ -1,6 +1,7 @@
 // Explains why a brush walks, and lists the keys.
 import widgets/dialog
 import widgets/shortcuts
+import ./editor_keys
 import ./keys
 
 pub view Help(on.close) {
@@ -24,6 +25,8 @@ pub view Help(on.close) {
     <p>
       "Tab reaches each tuft of a flipped tortoise. There the arrows comb it, and Enter uses the tool in hand."
     </p>
+    <h3>"Keys for laying out a course"</h3>
+    <shortcuts.Sheet class="keys" commands={editor_keys.commands}/>
     <button class="primary" on.click={on.close()}>"Back to the tortoises"</button>
   </dialog.Dialog>
 }

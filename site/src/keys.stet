@@ -1,6 +1,7 @@
 // The keyboard's shortcuts.
 import widgets/shortcuts { Command }
 import ./bench
+import ./editor_keys
 import ./options
 import ./play
 import ./rules/buzzer { Rhythm }
@@ -37,6 +38,7 @@ var listener = shortcuts.Listener()
 
 // Most of these toggle something, so a key that's held down counts once.
 pub fn press(event: KeyEvent) {
+  if screens.screen is :editor { return editor_keys.press(event) }
   if not screens.is_playing { return }
   shortcut = @listener.press(event, commands) else return
   if event.repeat { return }

@@ -29,6 +29,9 @@ pub view PieceView(work: Work) {
         </button>
       </div>
     }
+    <p class="advice">
+      "Drag a piece to move it, or use the arrow keys, with Shift for longer steps. N chooses the next."
+    </p>
   </section>
 }
 
@@ -59,21 +62,23 @@ view Numbers(piece: Piece) {
 view Steps(piece: Piece) {
   match piece.kind {
     :tortoise(_) => {
-      <StepButton measure={:facing} sign={-1}>
+      <StepButton measure={:facing} steps={-1}>
         <Icon name={icons.rotate_ccw}/>"Turn left"
       </StepButton>
-      <StepButton measure={:facing} sign={1}><Icon name={icons.rotate_cw}/>"Turn right"</StepButton>
+      <StepButton measure={:facing} steps={1}>
+        <Icon name={icons.rotate_cw}/>"Turn right"
+      </StepButton>
     }
     :pot(_) => {
-      <StepButton measure={:radius} sign={-1}><Icon name={icons.shrink}/>"Smaller"</StepButton>
-      <StepButton measure={:radius} sign={1}><Icon name={icons.expand}/>"Larger"</StepButton>
+      <StepButton measure={:radius} steps={-1}><Icon name={icons.shrink}/>"Smaller"</StepButton>
+      <StepButton measure={:radius} steps={1}><Icon name={icons.expand}/>"Larger"</StepButton>
     }
     :lettuce => {}
   }
 }
 
-view StepButton(measure: Measure, sign: Int, children: view()) {
-  <button class="small" on.click={editor.nudge(measure, sign * measure.step)}>children()</button>
+view StepButton(measure: Measure, steps: Int, children: view()) {
+  <button class="small" on.click={editor.nudge(measure, steps)}>children()</button>
 }
 
 table role_label(role: Role) -> Str {

@@ -1,0 +1,43 @@
+import test_tabs
+import ./helpers { course_of, open_course_list, open_editor, place_shown, refusal, saved_notebook }
+import ./rules/course { Course }
+import ./rules/piece { lettuce_at, pot_at, tortoise_at }
+
+with test_tabs
+
+test "a course is laid out and played by keys alone" {
+  set_time_limit(120s)
+  tab = open_course_list()
+  tab.press_in("New course", "enter")
+  expect tab.is_focused("The layout")
+  for key in ["right", "shift+up", "e", "e", "q", "n", "left", "shift+down", "tab"] {
+    tab.press(key)
+  }
+
+  expect tab.is_focused("Add a pot")
+  for key in ["enter", "l", "l", "s", "shift+right", "enter", "delete"] { tab.press(key) }
+  expect saved_notebook(tab).courses.values().map(it => it.course) == [
+    course_of([
+      tortoise_at(:mabel, 261, 290, facing: 15),
+      pot_at(490, 300, 35),
+      lettuce_at(679, 310),
+    ]),
+  ]
+
+  tab.press("left")
+  expect refusal(tab) == "Choose a piece first."
+  for key in ["n", "shift+tab", "shift+tab", "enter"] { tab.press(key) }
+  expect tab.is_visible("Flip Mabel over")
+}
+
+test "a held arrow goes on moving a piece, and the keys leave a field's typing alone" {
+  tab = open_editor()
+  tab.key_down("down")
+  for _ in 0..2 { tab.key_repeat("down") }
+  tab.key_up("down")
+  expect place_shown(tab) == "260, 303"
+  for _ in 0..3 { tab.press("ctrl+z") }
+  tab.focus("Name")
+  for key in ["left", "n", "e", "backspace"] { tab.press(key) }
+  expect saved_notebook(tab).course("0") == Course() and place_shown(tab) == "260, 300"
+}
