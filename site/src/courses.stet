@@ -14,15 +14,8 @@ pub fn newest(id: CourseId) -> Course? {
   course
 }
 
-// If it has gone because saved work can't be read, the page says that already.
 pub fn report_deleted() {
-  why: Text? = if play.is_notebook_unreadable {
-    none
-  } else {
-    "That course was deleted in another tab."
-  }
-
-  screens.show(:course_list, why: why)
+  screens.show(:course_list, why: "That course was deleted in another tab.")
 }
 
 // A counter would begin again if storage were cleared, while another tab still held the old ids.
