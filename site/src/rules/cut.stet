@@ -1,4 +1,5 @@
 // What the tinkerer chooses about a tuft: how long it is, and how it's combed.
+import bytes { Bytes }
 import json { Json }
 import ./contact { Slant }
 import ./vector { Vector }
@@ -9,6 +10,11 @@ pub table Length | hertz: F64 | reach: F64 | color: Literal {
   long           | 2.0        | 22.0       | "#ee6a2c"
   medium         | 4.0        | 13.0       | "#12a5a0"
   short          | 8.0        | 8.5        | "#9565ee"
+}
+
+// A link has room for up to 72 of these only as numbers.
+pub Length is Bytes {
+  fn written_as(self) -> Int { Int(self) }
 }
 
 // Degrees clockwise from the tortoise's nose, seen from above.
