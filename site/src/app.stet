@@ -13,6 +13,7 @@ import ./play
 import ./rules/game { Game }
 import ./rules/notebook { Notebook }
 import ./screens
+import ./sharing_view { Offer }
 import ./stage_view { Brief, StageTabs, Verdict }
 import ./table_view { TableView }
 import ./toolbar_view { Toolbar }
@@ -46,6 +47,7 @@ view Page() {
         :playing => <Playing/>
         :course_list => <CourseList/>
         :editor => if editor.current is some(work) { <EditorView work={work}/> }
+        :offer(course) => <Offer course={course}/>
       }
     </tabs.Panel>
     <dialog.ConfirmDialog/>

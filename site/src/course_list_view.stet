@@ -7,6 +7,8 @@ import ./editor
 import ./icon_button { IconButton }
 import ./play
 import ./rules/course { CourseId }
+import ./sharing
+import ./sharing_view { ShareDialog }
 import ./warning_view { Warnings }
 import ./wording
 
@@ -55,6 +57,7 @@ pub view CourseList() {
       if @listing.page_count > 1 { <data_table.Footer table={@listing}/> }
     }
   </section>
+  if sharing.shown is some(share) { <ShareDialog share={share}/> }
 }
 
 view Actions(id: CourseId, name: Str) {
@@ -64,6 +67,9 @@ view Actions(id: CourseId, name: Str) {
     </button>
     <IconButton label="Edit {name}" on.click={editor.open(id)}>
       <Icon name={icons.pencil}/>
+    </IconButton>
+    <IconButton label="Share {name}" on.click={sharing.share(id)}>
+      <Icon name={icons.share_2}/>
     </IconButton>
     <IconButton label="Delete {name}" on.click={courses.ask_to_delete(id)}>
       <Icon name={icons.trash_2}/>

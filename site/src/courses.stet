@@ -18,14 +18,15 @@ pub fn report_deleted() {
   screens.show(:course_list, why: "That course was deleted in another tab.")
 }
 
-// A counter would begin again if storage were cleared, while another tab still held the old ids.
-fn new_id() -> CourseId { "{uuid.v4(Random.bytes(16))}" }
-
-pub fn create() {
-  id = new_id()
-  play.saved.change(it => it.add_course(id, Course()))
-  editor.open(id)
+// The id is random, since a counter would begin again if storage were cleared, while another tab
+// still held the old ids.
+pub fn add(course: Course) -> CourseId {
+  id = "{uuid.v4(Random.bytes(16))}"
+  play.saved.change(it => it.add_course(id, course))
+  id
 }
+
+pub fn create() { editor.open(add(Course())) }
 
 pub fn enter(id: CourseId) { screens.enter(:course(id, newest(id) else return)) }
 

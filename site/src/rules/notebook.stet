@@ -99,6 +99,21 @@ pub fn Notebook.note_win(edit self, stage: Stage, ticks: u32) {
 
 pub fn Notebook.course(self, id: CourseId) -> Course? { @courses.get(id)?.course }
 
+// The first course that has this one's name and layout.
+pub fn Notebook.id_of(self, course: Course) -> CourseId? {
+  claim if result is some(id) {
+    @course(id) == course
+  } else {
+    every _, kept in @courses { kept.course != course }
+  }
+
+  for id, kept in @courses {
+    if kept.course == course { return id }
+  }
+
+  none
+}
+
 pub fn Notebook.add_course(edit self, id: CourseId, course: Course) {
   require not @courses.has(id)
 
