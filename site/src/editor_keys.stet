@@ -5,7 +5,8 @@ import ./rules/edits { Measure }
 
 pub type Shortcut = next_piece | step(Measure, Int) | remove | undo
 
-pub const commands: List<Command<Shortcut>> = [
+// These are live values, since the prover can't check the arrows' names in a constant.
+pub live commands: List<Command<Shortcut>> = [
   Command { id: :next_piece, label: "Next piece", keys: "n" },
   Command { id: :step(:x, -1), label: "Move left", keys: "left" },
   Command { id: :step(:x, 1), label: "Move right", keys: "right" },
@@ -19,8 +20,8 @@ pub const commands: List<Command<Shortcut>> = [
   Command { id: :undo, label: "Undo", keys: "mod+z" },
 ]
 
-// The help sheet leaves these out.
-const variations: List<Command<Shortcut>> = [
+// The help sheet leaves out the rest.
+live all_commands: List<Command<Shortcut>> = @commands + [
   Command { id: :step(:x, -10), label: "Move far left", keys: "shift+left" },
   Command { id: :step(:x, 10), label: "Move far right", keys: "shift+right" },
   Command { id: :step(:y, -10), label: "Move far up", keys: "shift+up" },
@@ -32,7 +33,7 @@ var listener = shortcuts.Listener()
 
 // Only a step repeats while its key is held down.
 pub fn press(event: KeyEvent) {
-  shortcut = @listener.press(event, commands + variations) else return
+  shortcut = @listener.press(event, @all_commands) else return
   if event.repeat and shortcut is not :step(_, _) { return }
   match shortcut {
     :next_piece => editor.choose_next()

@@ -47,19 +47,18 @@ pub spec fn keeps_rules(pieces: [Piece]) -> Bool {
     }
   }
 
-  are_apart = every i, one in pieces {
-    every j, other in pieces {
-      is_twin =
-        one.kind is :tortoise(a) and other.kind is :tortoise(b) and a.character == b.character
-      i == j or not (is_twin or one.overlaps(other))
-    }
-  }
-
   is_each_sound
-    and are_apart
+    and (every i, one in pieces {
+      every j, other in pieces { i == j or are_apart(one, other) }
+    })
     and (any piece in pieces { piece.kind is :tortoise(toy) and toy.part is not :asleep(_) })
     and pieces.count(it => it.kind is :pot(_)) <= 20
     and 1 <= pieces.count(it => it.kind is :lettuce) <= 10
+}
+
+pub spec fn are_apart(one: Piece, other: Piece) -> Bool {
+  is_twin = one.kind is :tortoise(a) and other.kind is :tortoise(b) and a.character == b.character
+  not is_twin and not one.overlaps(other)
 }
 
 pub fn Plan.of(pieces: [Piece]) -> Plan {
@@ -92,8 +91,22 @@ fn fault_in(pieces: [Piece]) -> Fault? {
     if fault_of(piece) is some(fault) { return fault }
   }
 
+  clash_in(pieces)
+}
+
+fn clash_in(pieces: [Piece]) -> Fault? {
+  claim (result is none) == every i, one in pieces {
+    every j, other in pieces { i == j or are_apart(one, other) }
+  }
+
   for i, one in pieces {
+    invariant every done in 0..i {
+      every j, other in pieces { done == j or are_apart(pieces[done], other) }
+    }
+
     for j, other in pieces {
+      invariant every done in 0..j { i == done or are_apart(one, pieces[done]) }
+
       if i == j { continue }
       if one.kind is :tortoise(a) and other.kind is :tortoise(b) and a.character == b.character {
         return :twice(a.character)

@@ -3,6 +3,7 @@ import math { pi }
 import ./body { Body }
 import ./cast { Character, Entrant, everyone }
 import ./course { Course, CourseId }
+import ./piece { Piece }
 import ./plan { Plan }
 import ./pushes { Disc }
 import ./styles { hairdo_of, uncombed }
@@ -65,8 +66,12 @@ pub fn Stage.layout(self) -> Layout {
 }
 
 fn laid_out(plan: Plan) -> Layout {
+  claim result.is_made_of(plan.pieces)
+
   var layout = Layout { entrants: [] }
-  for piece in plan.pieces {
+  for done, piece in plan.pieces {
+    invariant layout.is_made_of(plan.pieces[..done])
+
     match piece.kind {
       :tortoise(toy) => layout.entrants.push(piece.entrant(toy))
       :pot(_) => layout.pots.push(piece.disc())
@@ -75,6 +80,25 @@ fn laid_out(plan: Plan) -> Layout {
   }
 
   layout
+}
+
+// Whether it has all of those pieces and nothing else, with no tortoise twice.
+spec fn Layout.is_made_of(self, pieces: [Piece]) -> Bool {
+  @entrants.size == pieces.count(it => it.kind is :tortoise(_))
+    and @pots.size == pieces.count(it => it.kind is :pot(_))
+    and @leaves.size == pieces.count(it => it.kind is :lettuce)
+    and (every entrant in @entrants {
+      any piece in pieces {
+        piece.kind is :tortoise(toy) and identical(entrant, piece.entrant(toy))
+      }
+    })
+    and (every disc in @pots {
+      any piece in pieces { piece.kind is :pot(_) and identical(disc, piece.disc()) }
+    })
+    and (every leaf in @leaves {
+      any piece in pieces { piece.kind is :lettuce and identical(leaf, piece.center()) }
+    })
+    and @entrants.all_distinct(it => it.character)
 }
 
 fn remote_control() -> Layout {
