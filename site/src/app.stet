@@ -13,6 +13,7 @@ import ./play
 import ./rules/game { Game }
 import ./rules/notebook { Notebook }
 import ./screens
+import ./sharing
 import ./sharing_view { Offer }
 import ./stage_view { Brief, StageTabs, Verdict }
 import ./table_view { TableView }
@@ -34,6 +35,11 @@ claim before play.restyle(_) { play.read_notebook called }
 // Deleting a course asks first.
 claim never uses Notebook.delete_course except [courses.delete]
 claim before courses.delete(_) { dialog.confirm returned true }
+
+// A course is only added by New course, or by agreeing to an offer. Opening a link can't.
+claim never uses Notebook.add_course except [courses.add]
+claim never uses courses.add except [courses.create, sharing.accept]
+claim never uses sharing.accept except [Offer]
 
 view Page() {
   <main class="dark workshop" on.keydown={keys.press(event)}>

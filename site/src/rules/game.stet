@@ -1,5 +1,5 @@
 // Runs the table in real time, and keeps what there is to see of how it has gone.
-import ./attempt { Attempt, Cushion }
+import ./attempt { Attempt, Cushion, is_touched }
 import ./buzzer { Buzzer }
 import ./cut { Length }
 import ./flex { Flex, step_seconds }
@@ -174,6 +174,13 @@ pub proof fn fresh_tables_are_alike(one: Game, other: Game) {
   prove every i, tortoise in one.top.tortoises {
     identical(tortoise.tufts, other.top.tortoises[i].tufts)
   }
+}
+
+// On a newly laid course, nothing pushes any tortoise, and no tortoise is touching a lettuce.
+pub proof fn course_begins_untouched(game: Game) {
+  require game.stage is :course(_, _), game.is_at_start()
+  claim every i in 0..game.top.tortoises.size { game.top.is_left_alone(i, none) }
+  claim every leaf in game.attempt.leaves { not is_touched(leaf, game.top.bodies()) }
 }
 
 // A puzzle has to be solved with one hairdo, so a flip starts it over.

@@ -69,6 +69,39 @@ pub fn Plan.of(pieces: [Piece]) -> Plan {
   Plan { pieces: pieces.sorted_by(it => it.rank()) }
 }
 
+// The order of placing is no part of a layout.
+pub proof fn same_pieces_make_same_plan(one: Plan, other: Plan) {
+  require is_permutation(one.pieces, other.pieces)
+  claim one == other
+
+  ranks_never_tie(one)
+  ranks_never_tie(other)
+  permutation_sorted(one.pieces, other.pieces, (a, b) => a.rank() < b.rank())
+}
+
+// Two pieces of one rank would be the same tortoise, or in the same place.
+proof fn ranks_never_tie(plan: Plan) {
+  claim every i in 1..plan.pieces.size { plan.pieces[i - 1].rank() < plan.pieces[i].rank() }
+
+  prove every i in 1..plan.pieces.size { plan.pieces[i - 1].rank() != plan.pieces[i].rank() } by {
+    twins_are_not_apart(plan.pieces[i - 1], plan.pieces[i])
+  }
+}
+
+proof fn twins_are_not_apart(one: Piece, other: Piece) {
+  require if one.kind is :pot(radius) { 30 <= radius <= 80 }
+  require if other.kind is :pot(radius) { 30 <= radius <= 80 }
+  require one.is_fenced_in()
+  claim one.rank() != other.rank() or not are_apart(one, other)
+
+  if one.rank() == other.rank() and one.kind is not :tortoise(_) {
+    prove identical(one.disc().center, other.disc().center)
+    prove one.disc().radius >= 20.0 and other.disc().radius >= 20.0
+    prove (one.disc().center - other.disc().center).length() <= 1.0
+    prove one.disc().touches(other.disc())
+  }
+}
+
 // These fail as `Plan.of` does.
 pub fn Plan.plus(self, piece: Piece) -> Plan { Plan.of(@pieces + [piece]) }
 

@@ -40,6 +40,16 @@ test "at the fence, Mabel may be turned 120° either way but not 135°" {
   }
 }
 
+// The tortoises face right, away from each other's sides.
+test "any two pieces may just meet side by side, and come no closer" {
+  (one, own) = each((mabel(300, 200), 46), (pot_at(300, 200, 55), 55), (lettuce_at(300, 200), 22))
+  (other, radius) =
+    each((tortoise_at(:pip, 0, 0), 46), (pot_at(0, 0, 30), 30), (lettuce_at(0, 0), 22))
+  (gap, is_clear) = each((0, true), (-1, false))
+  beside = Piece { ..other, x: 300, y: 200 + own + radius + gap }
+  expect (fault_in([tortoise_at(:otto, 800, 500), lettuce, one, beside]) is none) == is_clear
+}
+
 test "two heads may just meet" {
   (x, is_clear) = each((384, true), (383, false))
   otto = tortoise_at(:otto, x, 300, facing: 180)

@@ -87,7 +87,7 @@ fn Tabletop.push_on(self, index: Int, hand: Hand?) -> Shove {
 }
 
 // Whether nothing is touching the tortoise at `index`: no pot, tortoise, fence or hand.
-spec fn Tabletop.is_left_alone(self, index: Int, hand: Hand?) -> Bool {
+pub spec fn Tabletop.is_left_alone(self, index: Int, hand: Hand?) -> Bool {
   require 0 <= index < @tortoises.size
 
   is_off_fence = is_inside_fence(head_of(@tortoises[index].body))
