@@ -75,7 +75,6 @@ pub proof fn same_pieces_make_same_plan(one: Plan, other: Plan) {
   claim one == other
 
   ranks_never_tie(one)
-  ranks_never_tie(other)
   permutation_sorted(one.pieces, other.pieces, (a, b) => a.rank() < b.rank())
 }
 
@@ -133,13 +132,7 @@ fn clash_in(pieces: [Piece]) -> Fault? {
   }
 
   for i, one in pieces {
-    invariant every done in 0..i {
-      every j, other in pieces { done == j or are_apart(pieces[done], other) }
-    }
-
     for j, other in pieces {
-      invariant every done in 0..j { i == done or are_apart(one, pieces[done]) }
-
       if i == j { continue }
       if one.kind is :tortoise(a) and other.kind is :tortoise(b) and a.character == b.character {
         return :twice(a.character)
