@@ -16,6 +16,8 @@ pub data Work {
   course: Course,
   chosen: Piece?,
   history: History<Course> = History<Course>.new(),
+  // Whether the last of them is a name that's still being typed.
+  is_mid_name: Bool = false,
 }
 
 // This outlasts a try of the course, so Undo does too.
@@ -28,6 +30,9 @@ pub var refusal: Text? = none
 // can go to a clear place even if the place halfway, with just its new x, is taken.
 pub var typed = Map<Measure, Text>()
 
+// What's in the name's field while it's being typed in, which may not be a name yet.
+pub var typed_name: Text? = none
+
 // What's on the screen is what's saved.
 tested claim if @current is some(work) { play.notebook.course(work.id) == work.course }
 
@@ -38,6 +43,7 @@ pub fn open(id: CourseId) {
   }
 
   clear_refusal()
+  finish_name()
   screens.show(:editor)
 }
 
@@ -67,7 +73,7 @@ fn newest_work() -> Work? {
 }
 
 fn clear_refusal() {
-  @refusal = none
+  (@refusal, @typed_name) = (none, none)
   forget_typing()
 }
 
@@ -101,7 +107,7 @@ fn save(edited: Course, next: Work) {
 // Makes a change that Undo takes back.
 fn revise(work: Work, course: Course, chosen: Piece?) {
   if course == work.course { return clear_refusal() }
-  var next = Work { ..work, course, chosen }
+  var next = Work { ..work, course, chosen, is_mid_name: false }
   next.history.record(work.course)
   save(work.course, next)
 }
@@ -111,22 +117,38 @@ pub fn take_back() {
   var next = copy work
   if not next.history.undo(edit next.course) { return }
   next.chosen = chosen_in(next.course.plan)
+  next.is_mid_name = false
   save(work.course, next)
 }
 
-pub fn rename(text: Str) {
+// A name is saved at every key. Each replaces the one before, so the typing is one step of Undo,
+// and a name that's refused leaves the one from before it began.
+pub fn type_name(text: Str) {
   work = newest_work() else return
-  name = Name.of(Text(text)) else {
-    @refusal = "A name has 1 to 30 characters."
-    return
+  var next = copy work
+  if work.is_mid_name { next.history.undo(edit next.course) }
+  name = Name.of(Text(text))
+  next.is_mid_name = name is not none and name != next.course.name
+  if next.is_mid_name and name is some(given) {
+    next.history.record(next.course)
+    next.course.name = given
   }
 
-  revise(work, Course { ..work.course, name }, work.chosen)
+  if next.course == work.course { clear_refusal() } else { save(work.course, next) }
+  if name is none { @refusal = "A name has 1 to 30 characters." }
+  @typed_name = Text(text)
+}
+
+pub fn finish_name() {
+  @typed_name = none
+  if edit @current is some(work) { work.is_mid_name = false }
 }
 
 pub fn add(kind: Kind) {
   work = newest_work() else return
   piece = room_for(work.course.plan, kind)
+
+  // With no room, it's tried on the fence, so that a limit on the number of pieces is told first.
   plan = work.course.plan.plus(piece else Piece { x: 0, y: 0, kind }) catch fault {
     @refusal = if fault is :over_fence(_) {
       "There's no room for that. Clear some first."

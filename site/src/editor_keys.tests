@@ -38,6 +38,7 @@ test "a held arrow goes on moving a piece, and the keys leave a field's typing a
   expect place_shown(tab) == "260, 303"
   for _ in 0..3 { tab.press("ctrl+z") }
   tab.focus("Name")
-  for key in ["left", "n", "e", "backspace"] { tab.press(key) }
-  expect saved_notebook(tab).course("0") == Course() and place_shown(tab) == "260, 300"
+  for key in ["end", "left", "n", "e", "backspace"] { tab.press(key) }
+  expect saved_notebook(tab).course("0") == Course { ..Course(), name: "My coursne" }
+    and place_shown(tab) == "260, 300"
 }

@@ -19,7 +19,13 @@ pub view EditorView(work: Work) {
       <Warnings/>
       <div class="heading">
         <BackToList/>
-        <input aria-label="Name" value={Text(work.course.name)} on.change={editor.rename(value)}/>
+        <input
+          aria-label="Name"
+          value={editor.typed_name else Text(work.course.name)}
+          on.input={editor.type_name(value)}
+          on.blur={editor.finish_name()}
+          on.keydown.enter={editor.finish_name()}
+        />
         <span class="best">
           if play.notebook.best(:course(work.id, work.course)) is some(best) {
             "Best {wording.clock(best)}"
@@ -37,6 +43,9 @@ pub view EditorView(work: Work) {
         </button>
       </div>
       <PlanView/>
+      <p class="sr-only" role="status">
+        if work.chosen is some(piece) { {wording.piece_report(piece)} }
+      </p>
       <p class="refusal" role="alert">{editor.refusal else ""}</p>
       <Supplies work={work}/>
     </div>

@@ -112,6 +112,22 @@ test "what can't be a number or a name is refused, and isn't saved" {
   expect listed(tab) == ["{"🐢".repeat(30)}: None yet"]
 }
 
+test "a name is saved as it's typed, as one step of Undo, and too long a one leaves the old" {
+  set_time_limit(120s)
+  tab = open_editor()
+  tab.type("Name", "")
+  for key in ["H", "i"] { tab.press(key) }
+  expect saved_notebook(tab).course("0")?.name == "Hi" and refusal(tab) == ""
+  tab.press("enter")
+  tab.type("Name", "a".repeat(30))
+  tab.press("a")
+  expect saved_notebook(tab).course("0")?.name == "Hi" and tab.value("Name") == "a".repeat(31)
+  tab.focus("X")
+  expect tab.value("Name") == "Hi" and refusal(tab) == "A name has 1 to 30 characters."
+  tab.click("Undo")
+  expect tab.value("Name") == "My course" and tab.is_disabled("Undo")
+}
+
 test "a clear place can be typed even if the place halfway is taken" {
   tab = open_editor()
   place_at(tab, 680, 100)
