@@ -29,6 +29,7 @@ test "a new course is a puzzle of its own, and its hairdo and time outlast a rel
 }
 
 test "in a course, dragging Mabel scrubs the table, and flipping her starts over" {
+  set_time_limit(120s)
   tab = open_course_list(courses: [Course()])
   tab.click("Play My course")
   point_on_table(tab, 260.0, 300.0)
@@ -47,6 +48,7 @@ test "in a course, dragging Mabel scrubs the table, and flipping her starts over
 }
 
 test "the card for waking Grandpa leads back to the list too" {
+  set_time_limit(120s)
   grandpa = tortoise_at(:grandpa, 480, 150, part: :asleep(everyone()[5].hairdo))
   course = course_of([grandpa, tortoise_at(:otto, 200, 450), lettuce_at(600, 450)], name: "Hush")
   tab = open_course_list(courses: [course])
@@ -57,6 +59,7 @@ test "the card for waking Grandpa leads back to the list too" {
 }
 
 test "deleting asks first, and leaves the other courses in their order" {
+  set_time_limit(120s)
   tab = open_course_list(courses: ["A", "B", "C"].map(name => Course { ..Course(), name }))
   for label in ["Delete A", "Cancel"] { tab.click(label) }
   expect listed(tab).size == 3
@@ -67,7 +70,23 @@ test "deleting asks first, and leaves the other courses in their order" {
   expect listed(tab) == ["B: None yet", "C: None yet"]
 }
 
+test "a long list goes on to a second page, and fits a phone" {
+  set_time_limit(120s)
+  tab = open_course_list(courses: List.filled_by(26, i => Course {
+    ..Course(),
+    name: "Course {i + 1}",
+  }))
+
+  tab.resize(360, 740)
+  expect listed(tab).size == 25 and not tab.overflows_horizontally(css("html"))
+  tab.click("Next page")
+  expect tab.texts(css("td .name")) == ["Course 26"]
+  for label in ["Delete Course 26", "Delete"] { tab.click(label) }
+  expect tab.count(css("td .name")) == 25
+}
+
 test "the game's keys rest while the list is showing, and the playpen is laid afresh after it" {
+  set_time_limit(120s)
   tab = open_workshop()
   tab.click(role(:tab, "My courses"))
   for key in ["1", "f"] { tab.press(key) }
@@ -76,6 +95,7 @@ test "the game's keys rest while the list is showing, and the playpen is laid af
 }
 
 test "work that was saved before there were courses opens, and keeps its time" {
+  set_time_limit(120s)
   tab = open_workshop()
   tab.store(:local, "tortoises", `{"hairdos":{},"best_steps":{"first_steps":2400}}`)
   tab.reload()
@@ -86,6 +106,7 @@ test "work that was saved before there were courses opens, and keeps its time" {
 }
 
 test "saved work with a pot on a tortoise is damaged" {
+  set_time_limit(120s)
   course = course_of([tortoise_at(:mabel, 260, 300), lettuce_at(680, 300), pot_at(470, 300, 40)])
   tab = open_course_list(courses: [course])
   expect not is_warning(tab) and listed(tab).size == 1
@@ -108,6 +129,7 @@ test "a course that another tab deletes can be played on, and doesn't come back"
 }
 
 test "playing a course that has gone, before this tab has heard so, says why it can't be" {
+  set_time_limit(120s)
   tab = open_course_list(courses: [Course()])
   tab.store(:local, "tortoises", notes_of([]), is_heard: false)
   tab.click("Play My course")

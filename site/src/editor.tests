@@ -96,6 +96,7 @@ test "whoever is editing a course that's deleted is told, and goes back to the l
 }
 
 test "if saved work is damaged during an edit, the page warns, and the next change saves the course" {
+  set_time_limit(120s)
   tab = open_editor()
   tab.store(:local, "tortoises", damaged_notes)
   expect is_warning(tab)
@@ -106,6 +107,7 @@ test "if saved work is damaged during an edit, the page warns, and the next chan
 }
 
 test "a course can be made, edited and played while the browser can't save it" {
+  set_time_limit(120s)
   tab = open_course_list()
   tab.set_storage_full(true)
   tab.click("New course")

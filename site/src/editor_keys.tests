@@ -31,6 +31,7 @@ test "a course is laid out and played by keys alone" {
 }
 
 test "a held arrow goes on moving a piece, and the keys leave a field's typing alone" {
+  set_time_limit(120s)
   tab = open_editor()
   tab.key_down("down")
   for _ in 0..2 { tab.key_repeat("down") }

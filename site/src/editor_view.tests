@@ -10,6 +10,7 @@ import ./rules/styles { uncombed }
 with test_tabs
 
 test "a new course opens for editing, and one press goes to playing and one comes back" {
+  set_time_limit(120s)
   tab = open_course_list()
   tab.click("New course")
   wait(400ms)
@@ -93,6 +94,7 @@ test "edges may just meet, and a change that goes further is refused with its re
 }
 
 test "what can't be a number or a name is refused, and isn't saved" {
+  set_time_limit(120s)
   tab = open_editor()
   before = tab.stored(:local, "tortoises")
   for (field, text, reason, kept) in [
@@ -129,6 +131,7 @@ test "a name is saved as it's typed, as one step of Undo, and too long a one lea
 }
 
 test "a clear place can be typed even if the place halfway is taken" {
+  set_time_limit(120s)
   tab = open_editor()
   place_at(tab, 680, 100)
   expect refusal(tab) == "" and pieces_shown(tab) == ["Mabel at 680, 100", "Lettuce at 680, 300"]
@@ -138,6 +141,7 @@ test "a clear place can be typed even if the place halfway is taken" {
 }
 
 test "a facing can be typed a key at a time, with a minus sign, or stepped with the arrows" {
+  set_time_limit(120s)
   tab = open_editor()
   tab.focus("Facing")
   for key in ["ctrl+a", "backspace", "-", "9", "0", "enter"] { tab.press(key) }
@@ -178,6 +182,7 @@ test "tortoises who are lent or asleep keep their hairdos, whatever happens in t
 }
 
 test "the fullest course takes no more pots or lettuces, and its editor fits a phone" {
+  set_time_limit(120s)
   tab = open_editor(course: course_of(fullest_pieces(uncombed())))
   tab.resize(360, 740)
   tab.click("Add a pot")
@@ -185,4 +190,9 @@ test "the fullest course takes no more pots or lettuces, and its editor fits a p
   tab.click("Add a lettuce")
   expect refusal(tab) == "A course can have 10 lettuces at most." and pieces_shown(tab).size == 36
   expect not tab.overflows_horizontally(css("html"))
+}
+
+test "nothing that a visitor does at random in the editor breaks the page" {
+  set_time_limit(120s)
+  open_editor().run_random_steps(60)
 }

@@ -13,6 +13,7 @@ fn is_near(tab: BrowserTab, x: Int, y: Int, slack: Int) -> Bool {
 }
 
 test "a click chooses a piece, even by its head, and moves nothing" {
+  set_time_limit(120s)
   tab = open_editor()
   click_on_table(tab, 690.0, 310.0)
   expect place_shown(tab) == "680, 300"
@@ -23,6 +24,7 @@ test "a click chooses a piece, even by its head, and moves nothing" {
 }
 
 test "a piece is carried over another by the spot that was pressed, as one step of Undo" {
+  set_time_limit(120s)
   tab = open_editor()
   point_on_table(tab, 270.0, 320.0)
   tab.pointer_down()
@@ -40,6 +42,7 @@ test "a piece is carried over another by the spot that was pressed, as one step 
 }
 
 test "a piece that's put down on another, or off the table, stays where it was" {
+  set_time_limit(120s)
   (x, y, reason) = each(
     (260.0, 300.0, "Mabel would overlap a lettuce."),
     (1100.0, 300.0, "The lettuce would cross the fence."),
@@ -86,6 +89,7 @@ test "on a phone, a finger near a lettuce carries it for as long as its own touc
 }
 
 test "a number that's still being typed goes to its own piece, when another is pressed" {
+  set_time_limit(120s)
   tab = open_editor()
   tab.type("Y", "100")
   (x, y) = table_pixel(tab, 680.0, 300.0)

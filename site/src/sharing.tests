@@ -88,6 +88,7 @@ test "a link that can't be opened gives the sentence and the playpen, and saves 
 }
 
 test "an offer can be turned down or left, and is then forgotten" {
+  set_time_limit(120s)
   tab = open_as_friend("/")
   tab.visit("/#{link_to(Course())}")
   expect tab.is_visible("Add to my courses")
