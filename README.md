@@ -2,7 +2,8 @@
 
 Toy tortoises stand on tufts of bristle, and walk when the table shakes. Comb and trim the tufts,
 rattle the table, and watch them creep, circle and jostle toward the fence. There's a playpen with
-six of them, and six puzzles in which you get them to their lettuce.
+six of them, and six puzzles in which you get them to their lettuce. You can lay out courses of your
+own too, and send them to friends.
 
 It's a web page written in Stet, whose pages are experimental. It has only been tried in Chromium.
 
@@ -25,14 +26,27 @@ It's a web page written in Stet, whose pages are experimental. It has only been 
 A click or a drag is on whatever you pressed, even if that has walked on. While one finger is on
 the table or the belly, others there are ignored.
 
-Hairdos and best times are kept in the browser. A tortoise that was combed in another tab takes that
-hairdo once it's on its back here, and Undo doesn't go back past it. Times and rhythms go by the
-table's clock, which slow motion slows too.
+Hairdos, courses and best times are kept in the browser. A tortoise that was combed in another tab
+takes that hairdo once it's on its back here, and Undo doesn't go back past it. Times and rhythms go
+by the table's clock, which slow motion slows too.
 
 If any of what's saved is damaged, none of it is used, and a sentence above the table says so until
 readable work has been saved. Its room then stays empty until you change stage, so that nothing
 moves under the comb. Nothing is repaired, and that save moves the old text to the key
 `tortoises.unread`.
+
+## Courses of your own
+
+- **My courses** lists them, to play, edit, share or delete. A course is played as a puzzle.
+- **Drag a piece to move it.** It can be carried over the others, and stays where it was if it can't
+  be put down. The panel turns, resizes, lends and removes the chosen piece. N chooses the next, the
+  arrows move it, and the other keys are in the help.
+- **Type its numbers,** and press Enter or leave the field. Facings go clockwise from the right, and
+  -120 is 240. If a new X is refused, go straight on to Y, and the two are tried together.
+- **A new piece** goes to a clear place near the middle, and a new pot has a radius of 30. To lend a
+  newer hairdo, make the tortoise yours and lend it again.
+- **Share** shows a link and copies it. Whoever opens it is offered the course, or goes straight to
+  playing their own if they have that name and layout. The address then loses the link.
 
 ## The rules
 
@@ -85,6 +99,12 @@ it back once it's deleted.
 - A head may poke into the fence. In a hard pile-up, a little over half of one can.
 - A browser has no lock on its storage, so if two tabs save within a few milliseconds of each other,
   one save can be lost.
+- A tab that has stayed open since before there were courses knows nothing of them, so its next save
+  drops them and their times. It leaves the old text under `tortoises.replaced`, if there's room.
+- A name's characters are Unicode's code points, so a flag or a family takes several. It's kept just
+  as it's typed, even if it's all spaces.
+- A place for a new piece is looked for every 10 units, so on a packed table you may have to clear a
+  little more room than it needs.
 - It's a toy's physics, tuned to be easy to see, and not a model of any real brush.
 
 ## What's proved
@@ -141,10 +161,28 @@ it back once it's deleted.
 - Noting a win or a hairdo never loses a best time, replaces it by a slower one, or changes another
   tortoise's hairdo. That's for saved work that the page can read.
 
-The compiler also checks that the page can change the table and the attempt only through the game's
-methods, or by replacing the whole game, and that only its handlers for a pointer's press and motion
-begin or steer a drag. Nothing is proved of a call that panics, and none of these rules is checked
-at run time.
+**Courses**
+
+- Every layout keeps the rules above, however it arrives, and every set of pieces that keeps them is
+  accepted. That takes as they're written the test for an overlap or the fence, and each piece's
+  place and size. A name's length is checked wherever one comes in.
+- A course's table has as many tortoises, pots and lettuces as its layout, and each is one of its
+  pieces. When it's newly laid, nothing pushes any tortoise, and none is touching a lettuce. That
+  nobody then stirs on a still table is only tested, since the prover knows nothing of sines.
+- The same pieces make the same layout, in whatever order they were placed.
+- The text that's written for a course's link reads back as exactly that course. Its length, its way
+  through the address bar, and the refusal of one that's cut short or mistyped are only tested.
+- A win counts for the courses with just that layout. Nothing else sets a best time, and no edit or
+  deletion loses one.
+- Noting a hairdo or a win never changes a course or brings one back. What's combed is noted for
+  that course alone. It's kept through edits and goes with the course, and a new one has none.
+- An edit is saved only if the course that it began from is still the saved one. The page deletes a
+  course only after a yes.
+
+The compiler also checks that a course is added only by New course or from an offer's own view, that
+the page can change the table and the attempt only through the game's methods, or by replacing the
+whole game, and that only its handlers for a pointer's press and motion begin or steer a drag.
+Nothing is proved of a call that panics, and none of these claims is checked at run time.
 
 ## What's only tested
 
@@ -162,17 +200,22 @@ at run time.
   tabs, whose hairdo or win goes in the notebook, and the warning that it can't be read. Tests work
   the gestures and keys, and read back the figures and drawings, in Chromium. The sound is only
   tested to run without an error, and nobody has listened to it, or to a screen reader.
+- **The editor, the list and the offer.** That's which change a drag, a key or a number asks for,
+  which hairdo is lent, the sentences, Undo, and following another tab's edit or deletion. Tests also
+  check that edges may just meet, whatever the rounding. What Share says when a browser refuses to
+  copy isn't tested.
 
 ## The code
 
 | In site/src | |
 |-|-|
-| rules/ | The rules and their claims, with no vars or views. Read contact, tuft, tortoise, tabletop, scene and game, in that order. |
+| rules/ | The rules and their claims, with no vars or views. Read contact, tuft, tortoise, tabletop, scene and game, in that order, and for courses piece, plan, notebook and link. |
 | paint/ | The drawing, on 2D canvases. |
-| play, bench, options, sound, keys | The page's state, and what changes it. |
+| play, bench, screens, courses, editor, sharing, options, sound and the keys | The page's state, and what changes it. |
 | app and the `_view` files | The markup, with a style sheet beside each view. |
 
-The page uses Stet's look, icons, tabs, dialog, tooltips, shortcuts, gestures and undo. It leaves out
-toasts, since a puzzle's result has to stay until it's answered and the warning mustn't cover
-anything, and data_table, since the only tabular thing is a forecast of three phrases. The belly
-doesn't use gestures, because the scissors have to act on the press itself.
+The page uses Stet's look, icons, tabs, dialog, tooltips, shortcuts, gestures, undo and data_table.
+It leaves out toasts, since a puzzle's result has to stay until it's answered, and a warning or a
+refusal mustn't cover anything. It leaves out zoomable, since a drag on the table carries a piece,
+and exact places can be typed. The belly doesn't use gestures, because the scissors have to act on
+the press itself.
