@@ -1,8 +1,10 @@
+import ../helpers { course_of }
 import ./body { shell_radius }
 import ./buzzer { Notch, Rhythm }
 import ./cast { everyone }
 import ./cut { Cut }
 import ./flex { steps_per_second }
+import ./piece { lettuce_at, pot_at, tortoise_at }
 import ./stages { built_in }
 import ./styles { uncombed }
 import ./tortoise { tuft_count }
@@ -117,14 +119,25 @@ test "a playpen that's started over with the buzzer on plays out like a new one"
 
 // The proofs stop at the laying of the table, and nobody starts the buzzer in that very step.
 test "on any stage, neither an earlier try nor a wait before the first shake changes the paths" (
-  stage: Stage,
+  drawn: Stage,
+  is_course: Bool,
   cut: Cut,
   earlier: Notch,
   notch: Notch,
   earlier_steps: u8,
   idle_steps: u8,
 ) {
+  // No layout that's generated keeps the rules, so this one is made by hand.
+  course = course_of([
+    tortoise_at(:mabel, 260, 300),
+    tortoise_at(:otto, 384, 300, facing: 180),
+    pot_at(260, 376, 30),
+    lettuce_at(260, 225),
+  ])
+
+  stage: Stage = if is_course { :course("a", course) } else { drawn }
   var notebook = Notebook()
+  notebook.add_course("a", course)
   for entrant in stage.layout().entrants {
     notebook.note_hairdo(stage, entrant.character, List.filled(tuft_count, cut))
   }
