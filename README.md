@@ -19,6 +19,8 @@ It's a web page written in Stet, whose pages are experimental. It has only been 
   away from the way that it's combed, and harder the more it slants. Trim some, and comb each length
   its own way, and one tortoise has three gaits. Dotted arrows show where each would take it on an
   empty table.
+- **Comb all alike** gives the flipped tortoise's hairdo to all your others on the table. It's among
+  the tools, unless the table has only one tortoise.
 - **Set it down,** and the bench shows each tuft gripping, slipping or lifted. See-through shells,
   slow motion, sound and the list of keys are in the top corner.
 - **Drag a tortoise** to push it. That isn't allowed in a puzzle, and there a flip starts you over.
@@ -29,6 +31,9 @@ the table or the belly, others there are ignored.
 Hairdos, courses and best times are kept in the browser. A tortoise that was combed in another tab
 takes that hairdo once it's on its back here, and Undo doesn't go back past it. Times and rhythms go
 by the table's clock, which slow motion slows too.
+
+Where the row of tabs doesn't fit, it fades into an arrow at each end that has more. The row scrolls
+to the current tab whenever that changes, or the window's width does.
 
 If any of what's saved is damaged, none of it is used, and a sentence above the table says so until
 readable work has been saved. Its room then stays empty until you change stage, so that nothing
@@ -69,6 +74,18 @@ as the last one goes, and lost if Grandpa is moved off his spot first, or in tha
 
 **Combing in one tab never wipes out what another has saved.** Every tortoise that's on its back
 wears its newest saved hairdo, on the bench or not, and each change starts from that.
+
+**A tortoise that's on loan or asleep is never flipped or combed.** Comb all alike passes over it
+too, so in Nap time the button has nobody to change.
+
+**Comb all alike never moves or turns a tortoise, except by starting a puzzle over, and changes no
+hairdo in another stage or course.**
+
+- Each of your others gets its own copy, whichever way up it is, and stays that way up. That's saved
+  at once, and is one step of its own Undo, back to its newest saved hairdo.
+- In the playpen the buzzer goes on as it was. A puzzle or a course starts over with the buzzer off.
+- It does nothing if all your others have that hairdo already, both on this table and as saved. One
+  that another tab has given it already takes it here too, with no step to undo.
 
 **However a course arrives, by editing, a link or storage, it keeps these rules,** so nothing on it
 moves or is eaten before the first shake. A change that breaks one is refused, with the reason.
