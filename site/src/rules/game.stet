@@ -1,6 +1,7 @@
 // Runs the table in real time, and keeps what there is to see of how it has gone.
 import ./attempt { Attempt, Cushion, is_touched }
 import ./buzzer { Buzzer }
+import ./cast { Character }
 import ./cut { Length }
 import ./flex { Flex, step_seconds }
 import ./footfalls { steps_per_sample }
@@ -59,12 +60,14 @@ pub type Game {
     entrant.role == :yours or (not tortoise.is_flipped and tortoise.hairdo() == entrant.hairdo)
   }
   // Only time moves a tortoise or decides a puzzle, unless the table is laid afresh.
-  claim every method except [advance, step, start_over, flip, restyle] { identical(@top, old @top) }
-  claim every method except [advance, step, judge, start_over, flip] {
+  claim every method except [advance, step, start_over, flip, restyle, comb_all_alike] {
+    identical(@top, old @top)
+  }
+  claim every method except [advance, step, judge, start_over, flip, comb_all_alike] {
     identical(@attempt, old @attempt)
   }
   // Once a puzzle is decided, its result and its time stand until it's started over.
-  claim every method except [start_over, flip] {
+  claim every method except [start_over, flip, comb_all_alike] {
     old @attempt.outcome == :undecided or identical(@attempt, old @attempt)
   }
   // The game never makes up a press, a hand or a scrub, nor moves one by itself.
@@ -223,6 +226,39 @@ pub fn Game.restyle(edit self, index: Int, hairdo: Hairdo) {
   }
 
   @top.tortoises[index].restyle(hairdo)
+}
+
+// A hairdo that Comb all alike has replaced, for Undo to bring back.
+pub data Replaced { character: Character, hairdo: Hairdo }
+
+// Gives the hairdo of the flipped tortoise at `index` to all your others, and returns the newest
+// hairdos that it replaces. One that's on its feet may not be wearing its newest, if another tab
+// has combed it, so either can be the one that differs.
+pub fn Game.comb_all_alike(edit self, index: Int, notebook: Notebook) -> List<Replaced> {
+  require 0 <= index < @looks.size
+
+  model = copy @top.tortoises[index]
+  if not model.is_flipped { return [] }
+
+  var replaced = List<Replaced>(), is_any_recombed = false
+  for i, look in @looks {
+    if i == index or look.role != :yours { continue }
+    worn = @top.tortoises[i].hairdo()
+    newest = notebook.hairdo(@stage, look.character) else copy worn
+    if newest != model.hairdo() {
+      replaced.push(Replaced { character: look.character, hairdo: newest })
+    }
+
+    if newest != model.hairdo() or worn != model.hairdo() { is_any_recombed = true }
+    @top.tortoises[i].comb_like(model)
+  }
+
+  if is_any_recombed and @stage.is_puzzle() {
+    @start_over()
+    @buzzer.is_on = false
+  }
+
+  replaced
 }
 
 pub spec fn Game.scene(self) -> Scene {

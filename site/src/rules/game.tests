@@ -1,7 +1,7 @@
-import ../helpers { course_of }
+import ../helpers { combed_straight, course_of }
 import ./body { shell_radius }
 import ./buzzer { Notch, Rhythm }
-import ./cast { everyone }
+import ./cast { everyone, own_hairdo }
 import ./cut { Cut }
 import ./flex { steps_per_second }
 import ./piece { lettuce_at, pot_at, tortoise_at }
@@ -163,6 +163,107 @@ test "in a puzzle nobody can be pushed by hand, and a borrowed tortoise can't be
   game.press(game.top.tortoises[0].body.center)
   game.begin_drag()
   expect game.touch is :scrubbing(_)
+}
+
+fn hairdos(game: Game) -> List<Hairdo> { game.top.tortoises.map(it => it.hairdo()) }
+
+test "combing all alike in the playpen changes the hairdos, and nothing else" {
+  var game = buzzing_game()
+  game.flip(2)
+  game.flip(3)
+  game.advance(1.3)
+  before = copy game
+  replaced = game.comb_all_alike(2, Notebook())
+  expect hairdos(game) == List.filled(6, own_hairdo(:otto))
+  expect game.top.bodies() == before.top.bodies() and game.buzzer == before.buzzer
+  expect game.top.tortoises.map(it => it.is_flipped) == [false, false, true, true, false, false]
+  expect replaced == [Character.mabel, :dizzy, :pip, :fig, :grandpa].map(character => Replaced {
+    character,
+    hairdo: own_hairdo(character),
+  })
+}
+
+test "a tortoise that's on its feet gives nobody its hairdo" {
+  var game = buzzing_game()
+  expect game.comb_all_alike(0, Notebook()).is_empty() and game == buzzing_game()
+}
+
+test "combing all alike passes over a tortoise that's on loan or asleep" {
+  course = course_of([
+    tortoise_at(:mabel, 100, 100),
+    tortoise_at(:otto, 100, 300, part: :on_loan(own_hairdo(:otto))),
+    tortoise_at(:fig, 100, 500),
+    tortoise_at(:grandpa, 500, 100, part: :asleep(own_hairdo(:grandpa))),
+    lettuce_at(800, 500),
+  ])
+
+  var game = Game(:course("a", course))
+  game.flip(0)
+  game.restyle(0, combed_straight())
+  expect game.comb_all_alike(0, Notebook()) == [Replaced { character: :fig, hairdo: uncombed() }]
+  expect hairdos(game)
+    == [combed_straight(), own_hairdo(:otto), combed_straight(), own_hairdo(:grandpa)]
+}
+
+// Mabel's tufts are upright. Otto may wear others, and another tab may have saved others for him.
+test "combing all alike starts a puzzle over unless all are alike, both as worn and as saved" {
+  (worn, saved) = (each(uncombed(), own_hairdo(:otto)), each(uncombed(), combed_straight()))
+  var notebook = Notebook()
+  notebook.note_hairdo(:dinner_for_three, :otto, worn)
+  var game = Game(:dinner_for_three, notebook: notebook)
+  start = game.top.bodies()
+  game.flip(0)
+  game.buzzer.press(:slow)
+  game.advance(1.0)
+  notebook.note_hairdo(:dinner_for_three, :otto, saved)
+
+  before = copy game
+  replaced = game.comb_all_alike(0, notebook)
+  expect replaced.is_empty() == (saved == uncombed())
+  expect replaced.all(it => it == Replaced { character: :otto, hairdo: saved })
+  if worn == uncombed() and saved == uncombed() {
+    expect game == before
+  } else {
+    expect hairdos(game) == List.filled(3, uncombed()) and game.top.bodies() == start
+    expect game.attempt.steps == 0 and not game.buzzer.is_on
+  }
+}
+
+test "tortoises that are combed alike in mid-stride don't stir on a still table" (
+  cut: Cut,
+  notch: Notch,
+  steps: u8,
+) {
+  var game = Game(:playpen)
+  game.flip(0)
+  game.restyle(0, List.filled(tuft_count, cut))
+  game.buzzer = Buzzer { is_on: true, notch }
+  for _ in 0..steps { game.step() }
+  game.buzzer.is_on = false
+  before = game.top.bodies()
+  _ = game.comb_all_alike(0, Notebook())
+  for _ in 0..100 {
+    game.step()
+    expect game.top.bodies() == before
+  }
+}
+
+// Their old tufts were braced against those pushes, and the new ones have to take up the strain.
+test "tortoises that lean on each other or the fence settle by less than a unit, once recombed" {
+  var game = Game(:playpen)
+  game.flip(0)
+  game.buzzer.press(each(Rhythm.all))
+  game.advance(10.0)
+  game.buzzer.is_on = false
+  game.advance(4.0)
+  before = game.top.bodies()
+  _ = game.comb_all_alike(0, Notebook())
+  expect game.top.bodies() == before
+  game.advance(2.0)
+  for i, body in game.top.bodies() {
+    expect (body.center - before[i].center).length() < 1.0
+    expect body.heading.is_near(before[i].heading, 1.0.to_radians())
+  }
 }
 
 type Who = Int where 0 <= it < 6

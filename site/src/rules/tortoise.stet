@@ -73,13 +73,22 @@ pub fn Tortoise.flip(edit self) {
   @is_flipped = not @is_flipped
 }
 
-// Its tufts can only be reached while it's on its back.
+// By hand, its tufts can only be reached while it's on its back.
 pub fn Tortoise.restyle(edit self, hairdo: Hairdo) {
   claim identical(@body, old @body) and @is_flipped == old @is_flipped
   claim @hairdo() == if @is_flipped { hairdo } else { old @hairdo() }
   claim if @is_flipped { @is_at_rest() } else { identical(self, old self) }
 
   if @is_flipped { @tufts = grow_tufts(hairdo, @body) }
+}
+
+// Takes another's hairdo, whichever way up it is. The new tufts are at rest, so that no flex or
+// strain of the old ones can move it.
+pub fn Tortoise.comb_like(edit self, model: Tortoise) {
+  claim @hairdo() == model.hairdo() and @is_flipped == old @is_flipped
+  claim if old @hairdo() == model.hairdo() { identical(self, old self) } else { @is_at_rest() }
+
+  if @hairdo() != model.hairdo() { @tufts = grow_tufts(model.hairdo(), @body) }
 }
 
 // What all of the tufts did to the body in the last step.
