@@ -28,9 +28,12 @@ claim never uses Game.advance except [play.run_table]
 
 // Only the bench restyles a tortoise, so no change gets round Undo.
 claim never uses play.restyle except [bench.restyle, bench.continue_stroke, bench.take_back]
+claim never uses Game.comb_all_alike except [play.comb_all_alike]
+claim never uses play.comb_all_alike except [bench.comb_all_alike]
 
 // Nor does it do so without a look at what other tabs have saved.
 claim before play.restyle(_) { play.read_notebook called }
+claim before play.comb_all_alike() { play.read_notebook called }
 
 // Deleting a course asks first.
 claim never uses Notebook.delete_course except [courses.delete]

@@ -37,9 +37,23 @@ pub fn set_slant(degrees: Slant) {
 pub fn restyle(hairdo: Hairdo) {
   play.read_notebook()
   if not play.is_flipped or hairdo == play.hairdo { return }
-  if not @is_past_current { @pasts[@whose] = Past { latest: play.hairdo } }
-  @pasts[@whose].history.record(play.hairdo)
+  record_step(play.character, play.hairdo, hairdo)
   wear(hairdo)
+}
+
+// Makes a step of Undo for each tortoise that it changes.
+pub fn comb_all_alike() {
+  play.read_notebook()
+  for replaced in play.comb_all_alike() {
+    record_step(replaced.character, replaced.hairdo, play.hairdo)
+  }
+}
+
+fn record_step(character: Character, from: Hairdo, to: Hairdo) {
+  owner = (play.stage, character)
+  if @pasts.get(owner)?.latest != from { @pasts[owner] = Past { latest: from } }
+  @pasts[owner].history.record(from)
+  @pasts[owner].latest = to
 }
 
 fn wear(hairdo: Hairdo) {

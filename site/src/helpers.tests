@@ -55,6 +55,10 @@ pub fn shell_at(tab: BrowserTab, x: F64, y: F64) -> Character? {
 // The sentence under the dial.
 pub fn report(tab: BrowserTab) -> Text { tab.texts(css(".report")).join("") }
 
+// What the bench says its tortoise does at each rhythm, and a puzzle's lettuces and clock.
+pub fn forecast(tab: BrowserTab) -> List<Text> { tab.texts(css(".forecast dd")) }
+pub fn score(tab: BrowserTab) -> Text { tab.texts(css(".score")).join("") }
+
 pub fn point_on_table(tab: BrowserTab, x: F64, y: F64) {
   (across, down) = table_pixel(tab, x, y)
   tab.point_at(css("#table"), across, down)

@@ -4,7 +4,7 @@ import ./editor
 import ./options
 import ./rules/buzzer { Notch, Rhythm }
 import ./rules/forecast { pace_of }
-import ./rules/game { Game }
+import ./rules/game { Game, Replaced }
 import ./rules/notebook { Notebook }
 import ./rules/stages { Stage }
 import ./rules/tortoise { Hairdo }
@@ -130,4 +130,11 @@ pub fn restyle(next: Hairdo) {
   @game.restyle(@chosen, next)
   (here, who) = (@stage, @character)
   @saved.change(it => it.note_hairdo(here, who, next))
+}
+
+pub fn comb_all_alike() -> List<Replaced> {
+  replaced = @game.comb_all_alike(@chosen, @notebook)
+  (here, recombed, next) = (@stage, replaced.map(it => it.character), @hairdo)
+  if not recombed.is_empty() { @saved.change(it => it.note_hairdos(here, recombed, next)) }
+  replaced
 }

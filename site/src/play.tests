@@ -1,11 +1,11 @@
-import test_tabs { BrowserTab, css, wait }
-import ./helpers { damaged_notes, is_warning, open_still_workshop, stroke_belly, tuft_label }
+import test_tabs { css, wait }
+import ./helpers {
+  damaged_notes, forecast, is_warning, open_still_workshop, stroke_belly, tuft_label,
+}
 
 with test_tabs
 
 const mabel_as_new: List<Text> = ["Plods forward", "Spins right", "Backs away"]
-
-fn forecast(tab: BrowserTab) -> List<Text> { tab.texts(css(".forecast dd")) }
 
 test "a hairdo outlasts a reload, belongs to its own stage, and can be put back as it came" {
   tab = open_still_workshop()

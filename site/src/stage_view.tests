@@ -1,9 +1,7 @@
 import test_tabs { BrowserTab, css, wait }
-import ./helpers { click_on_table, color_on_table, hue_of, open_workshop, shell_at, stroke_belly }
+import ./helpers { click_on_table, color_on_table, hue_of, open_workshop, score, shell_at, stroke_belly }
 
 with test_tabs
-
-fn score(tab: BrowserTab) -> Text { tab.texts(css(".score")).join("") }
 
 fn is_lettuce_at(tab: BrowserTab, x: F64, y: F64) -> Bool {
   color = color_on_table(tab, x, y)

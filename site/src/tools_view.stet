@@ -43,6 +43,16 @@ pub view Tools() {
         <Icon name={icons.history}/>
       </RestyleButton>
     </div>
+    if play.game.looks.size > 1 {
+      // It's never disabled, since another tab may have combed someone without this one hearing.
+      <button
+        class="small"
+        data-tip="Gives this hairdo to all your others here, but not to one on loan or asleep"
+        on.click={bench.comb_all_alike()}
+      >
+        <Icon name={icons.copy_check}/>"Comb all alike"
+      </button>
+    }
   </div>
 }
 

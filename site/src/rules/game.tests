@@ -183,6 +183,21 @@ test "combing all alike in the playpen changes the hairdos, and nothing else" {
   })
 }
 
+test "with Mabel's hairdo, all who are on their feet spin right on Brisk" {
+  var game = Game(:playpen)
+  game.buzzer.press(:brisk)
+  game.advance(0.5)
+  for index in [0, 3] { game.flip(index) }
+  _ = game.comb_all_alike(0, Notebook())
+  before = game.top.bodies()
+  game.advance(3.0)
+  for i in [1, 2, 4, 5] {
+    body = game.top.tortoises[i].body
+    expect body.heading > before[i].heading + 1.0
+      and (body.center - before[i].center).length() < 5.0
+  }
+}
+
 test "a tortoise that's on its feet gives nobody its hairdo" {
   var game = buzzing_game()
   expect game.comb_all_alike(0, Notebook()).is_empty() and game == buzzing_game()

@@ -68,6 +68,10 @@ pub fn Notebook.note_hairdo(edit self, stage: Stage, character: Character, haird
   }
 }
 
+pub fn Notebook.note_hairdos(edit self, stage: Stage, characters: [Character], hairdo: Hairdo) {
+  for character in characters { @note_hairdo(stage, character, hairdo) }
+}
+
 pub fn Notebook.best(self, stage: Stage) -> u32? {
   if stage is :course(_, course) { return @best_by_plan.get(course.plan) }
   @best_steps.get(stage.key)
