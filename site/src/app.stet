@@ -16,6 +16,7 @@ import ./screens
 import ./sharing
 import ./sharing_view { Offer }
 import ./stage_view { Brief, StageTabs, Verdict }
+import ./tab_row_view { TabRow }
 import ./table_view { TableView }
 import ./toolbar_view { Toolbar }
 import ./warning_view { Warnings }
@@ -48,7 +49,7 @@ view Page() {
   <main class="dark workshop" on.keydown={keys.press(event)}>
     <header>
       <h1>"Tortoises on Brush Feet"</h1>
-      <StageTabs/>
+      <TabRow><StageTabs/></TabRow>
       <Toolbar/>
     </header>
     <tabs.Panel id="stages" class="panel">

@@ -1,4 +1,4 @@
-.stages { flex: 1 1 0; gap: 0; min-width: 0; border: 0; box-shadow: none; scrollbar-width: none }
+.stages { gap: 0; border: 0; box-shadow: none; scrollbar-width: none }
 .stages :global([role="tab"]) { position: relative; flex: none; gap: 4px; padding-inline: 10px; font-size: 13.5px }
 .whole-tab::after { content: ""; position: absolute; inset: 0 }
 
@@ -58,10 +58,6 @@
 @media (1240px < width <= 1400px) {
   .stages { max-width: 860px }
   .stages :global([role="tab"]) { flex-grow: 1; justify-content: center; padding-inline: 6px }
-}
-
-@media (max-width: 1240px) {
-  .stages { flex-basis: 100%; order: 1 }
 }
 
 @media (max-width: 700px) {

@@ -1,5 +1,7 @@
 import test_tabs { BrowserTab, css, wait }
-import ./helpers { click_on_table, color_on_table, hue_of, open_workshop, score, shell_at, stroke_belly }
+import ./helpers {
+  click_on_table, color_on_table, hue_of, open_workshop, score, shell_at, stroke_belly,
+}
 
 with test_tabs
 
