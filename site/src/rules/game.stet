@@ -231,17 +231,83 @@ pub fn Game.restyle(edit self, index: Int, hairdo: Hairdo) {
 // A hairdo that Comb all alike has replaced, for Undo to bring back.
 pub data Replaced { character: Character, hairdo: Hairdo }
 
+// Whether Comb all alike, with the tortoise at `index` on the bench, reaches the one at `other`.
+spec fn Game.is_combed_like(self, other: Int, index: Int) -> Bool {
+  require 0 <= other < @looks.size, 0 <= index < @looks.size
+
+  @top.tortoises[index].is_flipped and other != index and @looks[other].role == :yours
+}
+
+spec fn Game.newest_hairdo(self, index: Int, notebook: Notebook) -> Hairdo {
+  require 0 <= index < @looks.size
+
+  notebook.hairdo(@stage, @looks[index].character) else @top.tortoises[index].hairdo()
+}
+
+// Whether those that it reaches, among the first `count`, have its hairdo both as worn and as
+// saved.
+spec fn Game.are_alike_already(self, index: Int, notebook: Notebook, count: Int) -> Bool {
+  require 0 <= index < @looks.size, count <= @looks.size
+
+  given = @top.tortoises[index].hairdo()
+  every i in 0..count {
+    not @is_combed_like(i, index)
+      or (@top.tortoises[i].hairdo() == given and @newest_hairdo(i, notebook) == given)
+  }
+}
+
 // Gives the hairdo of the flipped tortoise at `index` to all your others, and returns the newest
 // hairdos that it replaces. One that's on its feet may not be wearing its newest, if another tab
 // has combed it, so either can be the one that differs.
 pub fn Game.comb_all_alike(edit self, index: Int, notebook: Notebook) -> List<Replaced> {
   require 0 <= index < @looks.size
+  spec given = (old @top.tortoises)[index].hairdo()
+  spec is_idle = (old self).are_alike_already(index, notebook, old @looks.size)
+
+  // All your others get it, the rest keep their own, and nobody is turned over.
+  claim every i, before in old @top.tortoises {
+    tortoise = @top.tortoises[i]
+    tortoise.is_flipped == before.is_flipped
+      and tortoise.hairdo()
+        == if (old self).is_combed_like(i, index) { given } else { before.hairdo() }
+  }
+
+  // If it would change no hairdo, it does nothing. Otherwise it starts a puzzle over.
+  claim if is_idle { identical(self, old self) and result.is_empty() }
+  claim if not is_idle and @stage.is_puzzle() {
+    @is_at_start() and identical(@buzzer, Buzzer { ..old @buzzer, is_on: false, phase: 0.0 })
+  }
+
+  // In the playpen it moves nobody, and changes nothing but the tortoises.
+  claim if not @stage.is_puzzle() {
+    identical(self, Game { ..old self, top: @top })
+      and every i, before in old @top.tortoises { identical(@top.tortoises[i].body, before.body) }
+  }
+
+  // It returns just those whose newest hairdo was another, each with that hairdo.
+  claim every i, look in old @looks {
+    newest = (old self).newest_hairdo(i, notebook)
+    if (old self).is_combed_like(i, index) and newest != given {
+      result.has(Replaced { character: look.character, hairdo: newest })
+    }
+  }
+
+  claim every one in result {
+    one.hairdo != given and any i, look in old @looks {
+      (old self).is_combed_like(i, index)
+        and one
+          == Replaced { character: look.character, hairdo: (old self).newest_hairdo(i, notebook) }
+    }
+  }
 
   model = copy @top.tortoises[index]
   if not model.is_flipped { return [] }
 
   var replaced = List<Replaced>(), is_any_recombed = false
   for i, look in @looks {
+    invariant every j in i..@looks.size { identical(@top.tortoises[j], (old @top.tortoises)[j]) }
+    invariant is_any_recombed or (old self).are_alike_already(index, notebook, i)
+
     if i == index or look.role != :yours { continue }
     worn = @top.tortoises[i].hairdo()
     newest = notebook.hairdo(@stage, look.character) else copy worn

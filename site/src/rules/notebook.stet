@@ -45,18 +45,21 @@ pub fn Notebook.hairdo(self, stage: Stage, character: Character) -> Hairdo? {
   @hairdos.get(page_for(stage, character))
 }
 
+// Whether what's noted for `stage` is found `here`. A course is the same stage through all its
+// edits, and nothing is noted for one that has been deleted.
+spec fn Notebook.notes_reach(self, stage: Stage, here: Stage) -> Bool {
+  if stage is :course(id, _) {
+    here is :course(other, _) and other == id and @courses.has(id)
+  } else {
+    here == stage
+  }
+}
+
 pub fn Notebook.note_hairdo(edit self, stage: Stage, character: Character, hairdo: Hairdo) {
-  // It's noted for that tortoise in that stage, and for no other. A course is the same stage
-  // through all its edits, and nothing is noted for one that has been deleted.
+  // It's noted for that tortoise in that stage, and for no other.
   claim every here: Stage {
     every who: Character {
-      is_here = if stage is :course(id, _) {
-        here is :course(other, _) and other == id and old @courses.has(id)
-      } else {
-        here == stage
-      }
-
-      is_noted = is_here and who == character
+      is_noted = (old self).notes_reach(stage, here) and who == character
       @hairdo(here, who) == if is_noted { some(hairdo) } else { old @hairdo(here, who) }
     }
   }
@@ -69,6 +72,14 @@ pub fn Notebook.note_hairdo(edit self, stage: Stage, character: Character, haird
 }
 
 pub fn Notebook.note_hairdos(edit self, stage: Stage, characters: [Character], hairdo: Hairdo) {
+  // It's noted for just those tortoises, and in no other stage or course.
+  claim every here: Stage {
+    every who: Character {
+      is_noted = (old self).notes_reach(stage, here) and characters.has(who)
+      @hairdo(here, who) == if is_noted { some(hairdo) } else { old @hairdo(here, who) }
+    }
+  }
+
   for character in characters { @note_hairdo(stage, character, hairdo) }
 }
 
