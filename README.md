@@ -113,6 +113,8 @@ it back once it's deleted.
 - Only a pointer pushes a tortoise, or combs in steps of 15°, where the keys go by 45°. No puzzle
   needs either.
 - There's no Redo, and a reload forgets Undo.
+- New tufts aren't braced against a push. So after Comb all alike, a tortoise that was leaning on
+  another or on the fence gives way a little, by about a third of a unit on a table of 960.
 - A head may poke into the fence. In a hard pile-up, a little over half of one can.
 - A browser has no lock on its storage, so if two tabs save within a few milliseconds of each other,
   one save can be lost.
@@ -163,8 +165,14 @@ it back once it's deleted.
   tortoises on their backs, and the buzzer's switch and dial set the same. That a wait before the
   first shake changes nothing is only tested.
 - A flip turns over that tortoise alone, and only if it's yours. In a puzzle it starts you over, and
-  in the playpen it moves nobody. A tortoise can only be restyled on its back, which doesn't move
-  it.
+  in the playpen it moves nobody. A tortoise can only be combed by hand on its back, which doesn't
+  move it.
+- Comb all alike gives the flipped tortoise's hairdo to all your others, changes no other, and turns
+  nobody over. In the playpen it leaves every place and heading, and the buzzer, as they were. It
+  starts a puzzle over with the buzzer off, and does nothing at all if they're alike already.
+- It reports just those whose newest hairdo it replaced, each with that hairdo. Noting a hairdo for
+  several changes only theirs, in that stage or course alone. That the page saves what's reported,
+  and makes one step of Undo of each, is only tested.
 - The page reads what's saved again before each change to a hairdo. That every flipped tortoise then
   wears the saved one is only tested, after every event of the page's tests.
 - The comb never changes a tuft's length, and a stroke of the scissors takes off one length at most,
@@ -212,6 +220,8 @@ Nothing is proved of a call that panics, and none of these claims is checked at 
   other, a huddle comes to rest on a still table, scrubbing is read at the right rhythm, and each
   puzzle is played to a win.
 - That paths don't depend on the frame rate, which tufts a stroke catches, and the forecasts.
+- That after Comb all alike, a recombed tortoise that nothing touches stays put on a still table.
+- The arrows on the row of tabs, and that the current tab is in sight.
 - **What the page tells the game, and what it shows and saves of it.** That's the pointer's place,
   when a drag ends, the time that has passed, the buzzer's controls, Undo, keeping up with other
   tabs, whose hairdo or win goes in the notebook, and the warning that it can't be read. Tests work
@@ -235,4 +245,4 @@ The page uses Stet's look, icons, tabs, dialog, tooltips, shortcuts, gestures, u
 It leaves out toasts, since a puzzle's result has to stay until it's answered, and a warning or a
 refusal mustn't cover anything. It leaves out zoomable, since a drag on the table carries a piece,
 and exact places can be typed. The belly doesn't use gestures, because the scissors have to act on
-the press itself.
+the press itself. The arrows on the row of tabs are the page's own, since the widget has none.
