@@ -70,7 +70,8 @@ whatever was played before the table was laid. The buzzer's wave begins afresh w
 and its dial stays where it was. A pause or a change of rhythm during a try carries the wave on.
 
 **A lettuce is eaten when a tortoise's shell or head touches it, and not before.** A puzzle is won
-as the last one goes, and lost if Grandpa is moved off his spot first, or in that same step.
+as the last one goes, and lost if Grandpa is moved off his spot first, or in that same step. That
+takes more than 24 units, about a quarter of his shell's width, and turning on the spot doesn't count.
 
 **Combing in one tab never wipes out what another has saved.** Every tortoise that's on its back
 wears its newest saved hairdo, on the bench or not, and each change starts from that.
@@ -114,7 +115,8 @@ it back once it's deleted.
   needs either.
 - There's no Redo, and a reload forgets Undo.
 - New tufts aren't braced against a push. So after Comb all alike, a tortoise that was leaning on
-  another or on the fence gives way a little, by about a third of a unit on a table of 960.
+  another or on the fence gives way a little. That's usually about a third of a unit on a table of
+  960, and has been seen to reach 2 in a pile-up.
 - A head may poke into the fence. In a hard pile-up, a little over half of one can.
 - A browser has no lock on its storage, so if two tabs save within a few milliseconds of each other,
   one save can be lost.
@@ -128,6 +130,11 @@ it back once it's deleted.
 
 ## What's proved
 
+The proofs are about the game's rules. What the page tells the game, and what it shows, are only
+tested. So is writing to the browser's storage and reading it back. Where a line below says "saving",
+it means the change to the page's record of your work, which can still be lost if storage is full or
+damaged, or in the ways under Limits. Nothing is proved of a step that stops with an error.
+
 **Tufts**
 
 - Every tuft always has the one contact that the rule above gives for its load and slant. All of a
@@ -137,21 +144,20 @@ it back once it's deleted.
 - A gripping tuft's tip stays where it is, and the table resists its whole pull. A slipping one is
   resisted by just what friction can hold, and a lifted one does nothing to its tortoise.
 - No tuft gets more from the table than friction allows, give or take 0.001, and none slips unless
-  it's pulled. Both are for a tuft that's pressed down by 0.001 to 1,000 units, where a tortoise
-  weighs 12. The first also supposes a pull under 10,000, and that a direction has a length of 1.
-- The tape's three percentages total 100, and each is less than a point from its true share of the
-  tape. A contact that's nowhere on it gets 0, as all three do while it's empty. What goes on the
-  tape, and how the legend prints the figures, are only tested.
+  it's pulled. That's for a tuft that's pressed down by 0.001 to 1,000 units and pulled by under
+  10,000, where a tortoise weighs 12. It takes the sines and cosines to be right.
+- The bench's percentages for gripping, slipping and lifted total 100, and each is less than a point
+  from its true share of the tape above them. A contact that's nowhere on the tape gets 0, as all
+  three do while it's empty. What goes on the tape is only tested.
 
 **Moving**
 
 - In a step, a tortoise moves by the sum of its tufts' forces and its pushes, and by nothing else.
   The pushes are those of the pots and tortoises that it touches, the fence, and a hand that's on
   it. If nothing touches it and all its tufts are lifted, it neither moves nor turns.
-- The game that the page runs takes 960 of those steps for each second that it's given, up to 100
-  seconds at once. It tells the table nothing but the shake of the buzzer or your scrub, and the
-  hand of your drag. Wherever the lettuce lies, the tortoises take the same paths until the puzzle
-  is decided.
+- The game takes 960 of those steps for each second of the table's clock. Nothing reaches the table
+  but the shake of the buzzer or your scrub, and the hand of your drag. Wherever the lettuce lies,
+  the tortoises take the same paths until the puzzle is decided.
 - The game never makes up a hand or moves one by itself, and there's never one in a puzzle. A hand
   takes hold of the tortoise that was pressed, however long ago that was.
 - A shell is always inside the fence, though a head can poke into it.
@@ -168,13 +174,15 @@ it back once it's deleted.
   in the playpen it moves nobody. A tortoise can only be combed by hand on its back, which doesn't
   move it.
 - Comb all alike gives the flipped tortoise's hairdo to all your others, changes no other, and turns
-  nobody over. In the playpen it leaves every place and heading, and the buzzer, as they were. It
-  starts a puzzle over with the buzzer off, and does nothing at all if they're alike already.
-- It reports just those whose newest hairdo it replaced, each with that hairdo. Noting a hairdo for
-  several changes only theirs, in that stage or course alone. That the page saves what's reported,
-  and makes one step of Undo of each, is only tested.
-- The page reads what's saved again before each change to a hairdo. That every flipped tortoise then
-  wears the saved one is only tested, after every event of the page's tests.
+  nobody over. It starts a puzzle over with the buzzer off, and does nothing at all if they're alike
+  already.
+- In the playpen, that press itself leaves every place and heading, and the buzzer, as they were.
+  The proof stops there, and a tortoise that's being pushed gives way just after (see Limits).
+- Saving a hairdo for some tortoises changes only theirs, in that stage or course alone. Comb all
+  alike works out just whose saved hairdo changes, and what each was. That the page saves those, and
+  gives each one step of Undo, is only tested.
+- The page looks at what's saved before each change to a hairdo. That the change then starts from
+  what another tab has saved is only tested.
 - The comb never changes a tuft's length, and a stroke of the scissors takes off one length at most,
   down to short.
 
@@ -182,32 +190,34 @@ it back once it's deleted.
 
 - While a puzzle is undecided, a lettuce is eaten in just the step that leaves a tortoise touching
   it, and it's won or lost by the rule above. Its clock counts every step from the first shake. Once
-  it's decided, its result and time stand until it's started over.
-- Noting a win or a hairdo never loses a best time, replaces it by a slower one, or changes another
-  tortoise's hairdo. That's for saved work that the page can read.
+  it's decided, its result and time stand until it's started over. Turning that count into the time
+  that's shown and saved is only tested.
+- Saving a win or a hairdo never loses a best time, replaces it by a slower one, or changes another
+  tortoise's hairdo.
 
 **Courses**
 
-- Every layout keeps the rules above, however it arrives, and every set of pieces that keeps them is
-  accepted. That takes as they're written the test for an overlap or the fence, and each piece's
-  place and size. A name's length is checked wherever one comes in.
-- A course's table has as many tortoises, pots and lettuces as its layout, and each is one of its
-  pieces. When it's newly laid, nothing pushes any tortoise, and none is touching a lettuce. That
-  nobody then stirs on a still table is only tested, since the prover knows nothing of sines.
+- However it arrives, a layout is accepted just when it keeps the rules above on its pieces' numbers,
+  sizes and facings, on who may be asleep, and on overlaps and the fence. Working out whether a piece
+  overlaps another or the fence is only tested. A name's length is checked wherever one comes in.
+- A course's table has as many tortoises, pots and lettuces as its layout, and each comes from one of
+  its pieces. That each has its piece's place, size and role, and that a lent or sleeping tortoise
+  has the hairdo from the playpen, are only tested.
+- When a course is newly laid, nothing pushes any tortoise, and none is touching a lettuce. That
+  nobody then stirs on a still table is only tested.
 - The same pieces make the same layout, in whatever order they were placed.
 - The text that's written for a course's link reads back as exactly that course. Its length, its way
   through the address bar, and the refusal of one that's cut short or mistyped are only tested.
 - A win counts for the courses with just that layout. Nothing else sets a best time, and no edit or
   deletion loses one.
-- Noting a hairdo or a win never changes a course or brings one back. What's combed is noted for
+- Saving a hairdo or a win never changes a course or brings one back. What's combed is saved for
   that course alone. It's kept through edits and goes with the course, and a new one has none.
 - An edit is saved only if the course that it began from is still the saved one. The page deletes a
   course only after a yes.
 
-The compiler also checks that a course is added only by New course or from an offer's own view, that
-the page can change the table and the attempt only through the game's methods, or by replacing the
-whole game, and that only its handlers for a pointer's press and motion begin or steer a drag.
-Nothing is proved of a call that panics, and none of these claims is checked at run time.
+The compiler also checks that a course is added only by New course or from the screen that offers a
+shared one, that the page can change the table only by the game's rules or by laying a new one, and
+that only a pointer's press and motion begin or steer a drag.
 
 ## What's only tested
 
