@@ -136,3 +136,17 @@ test "playing a course that has gone, before this tab has heard so, says why it 
   expect tab.texts(role(:alert)) == ["That course was deleted in another tab."]
   expect tab.count(css("td .name")) == 0
 }
+
+test "when one of two courses is damaged, the warning names courses, and I'm not told I have none" {
+  set_time_limit(120s)
+  tab = open_course_list()
+  expect tab.texts(css(".empty"))
+    == ["You have no courses yet. Press New course to lay one out, or open a link from a friend."]
+
+  other = course_of([tortoise_at(:mabel, 333, 300), lettuce_at(680, 300)])
+  tab.store(:local, "tortoises", notes_of([Course(), other]).replace("333", "5"))
+  tab.reload()
+  expect listed(tab).is_empty() and not tab.screen().contains("no courses")
+  expect tab.texts(role(:alert))
+    == ["Your saved hairdos, courses and best times can't be read, but you can still play."]
+}
