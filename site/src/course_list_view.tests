@@ -1,7 +1,8 @@
 import test_tabs { css, role, wait }
 import ./helpers {
-  comb_fresh_mabel, combed_straight, course_of, is_warning, listed, notes_of, open_course_list,
-  open_workshop, point_on_table, report, result_of, saved_notebook, shell_at, tuft_label,
+  comb_fresh_mabel, combed_straight, course_of, damaged_notes, is_warning, listed, notes_of,
+  open_course_list, open_workshop, point_on_table, report, result_of, saved_notebook, shell_at,
+  tuft_label,
 }
 import ./rules/cast { everyone }
 import ./rules/course { Course }
@@ -149,4 +150,30 @@ test "when one of two courses is damaged, the warning names courses, and I'm not
   expect listed(tab).is_empty() and not tab.screen().contains("no courses")
   expect tab.texts(role(:alert))
     == ["Your saved hairdos, courses and best times can't be read, but you can still play."]
+}
+
+test "the list says that I have no courses just when what's saved can be read, and has none" {
+  set_time_limit(120s)
+  is_reloaded = each(true, false)
+  tab = open_course_list()
+  two = notes_of([Course(), Course { ..Course(), name: "Other" }])
+  texts: List<(Text?, Bool)> = [
+    (two.replace("260", "5"), false),
+    (none, true),
+    (two.replace("Other", ""), false),
+    (two.replace(`"slant":40`, `"slant":46`), false),
+    (notes_of([]), true),
+    (two.first_bytes(two.size / 2), false),
+    (damaged_notes, false),
+    ("", false),
+    (`{"best_steps":{"first_steps":2400}}`, true),
+    (two, false),
+  ]
+
+  for (text, has_none) in texts {
+    tab.store(:local, "tortoises", text)
+    if is_reloaded { tab.reload() }
+    tab.click(role(:tab, "My courses"))
+    expect tab.screen().contains("no courses") == has_none
+  }
 }
