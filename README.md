@@ -36,9 +36,9 @@ Where the row of tabs doesn't fit, it fades into an arrow at each end that has m
 to the current tab whenever that changes, or the window's width does.
 
 If any of what's saved is damaged, none of it is used, and a sentence above the table says so until
-readable work has been saved. Its room then stays empty until you change stage, so that nothing
-moves under the comb. Nothing is repaired, and that save moves the old text to the key
-`tortoises.unread`.
+readable work has been saved. Meanwhile the list doesn't say that you have no courses. The
+sentence's room then stays empty until you change stage, so that nothing moves under the comb.
+Nothing is repaired, and that save moves the old text to the key `tortoises.unread`.
 
 ## Courses of your own
 

@@ -40,7 +40,11 @@ pub view CourseList() {
     </header>
     if @rows.is_empty() {
       <p class="empty">
-        "You have no courses yet. Press New course to lay one out, or open a link from a friend."
+        if play.is_notebook_unreadable {
+          "Press New course to lay out a course, or open a link from a friend."
+        } else {
+          "You have no courses yet. Press New course to lay one out, or open a link from a friend."
+        }
       </p>
     } else {
       <data_table.Table table={@listing} label="Courses">

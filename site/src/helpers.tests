@@ -25,7 +25,7 @@ pub const damaged_notes =
 // Whether the page says that it can't read what's saved, in sight and to a screen reader.
 pub fn is_warning(tab: BrowserTab) -> Bool {
   tab.texts(role(:alert))
-    .has("Your saved hairdos and best times can't be read, but you can still play.")
+    .has("Your saved hairdos, courses and best times can't be read, but you can still play.")
 }
 
 // Converts a spot on the table to pixels in its canvas.

@@ -14,7 +14,7 @@ pub view Warnings() {
 
   if play.is_notebook_unreadable or @has_shown {
     <p class="alert warning" class.gone={not play.is_notebook_unreadable} role="alert">
-      "Your saved hairdos and best times can't be read, but you can still play."
+      "Your saved hairdos, courses and best times can't be read, but you can still play."
     </p>
   }
   if screens.notice is some(notice) { <p class="alert warning" role="alert">{notice}</p> }
