@@ -20,7 +20,7 @@ It's a web page written in Stet, whose pages are experimental. It has only been 
   its own way, and one tortoise has three gaits. Dotted arrows show where each would take it on an
   empty table.
 - **Comb all alike** gives the flipped tortoise's hairdo to all your others on the table. It's among
-  the tools, unless the table has only one tortoise.
+  the tools, unless no other tortoise there is yours.
 - **Set it down,** and the bench shows each tuft gripping, slipping or lifted. See-through shells,
   slow motion, sound and the list of keys are in the top corner.
 - **Drag a tortoise** to push it. That isn't allowed in a puzzle, and there a flip starts you over.
@@ -77,7 +77,7 @@ takes more than 24 units, about a quarter of his shell's width, and turning on t
 wears its newest saved hairdo, on the bench or not, and each change starts from that.
 
 **A tortoise that's on loan or asleep is never flipped or combed.** Comb all alike passes over it
-too, so in Nap time the button has nobody to change.
+too.
 
 **Comb all alike never moves or turns a tortoise, except by starting a puzzle over, and changes no
 hairdo in another stage or course.**

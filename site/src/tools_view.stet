@@ -43,7 +43,7 @@ pub view Tools() {
         <Icon name={icons.history}/>
       </RestyleButton>
     </div>
-    if play.game.looks.size > 1 {
+    if play.game.looks.count(look => look.role == :yours) > 1 {
       // It's never disabled, since another tab may have combed someone without this one hearing.
       <button
         class="small"

@@ -9,6 +9,7 @@ import ./rules/cast { Character, everyone, own_hairdo }
 import ./rules/course { Course }
 import ./rules/notebook { Notebook }
 import ./rules/piece { lettuce_at, tortoise_at }
+import ./rules/styles { hairdo_of }
 
 with test_tabs
 
@@ -157,16 +158,27 @@ test "a lone tortoise has no such button, and in Dinner for three it combs Otto 
   for who in [Character.otto, :fig] { expect forecast_for(tab, who) == straight }
 }
 
-test "in Nap time the press leaves Grandpa alone, so it does nothing" {
+test "there's no such button where the others are all asleep or on loan" {
   set_time_limit(120s)
-  tab = open_still_workshop()
-  for label in ["Nap time", "Flip Dizzy over", "Frantic"] { tab.click(label) }
+  lent = tortoise_at(:otto, 260, 150, part: :on_loan(own_hairdo(:otto)))
+  tab = open_course_list(courses: [course_of(Course().plan.pieces + [lent])])
+  for label in ["Play My course", "Flip Mabel over"] { tab.click(label) }
+  expect tab.is_visible("Fresh tufts") and not tab.is_visible("Comb all alike")
+  for label in ["Nap time", "Flip Dizzy over"] { tab.click(label) }
+  expect tab.is_visible("Fresh tufts") and not tab.is_visible("Comb all alike")
+}
+
+test "a press leaves a sleeping Grandpa alone, so it does nothing if my others are alike" {
+  set_time_limit(120s)
+  grandpa = tortoise_at(:grandpa, 480, 300, part: :asleep(hairdo_of(:forward, :backward, :still)))
+  tab = open_course_list(courses: [course_of(course_for_two().plan.pieces + [grandpa])])
+  for label in ["Play My course", "Flip Mabel over", "Fresh tufts", "Frantic"] { tab.click(label) }
   wait(1s)
-  before = score(tab)
+  (before, saved) = (score(tab), tab.stored(:local, "tortoises"))
   tab.click("Comb all alike")
-  expect score(tab) == before and before != "0 of 1 · 0.0 s" and is_buzzing(tab)
+  expect score(tab) == before and before != "0 of 2 · 0.0 s" and is_buzzing(tab)
   expect forecast_for(tab, :grandpa) == ["Plods forward", "Backs away", "Stands still"]
-  expect tab.stored(:local, "tortoises") is none
+  expect tab.stored(:local, "tortoises") == saved
 }
 
 test "a press is undone to what another tab combed, and no further" {
