@@ -104,3 +104,30 @@ test "a number that's still being typed goes to its own piece, when another is p
   expect pieces_shown(tab) == ["Mabel at 260, 100", "Lettuce at 680, 300"]
   expect place_shown(tab) == "680, 300"
 }
+
+// Presses the first layout's lettuce, and carries it to a clear place without letting go.
+fn carry_lettuce(tab: BrowserTab) {
+  point_on_table(tab, 680.0, 300.0)
+  tab.pointer_down()
+  point_on_table(tab, 480.0, 100.0)
+}
+
+test "N or Undo in mid-drag calls the drag off, and the next one works" {
+  set_time_limit(120s)
+  tab = open_editor()
+  carry_lettuce(tab)
+  tab.press("n")
+  tab.pointer_up()
+  expect pieces_shown(tab) == ["Mabel at 260, 300", "Lettuce at 680, 300"]
+  expect place_shown(tab) == "260, 300" and tab.is_disabled("Undo")
+
+  tab.click("Add a pot")
+  carry_lettuce(tab)
+  tab.press("ctrl+z")
+  tab.pointer_up()
+  expect pieces_shown(tab) == ["Mabel at 260, 300", "Lettuce at 680, 300"]
+
+  carry_lettuce(tab)
+  tab.pointer_up()
+  expect pieces_shown(tab)[0] == "Mabel at 260, 300" and is_near(tab, 480, 100, 1)
+}
