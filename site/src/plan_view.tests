@@ -1,9 +1,10 @@
 import test_tabs { BrowserTab, css, wait }
 import ./helpers {
-  click_on_table, color_on_table, course_of, hue_of, open_editor, pieces_shown, place_shown,
-  point_on_table, refusal, saved_notebook, shell_at, table_pixel,
+  click_on_table, color_on_table, course_of, enter_text, hue_of, notes_of, open_editor,
+  pieces_shown, place_shown, point_on_table, refusal, saved_notebook, shell_at, table_pixel,
 }
-import ./rules/course { Course }
+import ./rules/course { Course, Name }
+import ./rules/piece { lettuce_at, pot_at }
 
 with test_tabs
 
@@ -130,4 +131,73 @@ test "N or Undo in mid-drag calls the drag off, and the next one works" {
   carry_lettuce(tab)
   tab.pointer_up()
   expect pieces_shown(tab)[0] == "Mabel at 260, 300" and is_near(tab, 480, 100, 1)
+}
+
+// What may happen while a piece is in the air. The last five leave the choice and the layout alone.
+type Interruption =
+  | next_chosen
+  | chosen_again
+  | chosen_from_list
+  | nudged
+  | nudged_back
+  | removed
+  | pot_added
+  | undone
+  | moved_elsewhere
+  | moved_elsewhere_unheard
+  | moved_back_elsewhere
+  | nothing
+  | refused_key
+  | renamed
+  | renamed_elsewhere
+  | other_course_added
+
+fn with_pot_at(x: Int, name: Name = "My course") -> Course {
+  course_of(Course().plan.pieces + [lettuce_at(724, 300), pot_at(x, 500, 30)], name: name)
+}
+
+fn interrupt(tab: BrowserTab, interruption: Interruption) {
+  match interruption {
+    :next_chosen => tab.press("n")
+    :chosen_again => for _ in 0..4 { tab.press("n") }
+    :chosen_from_list => tab.type("Piece", "Mabel at 260, 300")
+    :nudged => tab.press("up")
+    :nudged_back => for key in ["up", "down"] { tab.press(key) }
+    :removed => tab.press("delete")
+    :pot_added => tab.click("Add a pot")
+    :undone => tab.click("Undo")
+    :moved_elsewhere => tab.store(:local, "tortoises", notes_of([with_pot_at(300)]))
+    :moved_elsewhere_unheard =>
+      tab.store(:local, "tortoises", notes_of([with_pot_at(300)]), is_heard: false)
+    :moved_back_elsewhere => for x in [300, 101] {
+      tab.store(:local, "tortoises", notes_of([with_pot_at(x)]))
+    }
+    :nothing => {}
+    :refused_key => tab.press("right")
+    :renamed => enter_text(tab, "Name", "Mine")
+    :renamed_elsewhere =>
+      tab.store(:local, "tortoises", notes_of([with_pot_at(101, name: "Theirs")]))
+    :other_course_added => tab.store(:local, "tortoises", notes_of([with_pot_at(101), Course()]))
+  }
+}
+
+test "whatever happens in mid-drag, letting go moves just the pressed piece, or does nothing" {
+  set_time_limit(120s)
+  interruption = each(Interruption.all)
+  tab = open_editor(course: with_pot_at(100))
+  for key in ["n", "right"] { tab.press(key) }
+  (plan, path) = (css(".plan"), [300.0, 200.0, 100.0].map(y => table_pixel(tab, 680.0, y)))
+  tab.finger_down(plan, path[0].0, path[0].1)
+  tab.finger_move(plan, path[1].0, path[1].1)
+  interrupt(tab, interruption)
+  before = saved_notebook(tab).courses["0"].course
+  tab.finger_move(plan, path[2].0, path[2].1)
+  tab.finger_up()
+  after = saved_notebook(tab).courses["0"].course
+  if Int(interruption) < Int(Interruption.nothing) {
+    expect after == before and refusal(tab) == ""
+  } else {
+    moved = before.plan.replacing(lettuce_at(680, 300), lettuce_at(680, 100))
+    expect after == Course { ..before, plan: moved }
+  }
 }
