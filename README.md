@@ -105,6 +105,10 @@ pieces, with their places, sizes, facings, roles and copied hairdos. The name an
 placing are no part of it. What you comb in a course is kept for that course alone, until it's
 deleted.
 
+**A drag in the editor only moves the piece that you pressed.** If the chosen piece or the layout
+changes meanwhile, by a key, another finger or another tab, the drag is called off, even if the
+change is put back. Letting go then does nothing. A new name doesn't call it off.
+
 **Each edit starts from the newest saved course,** and Undo doesn't go back past another tab's. A
 course that you're playing keeps the layout that you entered, and nothing that you do there brings
 it back once it's deleted.

@@ -4,9 +4,10 @@ import ./courses
 import ./play
 import ./rules/cast { Role }
 import ./rules/course { Course, CourseId, Name }
-import ./rules/edits { Measure, cast_as, heir_of, measure_of, measured, room_for }
+import ./rules/edits { Measure, carried, cast_as, heir_of, measure_of, measured, room_for }
 import ./rules/piece { Kind, Piece }
 import ./rules/plan { Plan }
+import ./rules/vector { Vector }
 import ./screens
 import ./wording
 
@@ -23,6 +24,9 @@ pub data Work {
 // This outlasts a try of the course, so Undo does too.
 pub var current: Work? = none
 
+// The piece that's being dragged, until it's let go or the drag is called off.
+pub var dragged: Piece? = none
+
 // Why the last change was refused.
 pub var refusal: Text? = none
 
@@ -36,10 +40,17 @@ pub var typed_name: Text? = none
 // What's on the screen is what's saved.
 tested claim if @current is some(work) { play.notebook.course(work.id) == work.course }
 
+// A drag is of the chosen piece, in the layout where it was pressed, so a change to either calls it
+// off, even if that's put back.
+fn work_on(next: Work) {
+  if @current?.chosen != next.chosen or @current?.course.plan != next.course.plan { let_go() }
+  @current = next
+}
+
 pub fn open(id: CourseId) {
   course = courses.newest(id) else return
   if @current?.id != id {
-    @current = Work { id, course, chosen: course.plan.pieces.first() }
+    work_on(Work { id, course, chosen: course.plan.pieces.first() })
   }
 
   clear_refusal()
@@ -57,7 +68,7 @@ pub fn catch_up() {
   }
 
   if course != work.course {
-    @current = Work { id: work.id, course, chosen: chosen_in(course.plan) }
+    work_on(Work { id: work.id, course, chosen: chosen_in(course.plan) })
   }
 }
 
@@ -80,7 +91,7 @@ fn clear_refusal() {
 pub fn forget_typing() { @typed.clear() }
 
 pub fn choose(piece: Piece) {
-  if edit @current is some(work) { work.chosen = piece }
+  if @current is some(work) { work_on(Work { ..work, chosen: piece }) }
 
   // If this press has just ended some typing that was refused, the reason stays to be read.
   if @typed.is_empty() { @refusal = none }
@@ -96,7 +107,7 @@ pub fn choose_next() {
 // Saves work that has been changed from `edited`. If another tab has saved in the instant since
 // that was read, its course stands.
 fn save(edited: Course, next: Work) {
-  @current = next
+  work_on(next)
   clear_refusal()
   if not play.saved.change(it => it.revise_course(next.id, edited, next.course)) {
     @refusal = "Another tab changed this course just then. Try that again."
@@ -170,7 +181,10 @@ fn change_chosen(change: fn(Piece) -> Piece?) {
     return
   }
 
-  next = change(piece)
+  replace_piece(work, piece, change(piece))
+}
+
+fn replace_piece(work: Work, piece: Piece, next: Piece?) {
   plan = work.course.plan.replacing(piece, next) catch fault {
     @refusal = wording.refusal(fault)
     return
@@ -181,7 +195,19 @@ fn change_chosen(change: fn(Piece) -> Piece?) {
 
 pub fn remove() { change_chosen(_ => none) }
 
-pub fn move_to(x: Int, y: Int) { change_chosen(piece => Piece { ..piece, x, y }) }
+pub fn pick_up(piece: Piece) {
+  choose(piece)
+  @dragged = piece
+}
+
+// The look at what's saved comes first, since it may call the drag off.
+pub fn put_down(shift: Vector) {
+  work = newest_work() else return
+  piece = @dragged.take() else return
+  replace_piece(work, piece, carried(piece, shift))
+}
+
+pub fn let_go() { @dragged = none }
 
 pub fn nudge(measure: Measure, steps: Int) {
   change_chosen(

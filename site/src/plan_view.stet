@@ -6,7 +6,6 @@ import ./paint/plan_picture { paint_carried, paint_plan }
 import ./paint/scenery { picture_height, picture_width }
 import ./paint/shapes { Pen, keep_painting }
 import ./rules/edits { carried, piece_near }
-import ./rules/piece { Piece }
 import ./rules/vector { Vector }
 import ./table_view { Boards, table_spot }
 
@@ -14,7 +13,7 @@ import ./table_view { Boards, table_spot }
 const reach_in_pixels = 14.0
 
 // Nothing changes until a piece is put down, so it can be carried over the others.
-data Carry { pointer: Int, piece: Piece, from: Vector, to: Vector? = none }
+data Carry { pointer: Int, from: Vector, to: Vector? = none }
 
 pub view PlanView() {
   var carry: Carry? = none
@@ -23,9 +22,8 @@ pub view PlanView() {
   fn paint(pen: Pen) {
     work = editor.current else return
     paint_plan(pen, work.course.plan, work.chosen)
-    if @carry is some(held) and held.to is some(to) and work.chosen is some(piece) {
-      landing = carried(held.piece, to - held.from)
-      paint_carried(pen, work.course.plan, piece, Piece { ..piece, x: landing.x, y: landing.y })
+    if @carry is some(held) and held.to is some(to) and editor.dragged is some(piece) {
+      paint_carried(pen, work.course.plan, piece, carried(piece, to - held.from))
     }
   }
 
@@ -41,9 +39,9 @@ pub view PlanView() {
     spot = table_spot(event.x, event.y, event.width)
     piece =
       piece_near(work.course.plan, spot, reach_in_pixels * picture_width / event.width) else return
-    editor.choose(piece)
+    editor.pick_up(piece)
     @pointers.press(event)
-    @carry = Carry { pointer: event.id, piece, from: spot }
+    @carry = Carry { pointer: event.id, from: spot }
   }
 
   fn move(event: PointerEvent) {
@@ -54,14 +52,14 @@ pub view PlanView() {
   fn lift(event: PointerEvent) {
     held = copy @carry else return
     if held.pointer != event.id { return }
+    if held.to is some(to) { editor.put_down(to - held.from) }
     let_go()
-    landing = carried(held.piece, (held.to else return) - held.from)
-    editor.move_to(landing.x, landing.y)
   }
 
   fn let_go() {
     @carry = none
     @pointers = gestures.Pointers.new()
+    editor.let_go()
   }
 
   // A button that's let go in another window may never be reported.
@@ -74,7 +72,7 @@ pub view PlanView() {
 
   <div
     class="plan"
-    class.carrying={@carry is not none}
+    class.carrying={@carry is not none and editor.dragged is not none}
     role="application"
     aria-label="The layout"
     tabindex="0"
