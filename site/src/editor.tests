@@ -1,9 +1,10 @@
 // Editing while another tab is open.
-import test_tabs { css, role }
+import test_tabs { BrowserTab, css, role }
 import ./helpers {
   course_of, enter_text, is_warning, damaged_notes, listed, notes_of, open_course_list, open_editor,
   pieces_shown, place_at, place_shown, result_of, saved_notebook,
 }
+import ./rules/cast { own_hairdo }
 import ./rules/piece { lettuce_at, pot_at, tortoise_at }
 
 with test_tabs
@@ -114,4 +115,43 @@ test "a course can be made, edited and played while the browser can't save it" {
   for key in ["right", "right", "ctrl+z"] { tab.press(key) }
   for label in ["Play", "Edit"] { tab.click(label) }
   expect place_shown(tab) == "261, 300"
+}
+
+fn edit_course(tab: BrowserTab, name: Str) {
+  for target in [role(:tab, "My courses"), "Edit {name}"] { tab.click(target) }
+}
+
+fn remove_otto(tab: BrowserTab) {
+  tab.type("Piece", "Otto at 200, 450")
+  tab.click("Remove")
+}
+
+test "each course keeps its own Undo while another is edited, until another tab changes it" {
+  set_time_limit(120s)
+  otto = tortoise_at(:otto, 200, 450, part: :on_loan(own_hairdo(:otto)))
+  (a, b) = (course_of(Course().plan.pieces + [otto], name: "A"), Course { ..Course(), name: "B" })
+  tab = open_course_list(courses: [a, b])
+  edit_course(tab, "A")
+  remove_otto(tab)
+  for label in ["Playpen", "Otto", "Flip Otto over", "Fresh tufts"] { tab.click(label) }
+  edit_course(tab, "B")
+  tab.click("Add a pot")
+
+  edit_course(tab, "A")
+  expect tab.is_enabled("Undo")
+  tab.click("Undo")
+  expect saved_notebook(tab).course("0") == a
+  edit_course(tab, "B")
+  expect pieces_shown(tab).has("Pot at 480, 300")
+  tab.click("Undo")
+  expect saved_notebook(tab).course("1") == b
+
+  edit_course(tab, "A")
+  remove_otto(tab)
+  edit_course(tab, "B")
+  there = open_course_list()
+  edit_course(there, "A")
+  enter_text(there, "Name", "Theirs")
+  edit_course(tab, "Theirs")
+  expect tab.is_disabled("Undo") and pieces_shown(tab).size == 2
 }

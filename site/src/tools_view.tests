@@ -2,8 +2,9 @@
 import json
 import test_tabs { BrowserTab, css, role, wait }
 import ./helpers {
-  comb_fresh_mabel, combed_straight, course_of, forecast, listed, notes_of, open_course_list,
-  open_still_workshop, result_of, saved_notebook, score, shell_at, stroke_belly, tuft_label,
+  comb_fresh_mabel, combed_straight, course_of, enter_text, forecast, listed, notes_of,
+  open_course_list, open_still_workshop, place_at, result_of, saved_notebook, score, shell_at,
+  stroke_belly, tuft_label,
 }
 import ./rules/cast { Character, everyone, own_hairdo }
 import ./rules/course { Course }
@@ -231,4 +232,24 @@ test "a press that can't be saved still combs them, and brings back no course" {
   expect tab.stored(:local, "tortoises") == before
   tab.click("Undo")
   expect forecast(tab) == upright and tab.is_disabled("Undo")
+}
+
+test "a press can be undone after the course has been renamed and rearranged" {
+  set_time_limit(120s)
+  pair = [tortoise_at(:mabel, 260, 150), tortoise_at(:fig, 700, 450)]
+  tab = open_course_list()
+  var notebook = Notebook()
+  notebook.add_course("a", course_of(pair + [lettuce_at(680, 150)]))
+  tab.store(:local, "tortoises", json.encode(notebook))
+  tab.click("Play My course")
+  comb_fresh_mabel(tab)
+  for label in ["Flip Mabel over", "Comb all alike", "Edit"] { tab.click(label) }
+  enter_text(tab, "Name", "Lunch")
+  tab.type("Piece", "Lettuce at 680, 150")
+  place_at(tab, 680, 200)
+  for label in ["Play", "Fig", "Flip Fig over"] { tab.click(label) }
+  expect forecast(tab) == straight and tab.is_enabled("Undo")
+  tab.click("Undo")
+  expect tab.is_disabled("Fresh tufts") and tab.is_disabled("Undo")
+  expect saved_notebook(tab).course("a") == course_of(pair + [lettuce_at(680, 200)], name: "Lunch")
 }
