@@ -109,9 +109,13 @@ deleted.
 changes meanwhile, by a key, another finger or another tab, the drag is called off, even if the
 change is put back. Letting go then does nothing. A new name doesn't call it off.
 
-**Each edit starts from the newest saved course,** and Undo doesn't go back past another tab's. A
-course that you're playing keeps the layout that you entered, and nothing that you do there brings
-it back once it's deleted.
+**Each course keeps its editor's Undo, and each of its tortoises keeps theirs,** through edits and
+visits elsewhere. A reload ends them, and so does deleting the course. Another tab's edit ends that
+course's, and its combing ends that tortoise's, so Undo never takes back another course's or another
+tab's work.
+
+**Each edit starts from the newest saved course.** A course that you're playing keeps the layout that
+you entered, and nothing that you do there brings it back once it's deleted.
 
 ## Limits
 

@@ -3,6 +3,7 @@ import extra/undo { History }
 import ./play
 import ./rules/cast { Character }
 import ./rules/contact { Slant }
+import ./rules/course { CourseId }
 import ./rules/cut { Bearing, Cut }
 import ./rules/grooming { Tool, groomed }
 import ./rules/stages { Stage }
@@ -11,20 +12,35 @@ import ./rules/tortoise { Hairdo }
 pub var tool = Tool.comb
 pub var slant: Slant = 40
 
-// The hairdos that led up to `latest`.
-data Past { history: History<Hairdo> = History<Hairdo>.new(max_steps: 100), latest: Hairdo }
+// The hairdos that led up to `latest`, which was saved for `stage`.
+data Past {
+  history: History<Hairdo> = History<Hairdo>.new(max_steps: 100),
+  latest: Hairdo,
+  stage: Stage,
+}
 
-// Each tortoise has a past of its own in each stage.
-var pasts = Map<(Stage, Character), Past>()
+// A course goes by its id, since it's the same place through all its edits.
+type Place = built_in(Stage) | course(CourseId)
+
+// Each tortoise has a past of its own in each place.
+var pasts = Map<(Place, Character), Past>()
 
 // Whether the last change was made by the stroke that's in progress.
 var is_mid_stroke = false
 
-live whose = (play.stage, play.character)
+live place: Place = if play.stage is :course(id, _) { :course(id) } else { :built_in(play.stage) }
+live whose = (@place, play.character)
 
 // A past that doesn't lead to this hairdo is out of date, and would undo another tab's work.
 live is_past_current = @pasts.get(@whose)?.latest == play.hairdo
 pub live can_undo = play.is_flipped and @is_past_current and @pasts[@whose].history.can_undo()
+
+// Forgets the past of each tortoise that another tab has combed, even if it then combs it back.
+pub fn catch_up() {
+  @pasts.retain(
+    (owner, past) => (play.notebook.hairdo(past.stage, owner.1) else past.latest) == past.latest
+  )
+}
 
 pub fn pick_up(next: Tool) { @tool = next }
 
@@ -50,8 +66,8 @@ pub fn comb_all_alike() {
 }
 
 fn record_step(character: Character, from: Hairdo, to: Hairdo) {
-  owner = (play.stage, character)
-  if @pasts.get(owner)?.latest != from { @pasts[owner] = Past { latest: from } }
+  owner = (@place, character)
+  if @pasts.get(owner)?.latest != from { @pasts[owner] = Past { latest: from, stage: play.stage } }
   @pasts[owner].history.record(from)
   @pasts[owner].latest = to
 }

@@ -21,8 +21,10 @@ pub data Work {
   is_mid_name: Bool = false,
 }
 
-// This outlasts a try of the course, so Undo does too.
-pub var current: Work? = none
+// Each course that has been opened keeps its work, and so its Undo, while the page is elsewhere.
+var works = Map<CourseId, Work>()
+var opened: CourseId? = none
+pub live current: Work? = if @opened is some(id) { @works.get(id) } else { none }
 
 // The piece that's being dragged, until it's let go or the drag is called off.
 pub var dragged: Piece? = none
@@ -37,20 +39,22 @@ pub var typed = Map<Measure, Text>()
 // What's in the name's field while it's being typed in, which may not be a name yet.
 pub var typed_name: Text? = none
 
-// What's on the screen is what's saved.
-tested claim if @current is some(work) { play.notebook.course(work.id) == work.course }
+// Each course's Undo starts from that course, as it's saved.
+tested claim every id, work in @works { work.id == id and play.notebook.course(id) == work.course }
 
 // A drag is of the chosen piece, in the layout where it was pressed, so a change to either calls it
 // off, even if that's put back.
 fn work_on(next: Work) {
   if @current?.chosen != next.chosen or @current?.course.plan != next.course.plan { let_go() }
-  @current = next
+  @works[next.id] = next
+  @opened = next.id
 }
 
 pub fn open(id: CourseId) {
   course = courses.newest(id) else return
-  if @current?.id != id {
-    work_on(Work { id, course, chosen: course.plan.pieces.first() })
+  if @opened != id {
+    work = @works.get(id) else Work { id, course, chosen: none }
+    work_on(Work { ..work, chosen: course.plan.pieces.first() })
   }
 
   clear_refusal()
@@ -58,18 +62,18 @@ pub fn open(id: CourseId) {
   screens.show(:editor)
 }
 
-// Takes up another tab's edit, and forgets the changes that came before it.
+// Takes up another tab's edits, and forgets the changes that came before them in those courses.
 pub fn catch_up() {
-  work = @current else return
-  course = play.notebook.course(work.id) else {
-    @current = none
-    if screens.screen is :editor { courses.report_deleted() }
-    return
-  }
-
-  if course != work.course {
+  if @current is some(work)
+      and play.notebook.course(work.id) is some(course)
+      and course != work.course {
     work_on(Work { id: work.id, course, chosen: chosen_in(course.plan) })
   }
+
+  @works.retain((id, work) => play.notebook.course(id) == work.course)
+  if @current is not none { return }
+  @opened = none
+  if screens.screen is :editor { courses.report_deleted() }
 }
 
 fn chosen_in(plan: Plan) -> Piece? {
@@ -152,7 +156,7 @@ pub fn type_name(text: Str) {
 
 pub fn finish_name() {
   @typed_name = none
-  if edit @current is some(work) { work.is_mid_name = false }
+  if edit @works.get(@opened else return) is some(work) { work.is_mid_name = false }
 }
 
 pub fn add(kind: Kind) {

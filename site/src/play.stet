@@ -1,5 +1,6 @@
 // The game in progress, and the things that a player can do to it.
 import storage
+import ./bench
 import ./editor
 import ./options
 import ./rules/buzzer { Notch, Rhythm }
@@ -102,6 +103,7 @@ pub fn flip(index: Int) {
 
 fn hear_of_save() {
   catch_up()
+  bench.catch_up()
   editor.catch_up()
 }
 
