@@ -1,5 +1,6 @@
-import test_tabs { css, open_blank_tab, wait }
-import ./helpers { open_workshop, report, shell_at }
+import math { tau }
+import test_tabs { BrowserTab, css, open_blank_tab, wait }
+import ./helpers { open_workshop, report, shell_at, table_pixel }
 
 with test_tabs
 
@@ -38,4 +39,30 @@ test "the buzzer starts off for someone who prefers less motion" {
   tab.set_reduced_motion(true)
   tab.visit("/")
   expect tab.attribute("Buzzer", "aria-pressed") == "false"
+}
+
+// Scrubs smoothly from side to side for three seconds, and leaves the button down.
+fn scrub_smoothly(tab: BrowserTab, hertz: F64, stroke: F64) {
+  (left, y) = table_pixel(tab, 100.0, 560.0)
+  width = table_pixel(tab, 100.0 + stroke, 560.0).0 - left
+  for frame in 0..=75 {
+    share = (1.0 - (tau * hertz * F64(frame) / 25.0).cos()) / 2.0
+    tab.point_at(css("#table"), left + width * share, y)
+    if frame == 0 { tab.pointer_down() }
+    wait(40ms)
+  }
+}
+
+test "the sentence under the dial goes by a scrub's size as well as its rhythm" {
+  set_time_limit(120s)
+  (hertz, stroke, effect) =
+    each((1.0, 300.0, "faintly stirs the long and medium tufts"), (2.0, 10.0, "wakes no tufts"))
+
+  tab = open_workshop(frames_per_second: 25)
+  tab.click("Nap time")
+  scrub_smoothly(tab, hertz, stroke)
+  expect report(tab) == "Scrubbing {hertz.to_fixed(1)} times a second {effect}."
+  tab.pointer_up()
+  tab.click("Slow")
+  expect report(tab) == "Buzzing 2.0 times a second wakes the long tufts."
 }
