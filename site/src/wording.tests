@@ -1,6 +1,9 @@
 // The sentence under the dial, against what tortoises really do.
 import math { tau }
+import ./helpers { course_of }
+import ./rules/cast { Character }
 import ./rules/notebook { Notebook }
+import ./rules/piece { lettuce_at, tortoise_at }
 import ./rules/vector { Vector }
 
 // A smooth and steady scrub. `tenths` is its rate in tenths of a hertz, and `lead` is how far
@@ -82,4 +85,82 @@ test "a scrub is said to stir Mabel's tufts if it walks her, and none if it's to
     == ["Scrubbing {rubbing.hertz().to_fixed(1)} times a second {effect}."]
   walk = game.top.tortoises[0].body.center.x - 260.0
   if stroke == 10 { expect walk == 0.0 } else { expect walk > 10.0 }
+}
+
+// A tortoise for each length of tuft, with all twelve that length and 40° to the tail.
+fn race() -> Game {
+  runners = Length.all.map(
+    length => tortoise_at(
+      Character.all[Int(length)],
+      50,
+      100 + 200 * Int(length),
+      part: :on_loan(List.filled(12, Cut { length, slant: 40 })),
+    )
+  )
+
+  Game(:course("", course_of(runners + [lettuce_at(100, 200)])))
+}
+
+fn walks(game: Game) -> List<F64> { game.top.tortoises.map(it => it.body.center.x - 50.0) }
+
+fn check_sentence(rubbing: Rubbing) {
+  var game = race()
+  take_hold(edit game, rubbing)
+
+  // A scrub is steady once it has gone on for four seconds, and three cycles.
+  steady = max(4, 30.ceil_div(rubbing.tenths))
+  _ = rub(edit game, rubbing, 0, steady)
+  before = walks(game)
+  sentences = rub(edit game, rubbing, steady, steady + 10)
+  for i, walk in walks(game) {
+    name = Length.all[i].name
+    for sentence in sentences {
+      is_wide_awake = sentence.cut_text("faintly").0.contains(name)
+      if walk - before[i] >= 10.0 { expect sentence.contains(name) }
+      if walk.abs() < 0.1 { expect not sentence.contains(name) }
+      if walk - before[i] >= 300.0 { expect is_wide_awake }
+      if walk < 150.0 { expect not is_wide_awake }
+    }
+  }
+
+  // It may settle late, but it never goes back and forth.
+  expect sentences.size <= 3 and Set.of(sentences).size == sentences.size
+}
+
+test "a steady scrub's sentence names the tufts that walk, and none that don't, without flicker" (
+  rubbing: Rubbing,
+) {
+  check_sentence(rubbing)
+}
+
+test "so it does from the slowest scrub to the quickest, and the smallest to the largest" {
+  check_sentence(Rubbing {
+    tenths: each(3, 5, 7, 8, 10, 13, 20, 27, 40, 57, 77, 110),
+    stroke: each(2, 10, 14, 30, 100, 280, 900),
+  })
+}
+
+test "the sentence lasts as long as a scrub does, and follows it as it changes or stops" {
+  var game = Game(:playpen)
+  (wide, tiny) = (Rubbing { tenths: 20, stroke: 30 }, Rubbing { tenths: 20, stroke: 10 })
+  take_hold(edit game, wide)
+  _ = rub(edit game, wide, 0, 4)
+  expect rub(edit game, wide, 4, 40) == ["Scrubbing 2.0 times a second fully wakes the long tufts."]
+  _ = rub(edit game, tiny, 40, 43)
+  expect rub(edit game, tiny, 43, 46) == ["Scrubbing 2.0 times a second wakes no tufts."]
+  slow = Rubbing { tenths: 10, stroke: 300 }
+  _ = rub(edit game, slow, 46, 50)
+  expect rub(edit game, slow, 50, 53)
+    == ["Scrubbing 1.0 times a second faintly stirs the long and medium tufts."]
+
+  if each(true, false) { game.advance(1.0) } else { take_hold(edit game, slow) }
+  expect rattle_report(game) == "Keep scrubbing to and fro, in a steady rhythm."
+}
+
+test "a scrub takes each length of tuft as far as it always has" {
+  var game = race()
+  rubbing = Rubbing { tenths: 13, stroke: 280 }
+  take_hold(edit game, rubbing)
+  _ = rub(edit game, rubbing, 0, 10)
+  expect walks(game).map(it => it.to_fixed(4)) == ["122.8438", "110.8135", "13.7550"]
 }
