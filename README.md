@@ -69,6 +69,13 @@ of a tip that's driven point first, and takes from it the other way.
 whatever was played before the table was laid. The buzzer's wave begins afresh with each new table,
 and its dial stays where it was. A pause or a change of rhythm during a try carries the wave on.
 
+**The sentence under the dial says what a steady scrub really does.** It names every length that
+would walk a tortoise 10 units in 10 s, with all twelve tufts that length and 40° to the tail, and
+none that wouldn't move it at all. A scrub "fully wakes" those that walk at 25 units a second, where
+the buzzer's best is about 55, and "faintly stirs" the rest. It takes two seconds or so to tell, and
+a few strokes if they're very slow. While the scrub stays steady, a length that walks in fits and
+starts stays named, so the sentence doesn't flicker.
+
 **A lettuce is eaten when a tortoise's shell or head touches it, and not before.** A puzzle is won
 as the last one goes, and lost if Grandpa is moved off his spot first, or in that same step. That
 takes more than 24 units, about a quarter of his shell's width, and turning on the spot doesn't count.

@@ -26,7 +26,8 @@ test "a slow scrub takes over from the buzzer, and walks Mabel forward" {
   tab = open_workshop(frames_per_second: 20)
   tab.click("Frantic")
   scrub(tab, 250ms, 6)
-  expect report(tab) == "Scrubbing 2.0 times a second wakes the long tufts."
+  expect report(tab)
+    == "Scrubbing 2.0 times a second fully wakes the long tufts and faintly stirs the medium and short ones."
   expect tab.attribute(css(".needle"), "x1") == "50"
   expect shell_at(tab, 740.0, 300.0) == :mabel
   tab.pointer_up()

@@ -3,6 +3,7 @@ import ./rules/attempt { ticks_per_second }
 import ./rules/cut { Cut, Length }
 import ./rules/flex { response }
 import ./rules/game { Game }
+import ./rules/meter { Reading }
 import ./rules/piece { Piece }
 import ./rules/plan { Fault }
 import ./rules/stages { Stage }
@@ -26,11 +27,11 @@ pub fn clock(ticks: Int) -> Text {
 
 expect clock(0) == "0.0 s" and clock(479) == "0.9 s" and clock(5904) == "12.3 s"
 
-// A tuft that's less awake than this hardly moves its tortoise.
+// Under the buzzer, a tuft that's less awake than this hardly moves its tortoise.
 const stirring = 0.12
 
 pub fn rattle_report(game: Game) -> Text {
-  if game.scrubbing_hertz() is some(hertz) { return "Scrubbing {rhythm_report(hertz)}" }
+  if game.scrub_reading() is some(reading) { return "Scrubbing {scrub_report(reading)}" }
   if game.touch is :scrubbing(_) { return "Keep scrubbing to and fro, in a steady rhythm." }
   if game.buzzer.is_on { return "Buzzing {rhythm_report(game.buzzer.hertz())}" }
   "The table is still. Scrub it, or start the buzzer."
@@ -38,18 +39,34 @@ pub fn rattle_report(game: Game) -> Text {
 
 fn rhythm_report(hertz: F64) -> Text {
   awake = Length.all.filter(length => response(length, hertz) > stirring)
-  tufts = if awake.is_empty() {
-    "no"
-  } else {
-    "the " + awake.map(it => Text(it.name)).join(" and ")
-  }
+  "{hertz.to_fixed(1)} times a second wakes {named(awake)} tufts."
+}
 
-  "{hertz.to_fixed(1)} times a second wakes {tufts} tufts."
+fn named(lengths: [Length]) -> Text {
+  match lengths {
+    [] => "no"
+    [only] => "the {only.name}"
+    [.., last] =>
+      "the {lengths[..lengths.size - 1].map(it => Text(it.name)).join(", ")} and {last.name}"
+  }
 }
 
 expect rhythm_report(2.0) == "2.0 times a second wakes the long tufts."
 expect rhythm_report(5.7) == "5.7 times a second wakes the medium and short tufts."
 expect rhythm_report(0.9) == "0.9 times a second wakes no tufts."
+
+fn scrub_report(reading: Reading) -> Text {
+  awake = Length.all.filter(it => reading.stirrings[Int(it)] == :wide_awake)
+  faint = Length.all.filter(it => reading.stirrings[Int(it)] == :faint)
+  effect = match (awake.is_empty(), faint.is_empty()) {
+    (true, true) => "wakes no tufts"
+    (true, false) => "faintly stirs {named(faint)} tufts"
+    (false, true) => "fully wakes {named(awake)} tufts"
+    (false, false) => "fully wakes {named(awake)} tufts and faintly stirs {named(faint)} ones"
+  }
+
+  "{reading.hertz.to_fixed(1)} times a second {effect}."
+}
 
 const compass = [
   "nose", "front right", "right", "back right", "tail", "back left", "left", "front left",

@@ -6,6 +6,7 @@ import ./cut { Length }
 import ./flex { Flex, step_seconds }
 import ./footfalls { steps_per_sample }
 import ./look { Look }
+import ./meter { Meter, Reading }
 import ./notebook { Notebook }
 import ./pushes { Hand }
 import ./scene { Scene }
@@ -43,6 +44,8 @@ pub type Game {
   pub readonly shake: F64 = 0.0,
   // A spare tuft of each length feels the table too, so that the dial can show what's awake.
   gauges: [Flex; 3] = [Flex {}; 3],
+  // What the latest scrub does to each length of tuft.
+  meter: Meter = Meter(),
   pub readonly steps: Int = 0,
   // Time that has passed, but isn't yet a whole step.
   spare_seconds: F64 = 0.0,
@@ -392,6 +395,7 @@ fn Game.step(edit self) {
   @top.step(@shake, hand)
   @judge()
   for i, length in Length.all { @gauges[i] = @gauges[i].shaken(@shake, length) }
+  if @touch is :scrubbing(scrub) { @meter.step(scrub, @shake) }
 
   @steps += 1
   if @steps % steps_per_sample == 0 {
@@ -453,6 +457,7 @@ pub fn Game.begin_drag(edit self) {
     @touch = :pushing(hand)
   } else {
     @touch = :scrubbing(Scrub(press.spot))
+    @meter = Meter()
     @buzzer.is_on = false
   }
 }
@@ -479,4 +484,8 @@ pub fn Game.end_drag(edit self) {
 
 pub fn Game.scrubbing_hertz(self) -> F64? {
   if @touch is :scrubbing(scrub) { scrub.hertz() } else { none }
+}
+
+pub fn Game.scrub_reading(self) -> Reading? {
+  if @touch is :scrubbing(_) { @meter.reading } else { none }
 }

@@ -24,6 +24,8 @@ pub type Scrub {
   // The line that the rubbing is along, so that any direction will do, and so will circles.
   axis: Vector = Vector { x: 1.0 },
   is_outward: Bool = true,
+  // The most effort that has gone into this stroke. A fifth of that the other way ends it.
+  peak: F64 = 0.0,
   // How long the stroke in progress has lasted, and how long the last two did.
   stroke_seconds: F64 = 0.0,
   earlier_seconds: (F64, F64) = (F64.infinity(), F64.infinity()),
@@ -45,9 +47,10 @@ pub fn Scrub.step(edit self) -> F64 {
 
 fn Scrub.time_strokes(edit self, along: F64) {
   @stroke_seconds += step_seconds
-  has_turned = if @is_outward { along < -0.2 } else { along > 0.2 }
-  if not has_turned { return }
-  @is_outward = not @is_outward
+  onward = if @is_outward { along } else { -along }
+  @peak = max(@peak, onward)
+  if onward >= -0.2 * @peak { return }
+  (@is_outward, @peak) = (not @is_outward, -onward)
   @earlier_seconds = (@stroke_seconds, @earlier_seconds.0)
   @stroke_seconds = 0.0
 }
@@ -57,4 +60,11 @@ pub fn Scrub.hertz(self) -> F64? {
   (last, before) = @earlier_seconds
   if max(@stroke_seconds, max(last, before)) > longest_stroke_seconds { return none }
   1.0 / (last + before)
+}
+
+pub fn Scrub.has_just_turned(self) -> Bool { @stroke_seconds == 0.0 }
+
+// Whether this stroke has gone on too long to be part of a rhythm, even a slow one.
+pub fn Scrub.has_stalled(self) -> Bool {
+  @stroke_seconds > max(longest_stroke_seconds, 2.0 * @earlier_seconds.0)
 }
