@@ -1,6 +1,8 @@
 // Getting about by touch, in windows of any shape.
 import test_tabs { BoundingBox, BrowserTab, becomes_true, css, open_blank_tab, role, wait }
 import ./helpers { belly_pixel, pieces_shown, saved_notebook, score }
+import ./rules/course { Course }
+import ./rules/link { link_to }
 
 with test_tabs
 
@@ -108,4 +110,72 @@ test "on a phone held sideways, First steps is combed and won with the whole tab
     and phone.shows(["Try again", "Next puzzle"])
   tab.tap("Next puzzle")
   expect score(tab) == "0 of 3 · 0.0 s"
+}
+
+// Whether a span of 44 pixels, between `from` and `to`, is clear of all of these.
+fn has_gap(spans: [(F64, F64)], from: F64, to: F64) -> Bool {
+  starts = spans.map(it => max(it.1, from)) + [from]
+  starts.any(at => at + 44.0 <= to and spans.all(it => it.1 <= at or at + 44.0 <= it.0))
+}
+
+// Whether, wherever the page is scrolled to, a strip down or across the whole window is clear of
+// everything that takes a swipe for itself.
+fn Phone.always_has_strip(self) -> Bool {
+  page = @tab.bounding_box(css("html"))
+  takers = @tab.bounding_boxes(css(".table, .plan, .grooming, input[type=range], #table"))
+  for scrolled in 0..=(page.height - @height).to_int_clamped(0, 9999) {
+    top = page.y + F64(scrolled)
+    in_sight = takers.filter(it => it.y + it.height > top and it.y < top + @height)
+    is_one_down = has_gap(in_sight.map(it => (it.x, it.x + it.width)), 0.0, @width)
+    is_one_across = has_gap(in_sight.map(it => (it.y, it.y + it.height)), top, top + @height)
+    if not is_one_down and not is_one_across { return false }
+  }
+
+  true
+}
+
+type Sight = playpen | combing | course | editing | offered
+
+test "in any window, the table fits with its buttons, and there's always a strip to swipe on" {
+  set_time_limit(240s)
+  sight = each(Sight.all)
+  tab = open_phone(1280, 800).tab
+  steps: List<Text> = match sight {
+    :playpen | :offered => []
+    :combing => ["Dinner for three", "Flip Mabel over"]
+    :course => [role(:tab, "My courses"), "New course", "Play"]
+    :editing => [role(:tab, "My courses"), "New course"]
+  }
+
+  for target in steps { tab.click(target) }
+  if sight == :offered { tab.visit("/#{link_to(Course())}") }
+  together = match sight {
+    :playpen | :combing | :course => table_and_pads
+    :editing => table_and_heading
+    :offered => table_and_pads[..1]
+  }
+
+  for width in [320, 360, 420, 480, 568, 700, 701, 844, 980, 981, 1060, 1100, 1400] {
+    for height in [320, 350, 390, 450, 520, 600, 640, 760] {
+      tab.resize(width, height)
+      phone = Phone { tab, width: F64(width), height: F64(height) }
+      size = "{width} × {height}"
+      expect (size, around(tab, together).height <= phone.height) == (size, true)
+      expect (size, tab.overflows_horizontally(css("html"))) == (size, false)
+      expect (size, phone.always_has_strip()) == (size, true)
+    }
+  }
+}
+
+test "on upright phones and laptops, the table takes all the room that it always has" {
+  set_time_limit(120s)
+  tab = open_phone(1280, 800).tab
+  tab.click("First steps")
+  for (width, height, table_width) in [
+    (320, 568, 300), (390, 844, 370), (768, 1024, 748), (1280, 600, 620), (1366, 680, 708),
+    (1920, 1080, 1323),
+  ] {
+    tab.resize(width, height)
+    expect tab.bounding_box(css("#table")).width.is_near(F64(table_width), 0.5)
+  }
 }
