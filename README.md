@@ -32,6 +32,11 @@ Hairdos, courses and best times are kept in the browser. A tortoise that was com
 takes that hairdo once it's on its back here, and Undo doesn't go back past it. Times and rhythms go
 by the table's clock, which slow motion slows too.
 
+In any window of at least 320 pixels each way, the whole table fits on the screen, with the three
+rhythm buttons in play, and with Play and Undo in the editor. Wherever you've scrolled to, there's a
+strip at least 44 pixels across where a swipe only scrolls. On a phone that's held sideways, that's
+at either edge.
+
 Where the row of tabs doesn't fit, it fades into an arrow at each end that has more. The row scrolls
 to the current tab whenever that changes, or the window's width does.
 

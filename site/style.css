@@ -24,6 +24,11 @@ html, body { background: #14241d }
   --table-width: max(620px, (100dvh - 220px - var(--warning-height, 0px)) * 1028 / 668);
   --bench-width: clamp(340px, 46dvh, 460px);
 
+  /* The table and the belly take every swipe, so however short the window is, they leave this much
+     of it. That's room for a row of buttons, and for a finger to scroll above or below. */
+  --tallest-picture: calc(100svh - 112px);
+  --widest-table: calc(var(--tallest-picture) * 1028 / 668);
+
   display: grid;
   grid-template-columns: minmax(0, 1fr);
   gap: 10px;
@@ -60,4 +65,9 @@ html, body { background: #14241d }
   .workshop h1 { font-size: clamp(17px, 5.4vw, 26px) }
   .play-area { margin-bottom: 6px }
   .bench { width: min(100%, 480px); margin-inline: auto }
+}
+
+/* On a phone that's held sideways, a thumb can scroll at either edge. */
+@media (max-width: 980px) and (max-height: 640px) and (min-aspect-ratio: 3 / 2) {
+  .floor { margin-inline: 34px }
 }

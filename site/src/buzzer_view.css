@@ -71,3 +71,9 @@
   .buzzer { grid-template-columns: minmax(0, 1fr); gap: 10px }
   .pads { grid-row: auto; grid-template-columns: repeat(4, minmax(0, 1fr)) }
 }
+
+/* On a phone that's held sideways, the dial and its sentence stay in sight beside the pads. */
+@media (min-width: 540px) and (max-height: 480px) {
+  .buzzer { grid-template-columns: auto minmax(0, 1fr); gap: 4px 14px; align-items: start }
+  .pads { grid-row: span 2; grid-template-columns: repeat(4, clamp(72px, 9vw, 92px)); gap: 6px }
+}

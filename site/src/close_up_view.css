@@ -1,6 +1,6 @@
 .close-up {
   position: relative;
-  width: min(100%, max(270px, 100dvh - 385px));
+  width: min(100%, max(270px, 100dvh - 385px), var(--tallest-picture) * 130 / 122);
   aspect-ratio: 130 / 122;
   margin-inline: auto;
   border-radius: 14px;

@@ -1,6 +1,6 @@
 // Getting about by touch, in windows of any shape.
 import test_tabs { BoundingBox, BrowserTab, becomes_true, css, open_blank_tab, role, wait }
-import ./helpers { belly_pixel, pieces_shown, saved_notebook, score }
+import ./helpers { belly_pixel, notes_of, pieces_shown, saved_notebook, score }
 import ./rules/course { Course }
 import ./rules/link { link_to }
 
@@ -63,8 +63,11 @@ fn Phone.swipe_to(self, targets: [Text]) {
   expect @shows(targets)
 }
 
+// The page drops a tap that comes within half a second of another, on what has taken that one's
+// place.
 fn Phone.reach(self, target: Text) {
   @swipe_to([target])
+  wait(600ms)
   @tab.tap(target)
 }
 
@@ -76,13 +79,14 @@ test "on a phone held sideways, a new course can be edited and played with taps 
   (width, height) = each((844, 390), (667, 375), (568, 320), (960, 600))
   phone = open_phone(width, height)
   tab = phone.tab
-  if becomes_true(400ms, () => tab.is_visible("More tabs")) { phone.reach("More tabs") }
+  wait(400ms)
+  if tab.is_visible("More tabs") { phone.reach("More tabs") }
   for target in [role(:tab, "My courses"), "New course"] { phone.reach(target) }
   expect phone.shows(table_and_heading)
   phone.reach("Add a pot")
   expect pieces_shown(tab).size == 3
   phone.reach("Undo")
-  expect pieces_shown(tab) == ["Mabel at 260, 300", "Lettuce at 680, 300"]
+  expect saved_notebook(tab).courses.values().map(it => it.course) == [Course()]
   phone.reach("Play")
   phone.swipe_to(table_and_pads)
   expect score(tab) == "0 of 1 · 0.0 s"
@@ -178,4 +182,28 @@ test "on upright phones and laptops, the table takes all the room that it always
     tab.resize(width, height)
     expect tab.bounding_box(css("#table")).width.is_near(F64(table_width), 0.5)
   }
+}
+
+test "sideways, the editor opens in sight from a scrolled page, and a dialog's foot can be reached" {
+  set_time_limit(120s)
+  phone = open_phone(568, 320)
+  tab = phone.tab
+  tab.store(:local, "tortoises", notes_of(List.filled_by(9, i => Course {
+    ..Course(),
+    name: "{i}",
+  })))
+
+  tab.click(role(:tab, "My courses"))
+  phone.reach("Edit 8")
+  expect phone.shows(table_and_heading)
+  for label in ["Turn left", "Play", "Edit"] { phone.reach(label) }
+  expect phone.shows(table_and_heading)
+  phone.reach("How it works")
+  for _ in 0..6 {
+    tab.finger_down(css(".help"), 250.0, 270.0)
+    tab.finger_move(css(".help"), 250.0, 10.0)
+    tab.finger_up()
+  }
+
+  expect phone.shows(["Back to the tortoises"])
 }

@@ -5,6 +5,8 @@
   cursor: grab;
 }
 
+.table, .boards { width: min(100%, var(--widest-table)); margin-inline: auto }
+
 .over-tortoise { cursor: pointer }
 .dragging { cursor: grabbing }
 
