@@ -137,11 +137,14 @@ you entered, and nothing that you do there brings it back once it's deleted.
 - New tufts aren't braced against a push. So after Comb all alike, a tortoise that was leaning on
   another or on the fence gives way a little. That's usually about a third of a unit on a table of
   960, and has been seen to reach 2 in a pile-up.
+- A tortoise can squeeze through a gap that's a little narrower than its shell. One of 92 gets
+  between pots that are 82 apart, though not 78.
 - A head may poke into the fence. In a hard pile-up, a little over half of one can.
 - A browser has no lock on its storage, so if two tabs save within a few milliseconds of each other,
   one save can be lost.
-- A tab that has stayed open since before there were courses knows nothing of them, so its next save
-  drops them and their times. It leaves the old text under `tortoises.replaced`, if there's room.
+- A tab that has stayed open since before there were courses knows nothing of them. It may lose
+  either its own saves, or the courses and their times. If it drops those, it leaves the old text
+  under `tortoises.replaced`, if there's room.
 - A name's characters are Unicode's code points, so a flag or a family takes several. It's kept just
   as it's typed, even if it's all spaces.
 - A place for a new piece is looked for every 10 units, so on a packed table you may have to clear a
@@ -251,16 +254,20 @@ that only a pointer's press and motion begin or steer a drag.
   puzzle is played to a win.
 - That paths don't depend on the frame rate, which tufts a stroke catches, and the forecasts.
 - That after Comb all alike, a recombed tortoise that nothing touches stays put on a still table.
+- The sentence under the dial, against real tortoises, for smooth scrubs from 0.2 to 12 a second, at
+  30, 60 and 144 frames a second, once they've gone on for four seconds and three cycles.
 - The arrows on the row of tabs, and that the current tab is in sight.
+- That the table fits, and leaves a strip to swipe on, in windows of 104 sizes. Touch is Chromium's
+  emulation of it, and no real phone has been tried.
 - **What the page tells the game, and what it shows and saves of it.** That's the pointer's place,
   when a drag ends, the time that has passed, the buzzer's controls, Undo, keeping up with other
   tabs, whose hairdo or win goes in the notebook, and the warning that it can't be read. Tests work
   the gestures and keys, and read back the figures and drawings, in Chromium. The sound is only
   tested to run without an error, and nobody has listened to it, or to a screen reader.
 - **The editor, the list and the offer.** That's which change a drag, a key or a number asks for,
-  which hairdo is lent, the sentences, Undo, and following another tab's edit or deletion. Tests also
-  check that edges may just meet, whatever the rounding. What Share says when a browser refuses to
-  copy isn't tested.
+  when a drag is called off, which hairdo is lent, the sentences, Undo, and following another tab's
+  edit or deletion. Tests also check that edges may just meet, whatever the rounding. What Share says
+  when a browser refuses to copy isn't tested.
 
 ## The code
 
