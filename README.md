@@ -76,10 +76,10 @@ and its dial stays where it was. A pause or a change of rhythm during a try carr
 
 **The sentence under the dial says what a steady scrub really does.** It names every length that
 would walk a tortoise 10 units in 10 s, with all twelve tufts that length and 40° to the tail, and
-none that wouldn't move it at all. A scrub "fully wakes" those that walk at 25 units a second, where
-the buzzer's best is about 55, and "faintly stirs" the rest. It takes two seconds or so to tell, and
-a few strokes if they're very slow. While the scrub stays steady, a length that walks in fits and
-starts stays named, so the sentence doesn't flicker.
+none that wouldn't move it at all. A scrub "fully wakes" those that walk at about 25 units a second
+or more, which is under half their best, and "faintly stirs" the rest. It takes two seconds or so to
+tell, and a few strokes if they're very slow. So that it doesn't flicker, a length that stops
+walking stays named for ten seconds or more, unless the scrub's rhythm or width plainly changes.
 
 **A lettuce is eaten when a tortoise's shell or head touches it, and not before.** A puzzle is won
 as the last one goes, and lost if Grandpa is moved off his spot first, or in that same step. That

@@ -148,9 +148,14 @@ test "the sentence lasts as long as a scrub does, and follows it as it changes o
   expect rub(edit game, wide, 4, 40) == ["Scrubbing 2.0 times a second fully wakes the long tufts."]
   _ = rub(edit game, tiny, 40, 43)
   expect rub(edit game, tiny, 43, 46) == ["Scrubbing 2.0 times a second wakes no tufts."]
-  slow = Rubbing { tenths: 10, stroke: 300 }
-  _ = rub(edit game, slow, 46, 50)
-  expect rub(edit game, slow, 50, 53)
+
+  // These two shake the table about as hard, but only the larger jolts the short tufts.
+  (large, slow) = (Rubbing { tenths: 10, stroke: 900 }, Rubbing { tenths: 10, stroke: 300 })
+  _ = rub(edit game, large, 46, 50)
+  expect rub(edit game, large, 50, 56)
+    == ["Scrubbing 1.0 times a second faintly stirs the long, medium and short tufts."]
+  _ = rub(edit game, slow, 56, 59)
+  expect rub(edit game, slow, 59, 62)
     == ["Scrubbing 1.0 times a second faintly stirs the long and medium tufts."]
 
   if each(true, false) { game.advance(1.0) } else { take_hold(edit game, slow) }

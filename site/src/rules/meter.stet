@@ -22,8 +22,9 @@ const shortest_spell_seconds = 0.75
 // An earlier turn may only be the scrub setting off.
 const setting_off_seconds = 0.25
 
-// A scrub is steady while its rhythm and its strength vary by less than this share.
-const steadiness = 0.12
+// A scrub is steady while its rhythm and its width vary by less than these shares.
+const rhythm_slack = 0.1
+const width_slack = 0.15
 
 // A steady scrub's latest spells are kept, which is ten seconds or more. The first few of them may
 // have some of what came before, and the last few give its rhythm.
@@ -58,18 +59,18 @@ fn Walker.step(edit self, shake: F64) -> F64 {
   if is_near_fence { 0.0 } else { @tuft.tip.x - before }
 }
 
-// Some whole cycles of a scrub, from one turn to another. `effort` sums its shake over that time,
-// and `walks` has how far each walker went.
-data Spell { seconds: F64 = 0.0, strokes: Int = 0, effort: F64 = 0.0, walks: [F64; 3] = [0.0; 3] }
+// Some whole cycles of a scrub, from one turn to another. `travel` is how far the pointer went, and
+// `walks` has how far each walker did.
+data Spell { seconds: F64 = 0.0, strokes: Int = 0, travel: F64 = 0.0, walks: [F64; 3] = [0.0; 3] }
 
 fn Spell.hertz(self) -> F64 { F64(@strokes) / 2.0 / @seconds }
-fn Spell.strength(self) -> F64 { @effort / @seconds }
+fn Spell.width(self) -> F64 { @travel / F64(@strokes) }
 fn Spell.pace(self, length: Length) -> F64 { @walks[Int(length)].abs() / @seconds }
 
-// Frames cut the corners off a quick scrub, so its strength varies more.
+// Frames cut the corners off a quick scrub, so its width varies more.
 fn Spell.is_like(self, other: Spell) -> Bool {
-  (@hertz() / other.hertz()).is_near(1.0, steadiness)
-    and (@strength() / other.strength()).is_near(1.0, max(steadiness, @hertz() * frame_seconds))
+  (@hertz() / other.hertz()).is_near(1.0, rhythm_slack)
+    and (@width() / other.width()).is_near(1.0, max(width_slack, @hertz() * frame_seconds))
 }
 
 // Follows one scrub from its beginning. Its reading changes only as a spell ends, or the scrub
@@ -78,6 +79,7 @@ pub type Meter {
   pub readonly reading: Reading? = none,
   walkers: List<Walker> = Length.all.map(length => Walker(length)),
   seconds: F64 = 0.0,
+  pointer: Vector = Vector {},
   spell: Spell? = none,
   // The spells before that, for as long as the scrub has been steady.
   steady: List<Spell> = [],
@@ -95,9 +97,10 @@ pub fn Meter.step(edit self, scrub: Scrub, shake: F64) {
 
   if edit @spell is some(spell) {
     spell.seconds += step_seconds
-    spell.effort += shake.abs() * step_seconds
+    spell.travel += (scrub.pointer - @pointer).length()
   }
 
+  @pointer = scrub.pointer
   if scrub.has_stalled() { (@reading, @spell, @steady) = (none, none, []) }
   if scrub.has_just_turned() and @seconds > setting_off_seconds { @turn() }
 }
