@@ -5,9 +5,11 @@
   touch-action: none;
   user-select: none;
   cursor: grab;
-
-  /* The page scrolls to this as it takes the focus, and must bring Play and Undo along. */
-  scroll-margin-block: 56px 36px;
 }
 
 .carrying { cursor: grabbing }
+
+/* The page scrolls to the layout as that takes the focus, and must bring Play and Undo along. */
+@media (orientation: landscape) {
+  .plan { scroll-margin-block: 56px 36px }
+}
