@@ -41,11 +41,11 @@ test "the buzzer starts off for someone who prefers less motion" {
   expect tab.attribute("Buzzer", "aria-pressed") == "false"
 }
 
-// Scrubs smoothly from side to side for three seconds, and leaves the button down.
-fn scrub_smoothly(tab: BrowserTab, hertz: F64, stroke: F64) {
+// Scrubs smoothly from side to side for some seconds, and leaves the button down.
+fn scrub_smoothly(tab: BrowserTab, hertz: F64, stroke: F64, seconds: Int = 3) {
   (left, y) = table_pixel(tab, 100.0, 560.0)
   width = table_pixel(tab, 100.0 + stroke, 560.0).0 - left
-  for frame in 0..=75 {
+  for frame in 0..=25 * seconds {
     share = (1.0 - (tau * hertz * F64(frame) / 25.0).cos()) / 2.0
     tab.point_at(css("#table"), left + width * share, y)
     if frame == 0 { tab.pointer_down() }
@@ -65,4 +65,12 @@ test "the sentence under the dial goes by a scrub's size as well as its rhythm" 
   tab.pointer_up()
   tab.click("Slow")
   expect report(tab) == "Buzzing 2.0 times a second wakes the long tufts."
+}
+
+test "the dial has no needle for a very slow scrub, though the sentence gives its rhythm" {
+  set_time_limit(120s)
+  tab = open_workshop(frames_per_second: 25)
+  scrub_smoothly(tab, 0.5, 300.0, seconds: 8)
+  expect report(tab) == "Scrubbing 0.5 times a second faintly stirs the long tufts."
+  expect tab.count(css(".needle")) == 0
 }

@@ -1,5 +1,7 @@
 import test_tabs
-import ./helpers { course_of, open_course_list, open_editor, place_shown, refusal, saved_notebook }
+import ./helpers {
+  course_of, open_course_list, open_editor, pieces_shown, place_shown, refusal, saved_notebook,
+}
 import ./rules/course { Course }
 import ./rules/piece { lettuce_at, pot_at, tortoise_at }
 
@@ -42,4 +44,22 @@ test "a held arrow goes on moving a piece, and the keys leave a field's typing a
   for key in ["end", "left", "n", "e", "backspace"] { tab.press(key) }
   expect saved_notebook(tab).course("0") == Course { ..Course(), name: "My coursne" }
     and place_shown(tab) == "260, 300"
+}
+
+test "the chosen piece outlasts playing but not another course's editor, and Backspace removes it" {
+  tab = open_course_list()
+  tab.click("New course")
+  for key in ["n", "shift+left"] { tab.press(key) }
+  expect pieces_shown(tab) == ["Mabel at 260, 300", "Lettuce at 670, 300"]
+  for label in ["Play", "Edit"] { tab.click(label) }
+  expect place_shown(tab) == "670, 300"
+
+  for label in ["All my courses", "New course"] { tab.click(label) }
+  tab.type("Name", "Second")
+  for label in ["All my courses", "Edit My course"] { tab.click(label) }
+  expect place_shown(tab) == "260, 300"
+  tab.click("Add a pot")
+  expect pieces_shown(tab).has("Pot at 480, 300")
+  tab.press("backspace")
+  expect pieces_shown(tab) == ["Choose a piece", "Mabel at 260, 300", "Lettuce at 670, 300"]
 }

@@ -1,7 +1,7 @@
 import test_tabs { css, role, wait }
 import ./helpers {
-  course_of, enter_text, fullest_pieces, listed, open_course_list, open_editor, pieces_shown,
-  place_at, place_shown, refusal, result_of, saved_notebook, shell_at,
+  course_of, crowded_pieces, enter_text, fullest_pieces, listed, open_course_list, open_editor,
+  pieces_shown, place_at, place_shown, refusal, result_of, saved_notebook, shell_at,
 }
 import ./rules/course { Course }
 import ./rules/piece { lettuce_at, pot_at, tortoise_at }
@@ -190,6 +190,12 @@ test "the fullest course takes no more pots or lettuces, and its editor fits a p
   tab.click("Add a lettuce")
   expect refusal(tab) == "A course can have 10 lettuces at most." and pieces_shown(tab).size == 36
   expect not tab.overflows_horizontally(css("html"))
+}
+
+test "a tortoise that has no room isn't added, and leaves nothing to undo" {
+  tab = open_editor(course: course_of(crowded_pieces()))
+  tab.click("Add Pip")
+  expect refusal(tab) == "There's no room for that. Clear some first." and tab.is_disabled("Undo")
 }
 
 test "nothing that a visitor does at random in the editor breaks the page" {

@@ -9,6 +9,7 @@ import ./rules/notebook { Notebook }
 import ./rules/piece { Piece, lettuce_at, pot_at, tortoise_at }
 import ./rules/plan { Plan }
 import ./rules/tortoise { Hairdo, tuft_count }
+import ./rules/vector { Vector }
 
 // Every frame has to be drawn, so a low rate keeps the tests quick.
 pub fn open_workshop(frames_per_second: Int = 5) -> BrowserTab {
@@ -104,6 +105,15 @@ pub fn stroke_belly(tab: BrowserTab, path: [(F64, F64)]) {
   tab.pointer_up()
 }
 
+// Combs all twelve tufts in three strokes, toward a bearing that's clockwise from the nose.
+pub fn comb_belly(tab: BrowserTab, bearing: F64) {
+  way = Vector.toward(bearing.to_radians())
+  for side in [-21.0, 0.0, 21.0] {
+    ends = [-42.0, 42.0].map(along => Vector { x: along, y: side }.turned(way))
+    stroke_belly(tab, ends.map(end => (end.x, end.y)))
+  }
+}
+
 pub fn tuft_label(tab: BrowserTab, number: Int) -> Text {
   tab.attribute(css(".marker:nth-child({number}) .tuft"), "aria-label") else panic("no such tuft")
 }
@@ -166,6 +176,12 @@ pub fn fullest_pieces(hairdo: Hairdo) -> List<Piece> {
     Character.all.map(who => tortoise_at(who, 100 + 150 * Int(who), 100, part: :on_loan(hairdo)))
   pots = List.filled_by(20, i => pot_at(48 + 96 * (i % 10), 250 + 100 * (i / 10), 30))
   cast + pots + List.filled_by(10, i => lettuce_at(48 + 96 * i, 520))
+}
+
+// Pots so large and so many that no other tortoise fits between them.
+pub fn crowded_pieces() -> List<Piece> {
+  pots = List.filled_by(18, i => pot_at(80 + 160 * (i % 6), 110 + 190 * (i / 6), 80))
+  pots.filter(it => (it.x, it.y) != (80, 110)) + [tortoise_at(:mabel, 80, 110), lettuce_at(160, 205)]
 }
 
 pub fn open_editor(course: Course = Course()) -> BrowserTab {

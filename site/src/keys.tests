@@ -1,5 +1,5 @@
 import test_tabs
-import ./helpers { open_still_workshop, point_on_belly, report }
+import ./helpers { open_still_workshop, point_on_belly, report, tuft_label }
 
 with test_tabs
 
@@ -39,4 +39,21 @@ test "the keys rest while the help is open" {
   tab.press("f")
   tab.click("Back to the tortoises")
   expect not tab.is_visible("How a brush walks") and tab.is_visible("Flip Mabel over")
+}
+
+test "T picks up the scissors until the slant is moved, and the arrows comb at that slant" {
+  tab = open_still_workshop()
+  for label in ["Flip Mabel over", "Fresh tufts"] { tab.click(label) }
+  tab.press("t")
+  expect tab.attribute("Trim", "aria-pressed") == "true"
+  tab.type("Slant 40°", "20")
+  expect tab.attribute("Comb", "aria-pressed") == "true"
+  tab.press_in(tuft_label(tab, 1), "down")
+  expect tuft_label(tab, 1) == "Tuft 1: long, 20° to the tail"
+  tab.press("right")
+  expect tuft_label(tab, 1) == "Tuft 1: long, 20° to the left"
+
+  tab.press("x")
+  expect tab.attribute("See-through shells", "aria-pressed") == "true"
+  expect tab.attribute("Slow motion", "aria-pressed") == "false"
 }

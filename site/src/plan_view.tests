@@ -4,7 +4,7 @@ import ./helpers {
   pieces_shown, place_shown, point_on_table, refusal, saved_notebook, shell_at, table_pixel,
 }
 import ./rules/course { Course, Name }
-import ./rules/piece { lettuce_at, pot_at }
+import ./rules/piece { lettuce_at, pot_at, tortoise_at }
 
 with test_tabs
 
@@ -55,6 +55,25 @@ test "a piece that's put down on another, or off the table, stays where it was" 
   point_on_table(tab, x, y)
   tab.pointer_up()
   expect refusal(tab) == reason and saved_notebook(tab).course("0") == Course()
+}
+
+// A right click comes in the middle of its target.
+test "a right click chooses nothing, and a piece that's carried over the fence is drawn on red" {
+  tab = open_editor(course: course_of([tortoise_at(:mabel, 260, 300), lettuce_at(480, 300)]))
+  tab.right_click(css(".plan"))
+  expect place_shown(tab) == "260, 300"
+
+  point_on_table(tab, 480.0, 300.0)
+  tab.pointer_down()
+  point_on_table(tab, 480.0, 100.0)
+  wait(400ms)
+  expect color_on_table(tab, 510.0, 100.0).g > 240
+  point_on_table(tab, 480.0, 10.0)
+  wait(400ms)
+  ring = color_on_table(tab, 510.0, 10.0)
+  expect ring.r > 200 and ring.g < 60
+  tab.pointer_up()
+  expect refusal(tab) == "The lettuce would cross the fence." and place_shown(tab) == "480, 300"
 }
 
 type Mishap = nothing | other_finger | canceled | window_left

@@ -9,15 +9,19 @@ import ./rules/styles { hairdo_of }
 
 with test_tabs
 
-// Shares a course from the list, and returns its link without the site's name.
-fn shared(tab: BrowserTab, name: Str) -> Text {
-  tab.click("Share {name}")
+// Closes the dialog that Share has opened, and returns its link without the site's name.
+fn copied_link(tab: BrowserTab) -> Text {
   link = tab.value("Link")
   expect tab.copied() == link and tab.is_visible("The link is copied.")
   tab.click("Done")
   (page, some(fragment)) = link.cut('#') else panic("there's no course in it")
   expect page.starts_with("http") and page.ends_with("/")
   "/#{fragment}"
+}
+
+fn shared(tab: BrowserTab, name: Str) -> Text {
+  tab.click("Share {name}")
+  copied_link(tab)
 }
 
 fn open_as_friend(link: Str) -> BrowserTab {
@@ -108,4 +112,17 @@ test "a link is offered unless I have both its name and its layout, even if I've
   tab.store(:local, "tortoises", theirs, is_heard: false)
   tab.click("Add to my courses")
   expect tab.stored(:local, "tortoises") == theirs and tab.is_visible("Plods forward")
+}
+
+test "Share gives the newest saved course, even if this tab hasn't heard of it yet" {
+  tab = open_course_list(courses: [Course()])
+  lunch = course_of([tortoise_at(:mabel, 260, 300), lettuce_at(500, 300)], name: "Lunch")
+  tab.store(:local, "tortoises", notes_of([lunch]), is_heard: false)
+  tab.click("Share My course")
+  expect tab.texts(css(".share h2")) == ["Share “Lunch”"]
+
+  friend = open_as_friend(copied_link(tab))
+  expect friend.texts(css("h2")) == ["Lunch"]
+  expect friend.attribute(css("#table"), "aria-label")
+    == "The layout: Mabel at 260, 300; Lettuce at 500, 300"
 }

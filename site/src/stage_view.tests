@@ -1,6 +1,7 @@
 import test_tabs { BrowserTab, css, wait }
 import ./helpers {
-  click_on_table, color_on_table, hue_of, open_workshop, score, shell_at, stroke_belly,
+  click_on_table, color_on_table, comb_belly, hue_of, open_workshop, report, result_of,
+  saved_notebook, score, shell_at, stroke_belly,
 }
 
 with test_tabs
@@ -29,6 +30,23 @@ test "doing as First steps says wins it, and leads on to the next puzzle" {
   expect not is_lettuce_at(tab, 680.0, 300.0)
   tab.click("Next puzzle")
   expect score(tab) == "0 of 3 · 0.0 s" and tab.is_visible("Otto is on loan, so no combing.")
+}
+
+test "winning Dinner for three, the last puzzle, leads back to a still playpen" {
+  tab = open_workshop()
+  tab.click("Dinner for three")
+  for (name, bearing) in [("Mabel", 0.0), ("Otto", 90.0), ("Fig", 225.0)] {
+    for label in [name, "Flip {name} over"] { tab.click(label) }
+    comb_belly(tab, bearing)
+    tab.click("Set {name} down")
+  }
+
+  expect result_of(tab, "Slow") == "Munch, munch! All eaten in 9.1 s."
+  expect saved_notebook(tab).best(:dinner_for_three) == 4408
+  expect tab.texts(css(".card button")) == ["Try again", "Back to the playpen"]
+  tab.click("Back to the playpen")
+  expect tab.attribute("Playpen", "aria-selected") == "true"
+  expect report(tab) == "The table is still. Scrub it, or start the buzzer."
 }
 
 test "a slow rhythm wakes Grandpa, and trying again puts him back to bed" {

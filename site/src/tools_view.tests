@@ -2,7 +2,7 @@
 import json
 import test_tabs { BrowserTab, css, role, wait }
 import ./helpers {
-  comb_fresh_mabel, combed_straight, course_of, enter_text, forecast, listed, notes_of,
+  comb_belly, comb_fresh_mabel, combed_straight, course_of, enter_text, forecast, listed, notes_of,
   open_course_list, open_still_workshop, place_at, result_of, saved_notebook, score, shell_at,
   stroke_belly, tuft_label,
 }
@@ -156,6 +156,17 @@ test "a lone tortoise has no such button, and in Dinner for three it combs Otto 
   for label in ["Dinner for three", "Flip Mabel over"] { tab.click(label) }
   stroke_belly(tab, [(42.0, 0.0), (-42.0, 0.0)])
   tab.click("Comb all alike")
+  for who in [Character.otto, :fig] { expect forecast_for(tab, who) == straight }
+}
+
+test "a press in Dinner for three outlasts a reload, and leaves the playpen's Otto as he was" {
+  tab = open_still_workshop()
+  for label in ["Dinner for three", "Flip Mabel over"] { tab.click(label) }
+  comb_belly(tab, 180.0)
+  tab.click("Comb all alike")
+  tab.reload()
+  expect forecast_for(tab, :otto) == ["Circles right", "Plods forward", "Spins right"]
+  tab.click("Dinner for three")
   for who in [Character.otto, :fig] { expect forecast_for(tab, who) == straight }
 }
 

@@ -87,6 +87,15 @@ test "a scrub is said to stir Mabel's tufts if it walks her, and none if it's to
   if stroke == 10 { expect walk == 0.0 } else { expect walk > 10.0 }
 }
 
+test "a very slow scrub has a sentence, though it has no rhythm for the needle" {
+  var game = Game(:playpen)
+  rubbing = Rubbing { tenths: 5, stroke: 300, screen: each(Screen.slow, Screen.usual) }
+  take_hold(edit game, rubbing)
+  _ = rub(edit game, rubbing, 0, 8)
+  expect rattle_report(game) == "Scrubbing 0.5 times a second faintly stirs the long tufts."
+  expect game.scrubbing_hertz() is none
+}
+
 // A tortoise for each length of tuft, with all twelve that length and 40° to the tail.
 fn race() -> Game {
   runners = Length.all.map(

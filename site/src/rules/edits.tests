@@ -1,4 +1,4 @@
-import ../helpers { combed_straight, course_of, fullest_pieces }
+import ../helpers { combed_straight, course_of, crowded_pieces, fullest_pieces }
 import ./course { Course }
 import ./piece { lettuce_at, pot_at, tortoise_at }
 import ./plan { Fault }
@@ -36,8 +36,7 @@ test "new pieces go to the middle, and then to clear places, until the course is
 }
 
 test "a table that's crowded with pots may have no room for another tortoise" {
-  pots = List.filled_by(18, i => pot_at(80 + 160 * (i % 6), 110 + 190 * (i / 6), 80))
-  plan = Plan.of(pots[1..] + [tortoise_at(:mabel, 80, 110), lettuce_at(160, 205)])
+  plan = Plan.of(crowded_pieces())
   expect room_for(plan, :tortoise(Toy { character: :pip })) is none
 }
 

@@ -104,6 +104,16 @@ test "the clock runs on through a pause, and the buzzer stops at the win" {
   expect game.attempt.outcome == :solved and not game.buzzer.is_on
 }
 
+test "a walker goes on while her tufts ring down, and then stays put" {
+  var game = game_with(:first_steps, [combed(180)])
+  buzz(edit game, :slow, 3)
+  expect game.top.tortoises[0].body.center.x.to_fixed(2) == "390.06"
+  for seconds in [1.0, 10.0] {
+    game.advance(seconds)
+    expect game.top.tortoises[0].body.center.x.to_fixed(2) == "412.75"
+  }
+}
+
 test "a saved hairdo can't restyle Grandpa" {
   var notebook = Notebook()
   notebook.note_hairdo(:nap_time, :grandpa, uncombed())
