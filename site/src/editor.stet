@@ -4,12 +4,13 @@ import ./courses
 import ./play
 import ./rules/cast { Role }
 import ./rules/course { Course, CourseId, Name }
-import ./rules/edits { Measure, carried, cast_as, heir_of, measure_of, measured, room_for }
+import ./rules/edits {
+  Measure, Refusal, carried, cast_as, heir_of, measure_of, measured, refusal_without_room, room_for,
+}
 import ./rules/piece { Kind, Piece }
 import ./rules/plan { Plan }
 import ./rules/vector { Vector }
 import ./screens
-import ./wording
 
 // `history` has this tab's own changes, which led up to `course`.
 pub data Work {
@@ -30,7 +31,7 @@ pub live current: Work? = if @opened is some(id) { @works.get(id) } else { none 
 pub var dragged: Piece? = none
 
 // Why the last change was refused.
-pub var refusal: Text? = none
+pub var refusal: Refusal? = none
 
 // Numbers that are being typed. One that's refused is tried again with the next, so that a piece
 // can go to a clear place even if the place halfway, with just its new x, is taken.
@@ -87,6 +88,8 @@ fn newest_work() -> Work? {
   @current
 }
 
+fn refuse(why: Refusal) { @refusal = why }
+
 fn clear_refusal() {
   (@refusal, @typed_name) = (none, none)
   forget_typing()
@@ -114,7 +117,7 @@ fn save(edited: Course, next: Work) {
   work_on(next)
   clear_refusal()
   if not play.saved.change(it => it.revise_course(next.id, edited, next.course)) {
-    @refusal = "Another tab changed this course just then. Try that again."
+    @refusal = :overtaken
     catch_up()
   }
 }
@@ -150,7 +153,7 @@ pub fn type_name(text: Str) {
   }
 
   if next.course == work.course { clear_refusal() } else { save(work.course, next) }
-  if name is none { @refusal = "A name has 1 to 30 characters." }
+  if name is none { @refusal = :not_a_name }
   @typed_name = Text(text)
 }
 
@@ -161,39 +164,21 @@ pub fn finish_name() {
 
 pub fn add(kind: Kind) {
   work = newest_work() else return
-  piece = room_for(work.course.plan, kind)
-
-  // With no room, it's tried on the fence, so that a limit on the number of pieces is told first.
-  plan = work.course.plan.plus(piece else Piece { x: 0, y: 0, kind }) catch fault {
-    @refusal = if fault is :over_fence(_) {
-      "There's no room for that. Clear some first."
-    } else {
-      wording.refusal(fault)
-    }
-
-    return
-  }
-
-  revise(work, Course { ..work.course, plan }, piece)
+  plan = work.course.plan
+  piece = room_for(plan, kind) else return refuse(refusal_without_room(plan, kind))
+  fuller = plan.plus(piece) catch fault { return refuse(:broken_rule(fault)) }
+  revise(work, Course { ..work.course, plan: fuller }, piece)
 }
 
 // Puts another piece in place of the chosen one, or with none, removes it.
 fn change_chosen(change: fn(Piece) -> Piece?) {
   work = newest_work() else return
-  piece = work.chosen else {
-    @refusal = "Choose a piece first."
-    return
-  }
-
+  piece = work.chosen else return refuse(:nothing_chosen)
   replace_piece(work, piece, change(piece))
 }
 
 fn replace_piece(work: Work, piece: Piece, next: Piece?) {
-  plan = work.course.plan.replacing(piece, next) catch fault {
-    @refusal = wording.refusal(fault)
-    return
-  }
-
+  plan = work.course.plan.replacing(piece, next) catch fault { return refuse(:broken_rule(fault)) }
   revise(work, Course { ..work.course, plan }, next)
 }
 
@@ -229,10 +214,7 @@ pub fn finish_typing() {
   if @typed.is_empty() { return }
   var numbers = Map<Measure, Int>()
   for which, entry in @typed {
-    numbers[which] = entry.trim().to_int() else {
-      @refusal = "Places, facings and sizes are whole numbers."
-      return
-    }
+    numbers[which] = entry.trim().to_int() else return refuse(:not_a_number)
   }
 
   change_chosen(piece => {

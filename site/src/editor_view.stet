@@ -46,7 +46,7 @@ pub view EditorView(work: Work) {
       <p class="sr-only" role="status">
         if work.chosen is some(piece) { {wording.piece_report(piece)} }
       </p>
-      <p class="refusal" role="alert">{editor.refusal else ""}</p>
+      <p class="refusal" role="alert">{editor.refusal.map(wording.refusal) else ""}</p>
       <Supplies work={work}/>
     </div>
     <PieceView work={work}/>

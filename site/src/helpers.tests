@@ -181,7 +181,8 @@ pub fn fullest_pieces(hairdo: Hairdo) -> List<Piece> {
 // Pots so large and so many that no other tortoise fits between them.
 pub fn crowded_pieces() -> List<Piece> {
   pots = List.filled_by(18, i => pot_at(80 + 160 * (i % 6), 110 + 190 * (i / 6), 80))
-  pots.filter(it => (it.x, it.y) != (80, 110)) + [tortoise_at(:mabel, 80, 110), lettuce_at(160, 205)]
+  pots.filter(it => (it.x, it.y) != (80, 110))
+    + [tortoise_at(:mabel, 80, 110), lettuce_at(160, 205)]
 }
 
 pub fn open_editor(course: Course = Course()) -> BrowserTab {

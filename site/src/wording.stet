@@ -1,6 +1,7 @@
 // Sentences that the page builds from what's happening.
 import ./rules/attempt { ticks_per_second }
 import ./rules/cut { Cut, Length }
+import ./rules/edits { Refusal }
 import ./rules/flex { response }
 import ./rules/game { Game }
 import ./rules/meter { Reading }
@@ -101,7 +102,18 @@ fn noun(piece: Piece, article: Str) -> Text {
   }
 }
 
-pub fn refusal(fault: Fault) -> Text {
+pub fn refusal(why: Refusal) -> Text {
+  match why {
+    :broken_rule(fault) => fault_report(fault)
+    :no_room => "There's no room for that. Clear some first."
+    :nothing_chosen => "Choose a piece first."
+    :not_a_number => "Places, facings and sizes are whole numbers."
+    :not_a_name => "A name has 1 to 30 characters."
+    :overtaken => "Another tab changed this course just then. Try that again."
+  }
+}
+
+fn fault_report(fault: Fault) -> Text {
   match fault {
     :nobody_awake => "A course needs a tortoise who's awake."
     :no_lettuce => "A course needs at least one lettuce."

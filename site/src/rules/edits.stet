@@ -2,8 +2,17 @@
 import ./cast { Role, own_hairdo }
 import ./notebook { Notebook }
 import ./piece { Kind, Part, Piece, Toy }
-import ./plan { Plan, facing_step }
+import ./plan { Fault, Plan, facing_step, most_lettuces, most_pots }
 import ./vector { Vector }
+
+// Why the editor won't make a change. It's `overtaken` if another tab saves the course just then.
+pub type Refusal =
+  | broken_rule(Fault)
+  | no_room
+  | nothing_chosen
+  | not_a_number
+  | not_a_name
+  | overtaken
 
 // A piece's numbers. `step` is how far a button or a key changes one.
 pub table Measure | label: Str | step: Int {
@@ -77,6 +86,18 @@ pub fn room_for(plan: Plan, kind: Kind) -> Piece? {
   }
 
   none
+}
+
+// Why a piece that has no room can't be added. A limit on its kind is told first, since clearing
+// other pieces away wouldn't help.
+pub fn refusal_without_room(plan: Plan, kind: Kind) -> Refusal {
+  match kind {
+    :pot(_) if plan.pieces.count(it => it.kind is :pot(_)) == most_pots =>
+      :broken_rule(:too_many_pots)
+    :lettuce if plan.pieces.count(it => it.kind is :lettuce) == most_lettuces =>
+      :broken_rule(:too_many_lettuces)
+    else => :no_room
+  }
 }
 
 // What a piece of an earlier layout has become, if that can be told. A tortoise is known by its

@@ -1,7 +1,6 @@
 import ../helpers { combed_straight, course_of, crowded_pieces, fullest_pieces }
 import ./course { Course }
 import ./piece { lettuce_at, pot_at, tortoise_at }
-import ./plan { Fault }
 import ./styles { uncombed }
 
 const mabel = tortoise_at(:mabel, 260, 300)
@@ -38,6 +37,15 @@ test "new pieces go to the middle, and then to clear places, until the course is
 test "a table that's crowded with pots may have no room for another tortoise" {
   plan = Plan.of(crowded_pieces())
   expect room_for(plan, :tortoise(Toy { character: :pip })) is none
+}
+
+test "with no room, a limit on the number of pots or lettuces is told first" {
+  (full, crowded) = (Plan.of(fullest_pieces(uncombed())), Plan.of(crowded_pieces()))
+  expect refusal_without_room(full, :pot(30)) == :broken_rule(:too_many_pots)
+  expect refusal_without_room(full, :lettuce) == :broken_rule(:too_many_lettuces)
+  expect refusal_without_room(full.replacing(pot_at(48, 250, 30), none), :pot(30)) == :no_room
+  expect refusal_without_room(full.replacing(lettuce_at(48, 520), none), :lettuce) == :no_room
+  expect refusal_without_room(crowded, :tortoise(Toy { character: :pip })) == :no_room
 }
 
 test "a piece is followed through a change, unless it can't be told from another" {
