@@ -5,11 +5,10 @@ import ./play
 import ./rules/cast { Role }
 import ./rules/course { Course, CourseId, Name }
 import ./rules/edits {
-  Measure, Refusal, carried, cast_as, heir_of, measure_of, measured, refusal_without_room, room_for,
+  Measure, Refusal, cast_as, heir_of, measure_of, measured, refusal_without_room, room_for,
 }
 import ./rules/piece { Kind, Piece }
 import ./rules/plan { Plan }
-import ./rules/vector { Vector }
 import ./screens
 
 // `history` has this tab's own changes, which led up to `course`.
@@ -27,8 +26,8 @@ var works = Map<CourseId, Work>()
 var opened: CourseId? = none
 pub live current: Work? = if @opened is some(id) { @works.get(id) } else { none }
 
-// The piece that's being dragged, until it's let go or the drag is called off.
-pub var dragged: Piece? = none
+// Goes up whenever the chosen piece or the layout changes, even back to what it was.
+pub var version = 0
 
 // Why the last change was refused.
 pub var refusal: Refusal? = none
@@ -43,10 +42,8 @@ pub var typed_name: Text? = none
 // Each course's Undo starts from that course, as it's saved.
 tested claim every id, work in @works { work.id == id and play.notebook.course(id) == work.course }
 
-// A drag is of the chosen piece, in the layout where it was pressed, so a change to either calls it
-// off, even if that's put back.
 fn work_on(next: Work) {
-  if @current?.chosen != next.chosen or @current?.course.plan != next.course.plan { let_go() }
+  if @current?.chosen != next.chosen or @current?.course.plan != next.course.plan { @version += 1 }
   @works[next.id] = next
   @opened = next.id
 }
@@ -83,7 +80,7 @@ fn chosen_in(plan: Plan) -> Piece? {
 }
 
 // The news of another tab's save can be late or lost, so every change begins with this.
-fn newest_work() -> Work? {
+pub fn newest_work() -> Work? {
   play.read_notebook()
   @current
 }
@@ -177,26 +174,12 @@ fn change_chosen(change: fn(Piece) -> Piece?) {
   replace_piece(work, piece, change(piece))
 }
 
-fn replace_piece(work: Work, piece: Piece, next: Piece?) {
+pub fn replace_piece(work: Work, piece: Piece, next: Piece?) {
   plan = work.course.plan.replacing(piece, next) catch fault { return refuse(:broken_rule(fault)) }
   revise(work, Course { ..work.course, plan }, next)
 }
 
 pub fn remove() { change_chosen(_ => none) }
-
-pub fn pick_up(piece: Piece) {
-  choose(piece)
-  @dragged = piece
-}
-
-// The look at what's saved comes first, since it may call the drag off.
-pub fn put_down(shift: Vector) {
-  work = newest_work() else return
-  piece = @dragged.take() else return
-  replace_piece(work, piece, carried(piece, shift))
-}
-
-pub fn let_go() { @dragged = none }
 
 pub fn nudge(measure: Measure, steps: Int) {
   change_chosen(

@@ -27,9 +27,7 @@ pub fn paint_plan(pen: Pen, plan: Plan, chosen: Piece?) {
 }
 
 // Over that, a ghost of a piece where it would be put down, which is on red if it can't go there.
-pub fn paint_carried(pen: Pen, plan: Plan, piece: Piece, landing: Piece) {
-  is_clear =
-    landing.is_fenced_in() and plan.pieces.all(it => it == piece or not it.overlaps(landing))
+pub fn paint_carried(pen: Pen, piece: Piece, landing: Piece, is_clear: Bool) {
   shift = landing.center() - piece.center()
   pen.save()
   pen.translate(shift.x, shift.y)

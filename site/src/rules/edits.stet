@@ -70,6 +70,12 @@ pub fn carried(piece: Piece, shift: Vector) -> Piece {
   }
 }
 
+// Whether a piece could be set down where it is, once `lifted` is out of its way. `Plan.of` has the
+// last word, but it compares every pair of pieces, which is too slow for each place or each frame.
+pub fn is_clear_for(plan: Plan, piece: Piece, lifted: Piece? = none) -> Bool {
+  piece.is_fenced_in() and plan.pieces.all(it => it == lifted or not it.overlaps(piece))
+}
+
 const search_step = 10
 
 // A new piece, at a clear place that's near the middle of the table.
@@ -82,7 +88,7 @@ pub fn room_for(plan: Plan, kind: Kind) -> Piece? {
   places.sort_by(((x, y)) => x * x + y * y)
   for (x, y) in places {
     piece = Piece { x: 480 + x, y: 300 + y, kind }
-    if piece.is_fenced_in() and not plan.pieces.any(it => it.overlaps(piece)) { return piece }
+    if is_clear_for(plan, piece) { return piece }
   }
 
   none

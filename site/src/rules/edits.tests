@@ -39,6 +39,23 @@ test "a table that's crowded with pots may have no room for another tortoise" {
   expect room_for(plan, :tortoise(Toy { character: :pip })) is none
 }
 
+fn is_allowed(plan: Plan, piece: Piece, next: Piece) -> Bool {
+  _ = plan.replacing(piece, next) catch _ { return false }
+  true
+}
+
+test "a carried piece's place is clear just where the rules let it be put down" {
+  (otto, pot) = (tortoise_at(:otto, 400, 100, facing: 90), pot_at(480, 400, 60))
+  plan = Plan.of([mabel, otto, pot, lettuce])
+  piece = each(mabel, pot, lettuce)
+  for x in -20..=980 by 12 {
+    for y in -20..=620 by 12 {
+      landing = Piece { ..piece, x, y }
+      expect is_clear_for(plan, landing, lifted: piece) == is_allowed(plan, piece, landing)
+    }
+  }
+}
+
 test "with no room, a limit on the number of pots or lettuces is told first" {
   (full, crowded) = (Plan.of(fullest_pieces(uncombed())), Plan.of(crowded_pieces()))
   expect refusal_without_room(full, :pot(30)) == :broken_rule(:too_many_pots)
