@@ -6,7 +6,7 @@ import ./bench_view { BenchView }
 import ./buzzer_view { BuzzerView }
 import ./course_list_view { CourseList }
 import ./courses
-import ./editor
+import ./drafts
 import ./editor_view { EditorView }
 import ./keys
 import ./play
@@ -56,7 +56,7 @@ view Page() {
       match screens.screen {
         :playing => <Playing/>
         :course_list => <CourseList/>
-        :editor => if editor.current is some(work) { <EditorView work={work}/> }
+        :editor => if drafts.current is some(draft) { <EditorView draft={draft}/> }
         :offer(course) => <Offer course={course}/>
       }
     </tabs.Panel>

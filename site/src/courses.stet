@@ -1,6 +1,7 @@
 // Making, playing and deleting the player's own courses.
 import uuid
 import widgets/dialog
+import ./drafts
 import ./editor
 import ./play
 import ./rules/course { Course, CourseId }
@@ -10,12 +11,8 @@ import ./screens
 pub fn newest(id: CourseId) -> Course? {
   play.read_notebook()
   course = play.notebook.course(id)
-  if course is none { report_deleted() }
+  if course is none { screens.report_deleted() }
   course
-}
-
-pub fn report_deleted() {
-  screens.show(:course_list, why: "That course was deleted in another tab.")
 }
 
 // The id is random, since a counter would begin again if storage were cleared, while another tab
@@ -47,5 +44,5 @@ pub action ask_to_delete(id: CourseId) {
 
 pub fn delete(id: CourseId) {
   play.saved.change(it => it.delete_course(id))
-  editor.catch_up()
+  drafts.catch_up()
 }

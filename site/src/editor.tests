@@ -5,6 +5,7 @@ import ./helpers {
   pieces_shown, place_at, place_shown, result_of, saved_notebook,
 }
 import ./rules/cast { own_hairdo }
+import ./rules/course { Course }
 import ./rules/piece { lettuce_at, pot_at, tortoise_at }
 
 with test_tabs

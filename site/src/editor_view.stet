@@ -1,7 +1,8 @@
 // The screen on which a course is laid out.
 import icons { Icon }
 import ./courses
-import ./editor { Work }
+import ./drafts { Draft }
+import ./editor
 import ./icon_button { IconButton }
 import ./piece_view { PieceView }
 import ./plan_view { PlanView }
@@ -10,51 +11,48 @@ import ./rules/cast { Character }
 import ./rules/piece { Toy }
 import ./rules/plan { smallest_pot }
 import ./stage_view { BackToList }
+import ./typing
 import ./warning_view { Warnings }
 import ./wording
 
-pub view EditorView(work: Work) {
-  <div class="floor" on.focusin={editor.forget_typing()}>
+pub view EditorView(draft: Draft) {
+  <div class="floor" on.focusin={typing.forget_numbers()}>
     <div class="play-area">
       <Warnings/>
       <div class="heading">
         <BackToList/>
         <input
           aria-label="Name"
-          value={editor.typed_name else Text(work.course.name)}
+          value={typing.name else Text(draft.course.name)}
           on.input={editor.type_name(value)}
           on.blur={editor.finish_name()}
           on.keydown.enter={editor.finish_name()}
         />
         <span class="best">
-          if play.notebook.best(:course(work.id, work.course)) is some(best) {
+          if play.notebook.best(:course(draft.id, draft.course)) is some(best) {
             "Best {wording.clock(best)}"
           }
         </span>
-        <IconButton
-          label="Undo"
-          disabled={not work.history.can_undo()}
-          on.click={editor.take_back()}
-        >
+        <IconButton label="Undo" disabled={not draft.can_undo()} on.click={editor.take_back()}>
           <Icon name={icons.undo_2}/>
         </IconButton>
-        <button class="primary" on.click={courses.enter(work.id)}>
+        <button class="primary" on.click={courses.enter(draft.id)}>
           <Icon name={icons.play}/>"Play"
         </button>
       </div>
       <PlanView/>
       <p class="sr-only" role="status">
-        if work.chosen is some(piece) { {wording.piece_report(piece)} }
+        if draft.chosen is some(piece) { {wording.piece_report(piece)} }
       </p>
       <p class="refusal" role="alert">{editor.refusal.map(wording.refusal) else ""}</p>
-      <Supplies work={work}/>
+      <Supplies draft={draft}/>
     </div>
-    <PieceView work={work}/>
+    <PieceView draft={draft}/>
   </div>
 }
 
-view Supplies(work: Work) {
-  live present = work.course.plan.pieces.filter_map(it => it.toy()?.character)
+view Supplies(draft: Draft) {
+  live present = draft.course.plan.pieces.filter_map(it => it.toy()?.character)
 
   <div class="supplies" role="group" aria-label="Add a piece">
     <button class="small" aria-label="Add a pot" on.click={editor.add(:pot(smallest_pot))}>

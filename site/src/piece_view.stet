@@ -1,14 +1,16 @@
 // The chosen piece's numbers and role, beside the table.
 import icons { Icon }
-import ./editor { Work }
+import ./drafts { Draft }
+import ./editor
 import ./rules/cast { Role }
 import ./rules/edits { Measure, measure_of }
 import ./rules/piece { Piece, Toy }
+import ./typing
 import ./wording
 
-pub view PieceView(work: Work) {
-  live pieces = work.course.plan.pieces
-  live index = @pieces.find_where(it => it == work.chosen)
+pub view PieceView(draft: Draft) {
+  live pieces = draft.course.plan.pieces
+  live index = @pieces.find_where(it => it == draft.chosen)
 
   <section class="sheet" aria-label="The chosen piece">
     <select
@@ -19,7 +21,7 @@ pub view PieceView(work: Work) {
       if @index is none { <option value="">"Choose a piece"</option> }
       for i, piece in @pieces key i { <option value={i}>{wording.piece_report(piece)}</option> }
     </select>
-    if work.chosen is some(piece) {
+    if draft.chosen is some(piece) {
       <Numbers piece={piece}/>
       if piece.toy() is some(toy) { <Roles toy={toy}/> }
       <div class="buttons">
@@ -40,7 +42,7 @@ view Numbers(piece: Piece) {
   <div
     class="numbers"
     on.focusin={event.stop_propagation()}
-    on.keyup.enter={editor.forget_typing()}
+    on.keyup.enter={typing.forget_numbers()}
   >
     for measure in Measure.all {
       number = measure_of(piece, measure) else continue
@@ -49,10 +51,10 @@ view Numbers(piece: Piece) {
         <input
           type="number"
           step={if measure == :facing { measure.step } else { 1 }}
-          aria-invalid={editor.typed.has(measure) and editor.refusal is not none}
-          value={editor.typed.get(measure) else "{number}"}
-          on.input={editor.type_number(measure, value)}
-          on.change={editor.finish_typing()}
+          aria-invalid={typing.numbers.has(measure) and editor.refusal is not none}
+          value={typing.numbers.get(measure) else "{number}"}
+          on.input={typing.set_number(measure, value)}
+          on.change={editor.finish_numbers()}
         />
       </label>
     }

@@ -2,6 +2,7 @@
 import browser
 import extra/gestures
 import ./carry { Carry, pick_up }
+import ./drafts
 import ./editor
 import ./paint/plan_picture { paint_carried, paint_plan }
 import ./paint/scenery { picture_height, picture_width }
@@ -19,9 +20,9 @@ pub view PlanView() {
   live is_carrying = @held is some(it) and not it.is_called_off()
 
   fn paint(pen: Pen) {
-    work = editor.current else return
-    plan = work.course.plan
-    paint_plan(pen, plan, work.chosen)
+    draft = drafts.current else return
+    plan = draft.course.plan
+    paint_plan(pen, plan, draft.chosen)
     if @is_carrying and @held is some(it) and it.landing() is some(landing) {
       paint_carried(pen, it.piece, landing, is_clear_for(plan, landing, lifted: it.piece))
     }
@@ -34,11 +35,11 @@ pub view PlanView() {
 
     // Unlike a mouse's press, a finger's comes before the `change` of a field that's being typed
     // in.
-    editor.finish_typing()
-    work = editor.current else return
+    editor.finish_numbers()
+    draft = drafts.current else return
     spot = table_spot(event.x, event.y, event.width)
     piece =
-      piece_near(work.course.plan, spot, reach_in_pixels * picture_width / event.width) else return
+      piece_near(draft.course.plan, spot, reach_in_pixels * picture_width / event.width) else return
     @held = pick_up(piece, spot)
     @holder = event.id
     @pointers.press(event)

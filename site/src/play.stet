@@ -1,7 +1,7 @@
 // The game in progress, and the things that a player can do to it.
 import storage
 import ./bench
-import ./editor
+import ./drafts
 import ./options
 import ./rules/buzzer { Notch, Rhythm }
 import ./rules/forecast { pace_of }
@@ -104,7 +104,7 @@ pub fn flip(index: Int) {
 fn hear_of_save() {
   catch_up()
   bench.catch_up()
-  editor.catch_up()
+  drafts.catch_up()
 }
 
 // Another tab may have combed a tortoise since this one read the notebook. Each one that's on its

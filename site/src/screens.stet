@@ -24,6 +24,10 @@ pub fn show(next: Screen, why: Text? = none) {
   go_to(next, why)
 }
 
+pub fn report_deleted() {
+  show(:course_list, why: "That course was deleted in another tab.")
+}
+
 // Goes to the playpen, or stays there, and says why.
 pub fn turn_away(why: Text) {
   if play.stage != :playpen { play.enter(:playpen) }
