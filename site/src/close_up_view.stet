@@ -6,6 +6,7 @@ import ./paint/bench_picture {
 }
 import ./paint/shapes { Pen, keep_painting }
 import ./play
+import ./one_pointer { one_pointer }
 import ./rules/cut { Cut, bearing_of }
 import ./rules/grooming { Stroke, tool_reach }
 import ./rules/tortoise { roots }
@@ -35,47 +36,35 @@ fn belly_spot(event: PointerEvent) -> Vector {
   close_up_to_body(Vector { x: event.x, y: event.y } * (close_up_width / event.width))
 }
 
-data Drag { pointer: Int, stroke: Stroke }
-
+// A tool acts from the press itself, with no slack for a click, since the scissors snip just there.
+// What it has done stays done, so a cancel is as good as a lift.
 view Grooming() {
-  var drag: Drag? = none
+  var stroke: Stroke? = none
   var hover: Vector? = none
+  live pointer = one_pointer(on.let_go: @stroke = none)
 
-  // Any other pointer is ignored until the first has let go.
   fn press(event: PointerEvent) {
-    if event.button != 0 or (@drag is some(drag) and drag.pointer != event.id) { return }
-    @drag = Drag { pointer: event.id, stroke: Stroke(bench.tool, bench.slant, belly_spot(event)) }
+    if not @pointer.take_hold(event) { return }
+    @stroke = Stroke(bench.tool, bench.slant, belly_spot(event))
     bench.begin_stroke()
     move(event)
   }
 
   fn move(event: PointerEvent) {
     @hover = belly_spot(event)
-    var next = @drag else return
-    if next.pointer != event.id { return }
+    if not @pointer.is_holding(event) { return }
+    var next = @stroke else return
     play.read_notebook()
-    bench.continue_stroke(next.stroke.move_to(belly_spot(event), play.hairdo))
-    @drag = next
-  }
-
-  fn lift(event: PointerEvent) {
-    if @drag?.pointer == event.id { @drag = none }
-  }
-
-  // A button that's let go in another window may never be reported.
-  task let_go_on_leaving {
-    loop {
-      await Window.wait_for(["blur"])
-      @drag = none
-    }
+    bench.continue_stroke(next.move_to(belly_spot(event), play.hairdo))
+    @stroke = next
   }
 
   <div
     class="cover grooming"
     on.pointerdown={press(event)}
     on.pointermove={move(event)}
-    on.pointerup={lift(event)}
-    on.pointercancel={lift(event)}
+    on.pointerup={@pointer.release(event)}
+    on.pointercancel={@pointer.release(event)}
     on.pointerleave={@hover = none}
   >
     for i, cut in play.hairdo key i { <TuftButton index={i} cut={cut}/> }

@@ -1,12 +1,12 @@
 // The layout that's being edited, on a still table.
 import browser
-import extra/gestures
 import ./carry { Carry, pick_up }
 import ./drafts
 import ./editor
 import ./paint/plan_picture { paint_carried, paint_plan }
 import ./paint/scenery { picture_height, picture_width }
 import ./paint/shapes { Pen, keep_painting }
+import ./one_pointer { one_pointer }
 import ./rules/edits { is_clear_for, piece_near }
 import ./table_view { Boards, table_spot }
 
@@ -14,9 +14,8 @@ import ./table_view { Boards, table_spot }
 const reach_in_pixels = 14.0
 
 pub view PlanView() {
-  var holder: Int? = none
-  var pointers = gestures.Pointers.new()
   var held: Carry? = none
+  live pointer = one_pointer(on.let_go: @held = none)
   live is_carrying = @held is some(it) and not it.is_called_off()
 
   fn paint(pen: Pen) {
@@ -28,45 +27,31 @@ pub view PlanView() {
     }
   }
 
-  // Any other pointer is ignored until the first has let go.
+  // A press that misses every piece lets go at once, so another finger can still pick one up.
   fn press(event: PointerEvent) {
-    if event.button != 0 or (@holder is some(id) and id != event.id) { return }
-    let_go()
+    if not @pointer.take_hold(event) { return }
 
     // Unlike a mouse's press, a finger's comes before the `change` of a field that's being typed
     // in.
     editor.finish_numbers()
-    draft = drafts.current else return
     spot = table_spot(event.x, event.y, event.width)
-    piece =
-      piece_near(draft.course.plan, spot, reach_in_pixels * picture_width / event.width) else return
-    @held = pick_up(piece, spot)
-    @holder = event.id
-    @pointers.press(event)
+    reach = reach_in_pixels * picture_width / event.width
+    if drafts.current is some(draft) and piece_near(draft.course.plan, spot, reach) is some(piece) {
+      @held = pick_up(piece, spot)
+    } else {
+      @pointer.release(event)
+    }
   }
 
   fn move(event: PointerEvent) {
-    if @holder != event.id or @pointers.move(event) is none { return }
+    if not @pointer.drags(event) { return }
     if edit @held is some(it) { it.to = table_spot(event.x, event.y, event.width) }
   }
 
+  // Only a lift puts the piece down. After any other ending, it stays where it was.
   fn lift(event: PointerEvent) {
-    if @holder != event.id { return }
-    if @held is some(it) { it.put_down() }
-    let_go()
-  }
-
-  fn let_go() {
-    (@holder, @held) = (none, none)
-    @pointers = gestures.Pointers.new()
-  }
-
-  // A button that's let go in another window may never be reported.
-  task let_go_on_leaving {
-    loop {
-      await Window.wait_for(["blur"])
-      let_go()
-    }
+    if @pointer.is_holding(event) and @held is some(it) { it.put_down() }
+    @pointer.release(event)
   }
 
   <div
@@ -79,7 +64,7 @@ pub view PlanView() {
     on.pointerdown={press(event)}
     on.pointermove={move(event)}
     on.pointerup={lift(event)}
-    on.pointercancel={if @holder == event.id { let_go() }}
+    on.pointercancel={@pointer.release(event)}
   >
     <Boards>
       <canvas

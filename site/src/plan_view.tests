@@ -108,6 +108,16 @@ test "on a phone, a finger near a lettuce carries it for as long as its own touc
   expect is_near(tab, 680, if mishap is :nothing | :other_finger { 500 } else { 300 }, 3)
 }
 
+test "a finger that rests on the bare table doesn't keep another from carrying a piece" {
+  tab = open_editor()
+  (plan, path) = (css(".plan"), [300.0, 100.0].map(y => table_pixel(tab, 680.0, y)))
+  tab.finger_down(plan, 80.0, 80.0)
+  tab.finger_down(plan, path[0].0, path[0].1, finger: 2)
+  tab.finger_move(plan, path[1].0, path[1].1, finger: 2)
+  tab.finger_up(finger: 2)
+  expect is_near(tab, 680, 100, 1)
+}
+
 test "a number that's still being typed goes to its own piece, when another is pressed" {
   set_time_limit(120s)
   tab = open_editor()

@@ -1,11 +1,11 @@
 // The table, as two canvases: the scenery, and all that moves over it.
 import browser
-import extra/gestures
 import ./options
 import ./paint/shapes { Pen, fresh_pen, keep_painting }
 import ./paint/scenery { margin, paint_scenery, picture_height, picture_width }
 import ./paint/table_picture { paint_table }
 import ./play
+import ./one_pointer { one_pointer }
 import ./rules/vector { Vector }
 
 fn keep_scenery_painted(canvas: HTMLCanvasElement) {
@@ -29,45 +29,25 @@ pub view TableView() {
   claim never uses play.begin_drag except [move]
   claim never uses play.drag_to except [move]
 
-  // The pointer that came down first. Any other is ignored until it has let go.
-  var holder: Int? = none
-  var pointers = gestures.Pointers.new()
+  live pointer = one_pointer(on.let_go: play.end_drag())
   var is_over_tortoise = false
 
+  // Any press takes hold, since the bare table can be scrubbed.
   fn press(event: PointerEvent) {
-    if event.button != 0 or (@holder is some(id) and id != event.id) { return }
-    @holder = event.id
-    @pointers.press(event)
-    play.press(table_spot(event.x, event.y, event.width))
+    if @pointer.take_hold(event) { play.press(table_spot(event.x, event.y, event.width)) }
   }
 
   fn move(event: PointerEvent) {
     spot = table_spot(event.x, event.y, event.width)
     @is_over_tortoise = play.game.top.tortoise_at(spot) is not none
-    if @holder != event.id or @pointers.move(event) is none { return }
+    if not @pointer.drags(event) { return }
     play.begin_drag()
     play.drag_to(spot)
   }
 
   fn lift(event: PointerEvent) {
-    if @holder != event.id { return }
-    is_click = @pointers.lift(event)
-    if is_click and play.game.pressed_tortoise() is some(index) { play.flip(index) }
-    let_go()
-  }
-
-  fn let_go() {
-    @holder = none
-    @pointers = gestures.Pointers.new()
-    play.end_drag()
-  }
-
-  // A button that's let go in another window may never be reported.
-  task let_go_on_leaving {
-    loop {
-      await Window.wait_for(["blur"])
-      let_go()
-    }
+    if @pointer.clicks(event) and play.game.pressed_tortoise() is some(index) { play.flip(index) }
+    @pointer.release(event)
   }
 
   <div
@@ -77,7 +57,7 @@ pub view TableView() {
     on.pointerdown={press(event)}
     on.pointermove={move(event)}
     on.pointerup={lift(event)}
-    on.pointercancel={if @holder == event.id { let_go() }}
+    on.pointercancel={@pointer.release(event)}
   >
     <Boards style.translate="{(play.game.shake * 1.5).round_to(1)}px">
       <canvas
