@@ -12,6 +12,7 @@ import ./keys
 import ./play
 import ./rules/game { Game }
 import ./rules/notebook { Notebook }
+import ./saved_work
 import ./screens
 import ./sharing
 import ./sharing_view { Offer }
@@ -33,8 +34,8 @@ claim never uses Game.comb_all_alike except [play.comb_all_alike]
 claim never uses play.comb_all_alike except [bench.comb_all_alike]
 
 // Nor does it do so without a look at what other tabs have saved.
-claim before play.restyle(_) { play.read_notebook called }
-claim before play.comb_all_alike() { play.read_notebook called }
+claim before play.restyle(_) { saved_work.read_again called }
+claim before play.comb_all_alike() { saved_work.read_again called }
 
 // Deleting a course asks first.
 claim never uses Notebook.delete_course except [courses.delete]

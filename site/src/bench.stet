@@ -8,6 +8,7 @@ import ./rules/cut { Bearing, Cut }
 import ./rules/grooming { Tool, groomed }
 import ./rules/stages { Stage }
 import ./rules/tortoise { Hairdo }
+import ./saved_work
 
 pub var tool = Tool.comb
 pub var slant: Slant = 40
@@ -36,9 +37,10 @@ live is_past_current = @pasts.get(@whose)?.latest == play.hairdo
 pub live can_undo = play.is_flipped and @is_past_current and @pasts[@whose].history.can_undo()
 
 // Forgets the past of each tortoise that another tab has combed, even if it then combs it back.
-pub fn catch_up() {
+pub fn forget_outdated_pasts() {
   @pasts.retain(
-    (owner, past) => (play.notebook.hairdo(past.stage, owner.1) else past.latest) == past.latest
+    (owner, past) => (saved_work.notebook.hairdo(past.stage, owner.1) else past.latest)
+      == past.latest
   )
 }
 
@@ -51,7 +53,7 @@ pub fn set_slant(degrees: Slant) {
 
 // Makes a change that Undo takes back.
 pub fn restyle(hairdo: Hairdo) {
-  play.read_notebook()
+  saved_work.read_again()
   if not play.is_flipped or hairdo == play.hairdo { return }
   record_step(play.character, play.hairdo, hairdo)
   wear(hairdo)
@@ -59,7 +61,7 @@ pub fn restyle(hairdo: Hairdo) {
 
 // Makes a step of Undo for each tortoise that it changes.
 pub fn comb_all_alike() {
-  play.read_notebook()
+  saved_work.read_again()
   for replaced in play.comb_all_alike() {
     record_step(replaced.character, replaced.hairdo, play.hairdo)
   }
@@ -88,14 +90,14 @@ pub fn continue_stroke(hairdo: Hairdo) {
 }
 
 pub fn groom_tuft(index: Int, with_tool: Tool, bearing: Bearing) {
-  play.read_notebook()
+  saved_work.read_again()
   var cuts: List<Cut> = play.hairdo
   cuts[index] = groomed(cuts[index], with_tool, bearing, @slant)
   restyle(cuts)
 }
 
 pub fn take_back() {
-  play.read_notebook()
+  saved_work.read_again()
   if not @can_undo { return }
   var hairdo: Hairdo = copy play.hairdo
   @pasts[@whose].history.undo(edit hairdo)

@@ -11,6 +11,7 @@ import ./rules/cut { Cut, bearing_of }
 import ./rules/grooming { Stroke, tool_reach }
 import ./rules/tortoise { roots }
 import ./rules/vector { Vector }
+import ./saved_work
 import ./wording
 
 fn paint(pen: Pen) { paint_close_up(pen, play.tortoise, play.character) }
@@ -54,7 +55,7 @@ view Grooming() {
     @hover = belly_spot(event)
     if not @pointer.is_holding(event) { return }
     var next = @stroke else return
-    play.read_notebook()
+    saved_work.read_again()
     bench.continue_stroke(next.move_to(belly_spot(event), play.hairdo))
     @stroke = next
   }

@@ -5,8 +5,8 @@ import extra/data_table
 import ./courses
 import ./editor
 import ./icon_button { IconButton }
-import ./play
 import ./rules/course { CourseId }
+import ./saved_work
 import ./sharing
 import ./sharing_view { ShareDialog }
 import ./warning_view { Warnings }
@@ -16,10 +16,10 @@ data Row { id: CourseId, name: Text, best: Int? }
 Row is fields.Fields
 
 pub view CourseList() {
-  live rows = play.notebook.courses.map((id, kept) => Row {
+  live rows = saved_work.notebook.courses.map((id, kept) => Row {
     id,
     name: kept.course.name,
-    best: play.notebook.best(:course(id, kept.course)).map(ticks => Int(ticks)),
+    best: saved_work.notebook.best(:course(id, kept.course)).map(ticks => Int(ticks)),
   })
 
   live columns = [
@@ -40,7 +40,7 @@ pub view CourseList() {
     </header>
     if @rows.is_empty() {
       <p class="empty">
-        if play.is_notebook_unreadable {
+        if saved_work.is_unreadable {
           "Press New course to lay out a course, or open a link from a friend."
         } else {
           "You have no courses yet. Press New course to lay one out, or open a link from a friend."

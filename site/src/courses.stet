@@ -3,14 +3,14 @@ import uuid
 import widgets/dialog
 import ./drafts
 import ./editor
-import ./play
 import ./rules/course { Course, CourseId }
+import ./saved_work
 import ./screens
 
 // Returns the newest saved course. If it has gone, this says so and goes back to the list.
 pub fn newest(id: CourseId) -> Course? {
-  play.read_notebook()
-  course = play.notebook.course(id)
+  saved_work.read_again()
+  course = saved_work.notebook.course(id)
   if course is none { screens.report_deleted() }
   course
 }
@@ -19,7 +19,7 @@ pub fn newest(id: CourseId) -> Course? {
 // still held the old ids.
 pub fn add(course: Course) -> CourseId {
   id = "{uuid.v4(Random.bytes(16))}"
-  play.saved.change(it => it.add_course(id, course))
+  saved_work.add_course(id, course)
   id
 }
 
@@ -43,6 +43,6 @@ pub action ask_to_delete(id: CourseId) {
 }
 
 pub fn delete(id: CourseId) {
-  play.saved.change(it => it.delete_course(id))
-  drafts.catch_up()
+  saved_work.delete_course(id)
+  drafts.follow_saved_courses()
 }

@@ -1,10 +1,10 @@
 // Each course that has been opened in the editor, with its Undo, and how a change to one is saved.
 import extra/undo { History }
-import ./play
 import ./rules/course { Course, CourseId, Name }
 import ./rules/edits { heir_of }
 import ./rules/piece { Piece }
 import ./rules/plan { Plan }
+import ./saved_work
 import ./screens
 
 pub type Draft {
@@ -29,7 +29,7 @@ pub var version = 0
 
 // Each course's Undo starts from that course, as it's saved.
 tested claim every id, draft in @by_id {
-  draft.id == id and play.notebook.course(id) == draft.course
+  draft.id == id and saved_work.notebook.course(id) == draft.course
 }
 
 fn make_current(next: Draft) {
@@ -51,19 +51,19 @@ pub fn choose(piece: Piece) {
 
 // The news of another tab's save can be late or lost, so every change begins with this.
 pub fn newest() -> Draft? {
-  play.read_notebook()
+  saved_work.read_again()
   @current
 }
 
 // Takes up another tab's edits, and forgets the changes that came before them in those courses.
-pub fn catch_up() {
+pub fn follow_saved_courses() {
   if @current is some(draft)
-      and play.notebook.course(draft.id) is some(course)
+      and saved_work.notebook.course(draft.id) is some(course)
       and course != draft.course {
     make_current(Draft { id: draft.id, course, chosen: draft.chosen_in(course.plan) })
   }
 
-  @by_id.retain((id, draft) => play.notebook.course(id) == draft.course)
+  @by_id.retain((id, draft) => saved_work.notebook.course(id) == draft.course)
   if @current is not none { return }
   @opened = none
   if screens.screen is :editor { screens.report_deleted() }
@@ -76,8 +76,8 @@ fn Draft.chosen_in(self, plan: Plan) -> Piece? { heir_of(try @chosen, @course.pl
 fn save(draft: Draft, next: Draft) -> Bool {
   if next.course == draft.course { return true }
   make_current(next)
-  is_saved = play.saved.change(it => it.revise_course(draft.id, draft.course, next.course))
-  if not is_saved { catch_up() }
+  is_saved = saved_work.revise_course(draft.id, draft.course, next.course)
+  if not is_saved { follow_saved_courses() }
   is_saved
 }
 

@@ -1,13 +1,13 @@
 // The changes that a player can ask of the course that's being laid out, and why one is refused.
 import ./courses
 import ./drafts { Draft }
-import ./play
 import ./rules/cast { Role }
 import ./rules/course { CourseId, Name }
 import ./rules/edits {
   Measure, Refusal, cast_as, measure_of, measured, refusal_without_room, room_for,
 }
 import ./rules/piece { Kind, Piece }
+import ./saved_work
 import ./screens
 import ./typing
 
@@ -105,6 +105,6 @@ pub fn finish_numbers() {
 pub fn give_role(role: Role) {
   change_chosen(piece => {
     toy = piece.toy() else return piece
-    Piece { ..piece, kind: :tortoise(cast_as(toy, role, play.notebook)) }
+    Piece { ..piece, kind: :tortoise(cast_as(toy, role, saved_work.notebook)) }
   })
 }

@@ -6,10 +6,10 @@ import ./editor
 import ./icon_button { IconButton }
 import ./piece_view { PieceView }
 import ./plan_view { PlanView }
-import ./play
 import ./rules/cast { Character }
 import ./rules/piece { Toy }
 import ./rules/plan { smallest_pot }
+import ./saved_work
 import ./stage_view { BackToList }
 import ./typing
 import ./warning_view { Warnings }
@@ -29,7 +29,7 @@ pub view EditorView(draft: Draft) {
           on.keydown.enter={editor.finish_name()}
         />
         <span class="best">
-          if play.notebook.best(:course(draft.id, draft.course)) is some(best) {
+          if saved_work.notebook.best(:course(draft.id, draft.course)) is some(best) {
             "Best {wording.clock(best)}"
           }
         </span>

@@ -1,30 +1,23 @@
 // The game in progress, and the things that a player can do to it.
-import storage
-import ./bench
-import ./drafts
 import ./options
 import ./rules/buzzer { Notch, Rhythm }
 import ./rules/forecast { pace_of }
 import ./rules/game { Game, Replaced }
-import ./rules/notebook { Notebook }
 import ./rules/stages { Stage }
 import ./rules/tortoise { Hairdo }
 import ./rules/vector { Vector }
+import ./saved_work
 import ./screens
 import ./sound
 
 // A hidden tab gets no frames, and the table waits for it.
 const longest_frame_seconds = 0.25
 
-pub live saved = storage.slot("tortoises", Notebook(), on.outside_change: hear_of_save())
-pub live notebook = @saved.value
-pub live is_notebook_unreadable = @saved.is_unreadable
-
 pub var game = opening_game()
 
 // The page opens in motion, unless its visitor has asked for less of that.
 fn opening_game() -> Game {
-  var playpen = Game(:playpen, notebook: @notebook)
+  var playpen = Game(:playpen, notebook: saved_work.notebook)
   playpen.buzzer.is_on = not Window.matches_media("(prefers-reduced-motion: reduce)")
   playpen
 }
@@ -45,7 +38,8 @@ pub live is_flipped = @tortoise.is_flipped
 // Every tortoise that can be combed, on the bench or not, wears the hairdo that's saved for it.
 tested claim every i, look in @game.looks {
   one = @game.top.tortoises[i]
-  not one.is_flipped or one.hairdo() == (@notebook.hairdo(@stage, look.character) else one.hairdo())
+  not one.is_flipped
+    or one.hairdo() == (saved_work.notebook.hairdo(@stage, look.character) else one.hairdo())
 }
 
 task run_table {
@@ -65,12 +59,11 @@ fn advance(seconds: F64) {
   @game.advance(seconds)
   if @game.attempt.eaten_count() > eaten_before { sound.crunch() }
   if was_solved or @game.attempt.outcome != :solved { return }
-  (won, ticks) = (@stage, u32(@game.attempt.ticks()))
-  @saved.change(it => it.note_win(won, ticks))
+  saved_work.note_win(@stage, u32(@game.attempt.ticks()))
 }
 
 pub fn enter(next: Stage) {
-  @game = Game(next, notebook: @notebook)
+  @game = Game(next, notebook: saved_work.notebook)
   @chosen = 0
 }
 
@@ -98,45 +91,27 @@ pub fn choose(index: Int) { @chosen = index }
 pub fn flip(index: Int) {
   choose(index)
   @game.flip(index)
-  catch_up()
-}
-
-fn hear_of_save() {
-  catch_up()
-  bench.catch_up()
-  drafts.catch_up()
+  wear_saved_hairdos()
 }
 
 // Another tab may have combed a tortoise since this one read the notebook. Each one that's on its
 // back takes the newest hairdo, so that the next stroke builds on that, and doesn't replace it.
-fn catch_up() {
-  hairdos = @game.looks.map(look => @notebook.hairdo(@stage, look.character))
+pub fn wear_saved_hairdos() {
+  hairdos = @game.looks.map(look => saved_work.notebook.hairdo(@stage, look.character))
   for i, newest in hairdos {
     if newest is some(next) { @game.restyle(i, next) }
-  }
-}
-
-// The news of another tab's save can be late or lost, so a change to a hairdo begins with this.
-pub fn read_notebook() { @saved.read_again() }
-
-// A tab that's frozen doesn't hear what the others save.
-task catch_up_on_return {
-  loop {
-    await Window.wait_for(["focus", "pageshow"])
-    read_notebook()
   }
 }
 
 pub fn restyle(next: Hairdo) {
   if not @is_flipped or next == @hairdo { return }
   @game.restyle(@chosen, next)
-  (here, who) = (@stage, @character)
-  @saved.change(it => it.note_hairdo(here, who, next))
+  saved_work.note_hairdos(@stage, [@character], next)
 }
 
 pub fn comb_all_alike() -> List<Replaced> {
-  replaced = @game.comb_all_alike(@chosen, @notebook)
-  (here, recombed, next) = (@stage, replaced.map(it => it.character), @hairdo)
-  if not recombed.is_empty() { @saved.change(it => it.note_hairdos(here, recombed, next)) }
+  replaced = @game.comb_all_alike(@chosen, saved_work.notebook)
+  recombed = replaced.map(it => it.character)
+  if not recombed.is_empty() { saved_work.note_hairdos(@stage, recombed, @hairdo) }
   replaced
 }

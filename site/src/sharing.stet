@@ -2,9 +2,9 @@
 import browser
 import router
 import ./courses
-import ./play
 import ./rules/course { Course, CourseId }
 import ./rules/link { course_in, is_course_link, link_to }
+import ./saved_work
 import ./screens
 
 // `is_copied` is none until the browser has answered.
@@ -42,8 +42,8 @@ pub fn open(link: Str) {
     "That link's course is cut short, can't be read or breaks a rule, so here's the playpen."
   )
 
-  play.read_notebook()
-  if play.notebook.id_of(course) is some(id) {
+  saved_work.read_again()
+  if saved_work.notebook.id_of(course) is some(id) {
     courses.enter(id)
   } else {
     screens.show(:offer(course))
@@ -52,6 +52,6 @@ pub fn open(link: Str) {
 
 // Another tab may have added it while the offer stood.
 pub fn accept(course: Course) {
-  play.read_notebook()
-  courses.enter(play.notebook.id_of(course) else courses.add(course))
+  saved_work.read_again()
+  courses.enter(saved_work.notebook.id_of(course) else courses.add(course))
 }

@@ -6,6 +6,7 @@ import ./icon_button { IconButton }
 import ./play
 import ./rules/body { table_height }
 import ./rules/stages { Stage, built_in }
+import ./saved_work
 import ./screens
 import ./wording
 
@@ -38,7 +39,7 @@ pub view StageTabs() {
     view label(tab) {
       if tab is :stage(stage) {
         {stage.title}
-        if play.notebook.best(stage) is not none {
+        if saved_work.notebook.best(stage) is not none {
           <span class="solved"><Icon name={icons.check}/></span>
         }
       } else {
@@ -108,7 +109,7 @@ view Victory() {
     <div>
       <h2>"Munch, munch!"</h2>
       <p>"All eaten in {wording.clock(play.game.attempt.ticks())}."</p>
-      if play.notebook.best(play.stage) is some(best) and best < play.game.attempt.ticks() {
+      if saved_work.notebook.best(play.stage) is some(best) and best < play.game.attempt.ticks() {
         <p class="muted">"Your best is {wording.clock(best)}."</p>
       } else {
         <p class="muted">"That's your best yet."</p>

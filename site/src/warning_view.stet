@@ -1,5 +1,6 @@
 // Says so while the saved work can't be read, or if the page had to come to this screen.
 import ./play
+import ./saved_work
 import ./screens
 
 pub view Warnings() {
@@ -7,13 +8,13 @@ pub view Warnings() {
   var has_shown = false
 
   task note_shown {
-    run while play.is_notebook_unreadable
+    run while saved_work.is_unreadable
 
     @has_shown = true
   }
 
-  if play.is_notebook_unreadable or @has_shown {
-    <p class="alert warning" class.gone={not play.is_notebook_unreadable} role="alert">
+  if saved_work.is_unreadable or @has_shown {
+    <p class="alert warning" class.gone={not saved_work.is_unreadable} role="alert">
       "Your saved hairdos, courses and best times can't be read, but you can still play."
     </p>
   }
