@@ -13,12 +13,8 @@ import ./saved_work
 pub var tool = Tool.comb
 pub var slant: Slant = 40
 
-// The hairdos that led up to `latest`, which was saved for `stage`.
-data Past {
-  history: History<Hairdo> = History<Hairdo>.new(max_steps: 100),
-  latest: Hairdo,
-  stage: Stage,
-}
+// The hairdos that led up to `latest`.
+data Past { history: History<Hairdo> = History<Hairdo>.new(max_steps: 100), latest: Hairdo }
 
 // A course goes by its id, since it's the same place through all its edits.
 type Place = built_in(Stage) | course(CourseId)
@@ -38,10 +34,14 @@ pub live can_undo = play.is_flipped and @is_past_current and @pasts[@whose].hist
 
 // Forgets the past of each tortoise that another tab has combed, even if it then combs it back.
 pub fn forget_outdated_pasts() {
-  @pasts.retain(
-    (owner, past) => (saved_work.notebook.hairdo(past.stage, owner.1) else past.latest)
-      == past.latest
-  )
+  @pasts.retain((owner, past) => (saved_hairdo(owner.0, owner.1) else past.latest) == past.latest)
+}
+
+fn saved_hairdo(place: Place, character: Character) -> Hairdo? {
+  match place {
+    :built_in(stage) => saved_work.notebook.hairdo(stage, character)
+    :course(id) => (try saved_work.notebook.courses.get(id)).combing.get(character)
+  }
 }
 
 pub fn pick_up(next: Tool) { @tool = next }
@@ -69,7 +69,7 @@ pub fn comb_all_alike() {
 
 fn record_step(character: Character, from: Hairdo, to: Hairdo) {
   owner = (@place, character)
-  if @pasts.get(owner)?.latest != from { @pasts[owner] = Past { latest: from, stage: play.stage } }
+  if @pasts.get(owner)?.latest != from { @pasts[owner] = Past { latest: from } }
   @pasts[owner].history.record(from)
   @pasts[owner].latest = to
 }
