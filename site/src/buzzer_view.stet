@@ -59,7 +59,7 @@ view Dial() {
           fill-opacity={(0.3 + 0.7 * play.game.wakefulness(length)).round_to(1)}
         />
       }
-      if play.game.scrubbing_hertz() is some(hertz) {
+      if play.game.needle_hertz() is some(hertz) {
         x = (place_of(hertz) / F64(last_notch)).clamp(0.0, 1.0) * dial_width
         <line class="needle" x1={x.round()} x2={x.round()} y1="0" y2={dial_height}/>
       }

@@ -29,7 +29,7 @@ pub fn clock(ticks: Int) -> Text {
 expect clock(0) == "0.0 s" and clock(479) == "0.9 s" and clock(5904) == "12.3 s"
 
 // Under the buzzer, a tuft that's less awake than this hardly moves its tortoise.
-const stirring = 0.12
+const least_wakefulness = 0.12
 
 pub fn rattle_report(game: Game) -> Text {
   if game.scrub_reading() is some(reading) { return "Scrubbing {scrub_report(reading)}" }
@@ -39,7 +39,7 @@ pub fn rattle_report(game: Game) -> Text {
 }
 
 fn rhythm_report(hertz: F64) -> Text {
-  awake = Length.all.filter(length => response(length, hertz) > stirring)
+  awake = Length.all.filter(length => response(length, hertz) > least_wakefulness)
   "{hertz.to_fixed(1)} times a second wakes {named(awake)} tufts."
 }
 

@@ -93,7 +93,7 @@ test "a very slow scrub has a sentence, though it has no rhythm for the needle" 
   take_hold(edit game, rubbing)
   _ = rub(edit game, rubbing, 0, 8)
   expect rattle_report(game) == "Scrubbing 0.5 times a second faintly stirs the long tufts."
-  expect game.scrubbing_hertz() is none
+  expect game.needle_hertz() is none
 }
 
 // A tortoise for each length of tuft, with all twelve that length and 40° to the tail.

@@ -42,9 +42,9 @@ pub type Game {
   pub readonly touch: Touch = :nothing,
   // The table's motion in the last step, from -1 to 1.
   pub readonly shake: F64 = 0.0,
-  // A spare tuft of each length feels the table too, so that the dial can show what's awake.
-  gauges: [Flex; 3] = [Flex {}; 3],
-  // What the latest scrub does to each length of tuft.
+  // How each length of tuft is flexing, whatever shakes the table. This lights the dial's humps.
+  flexes: [Flex; 3] = [Flex {}; 3],
+  // How far the latest scrub would walk each length, which flex alone doesn't tell.
   meter: Meter = Meter(),
   pub readonly steps: Int = 0,
   // Time that has passed, but isn't yet a whole step.
@@ -394,7 +394,7 @@ fn Game.step(edit self) {
   hand: Hand? = if @touch is :pushing(held) { held } else { none }
   @top.step(@shake, hand)
   @judge()
-  for i, length in Length.all { @gauges[i] = @gauges[i].shaken(@shake, length) }
+  for i, length in Length.all { @flexes[i] = @flexes[i].shaken(@shake, length) }
   if @touch is :scrubbing(scrub) { @meter.step(scrub, @shake) }
 
   @steps += 1
@@ -415,7 +415,7 @@ pub fn Game.is_asleep(self, index: Int) -> Bool {
 }
 
 pub fn Game.wakefulness(self, length: Length) -> F64 {
-  min(@gauges[Int(length)].wakefulness(), 1.0)
+  min(@flexes[Int(length)].wakefulness(), 1.0)
 }
 
 pub fn Game.press(edit self, spot: Vector) {
@@ -482,8 +482,8 @@ pub fn Game.end_drag(edit self) {
   @touch = :nothing
 }
 
-pub fn Game.scrubbing_hertz(self) -> F64? {
-  if @touch is :scrubbing(scrub) { scrub.hertz() } else { none }
+pub fn Game.needle_hertz(self) -> F64? {
+  if @touch is :scrubbing(scrub) { scrub.quick_hertz() } else { none }
 }
 
 pub fn Game.scrub_reading(self) -> Reading? {

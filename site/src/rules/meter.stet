@@ -1,5 +1,6 @@
-// Tells what a scrub does to each length of tuft, by trying it on a spare one. Its rhythm alone
-// doesn't say, since a small scrub shakes gently, and a large one jolts every tuft as it turns.
+// Tells what a scrub does to each length of tuft, by trying it on a spare tortoise. Its rhythm
+// alone doesn't say, since a small scrub shakes gently, and a large one jolts every tuft as it
+// turns.
 import ./body { Body, Shove, table_height, table_width }
 import ./cut { Cut, Length }
 import ./flex { step_seconds }
@@ -22,6 +23,9 @@ const shortest_spell_seconds = 0.75
 // An earlier turn may only be the scrub setting off.
 const setting_off_seconds = 0.25
 
+// However quick a scrub was, it hasn't stalled until a stroke lasts this long.
+const shortest_stall_seconds = 0.6
+
 // A scrub is steady while its rhythm and its width vary by less than these shares.
 const rhythm_slack = 0.1
 const width_slack = 0.15
@@ -40,6 +44,9 @@ pub data Reading { hertz: F64, stirrings: List<Stirring> }
 
 const middle = Vector { x: table_width, y: table_height } / 2.0
 
+// A walker is put back in the middle once it's this far off, before the fence can stop its shell.
+const walker_range = 400.0
+
 // A tortoise that's combed straight, on a table of its own. Its tufts would all do the same, so one
 // stands for them all.
 data Walker { body: Body, tuft: Tuft }
@@ -49,12 +56,17 @@ fn Walker.new(length: Length) -> Walker {
   Walker { body, tuft: Tuft(Vector {}, Cut { length, slant: 40 }, body) }
 }
 
-// Returns how far its tips have gone. Unlike its shell, they stay put while it only rocks.
+// Returns how far its tips have gone. Unlike its shell, they stay put while it only rocks. Being
+// put back drags them, so that step doesn't count.
 fn Walker.step(edit self, shake: F64) -> F64 {
-  is_near_fence = (@body.center.x - middle.x).abs() > 400.0
+  is_near_fence = (@body.center.x - middle.x).abs() > walker_range
   if is_near_fence { @body = Body(middle, 0.0) }
   before = @tuft.tip.x
-  @tuft.step(@body, min(@tuft.pressure(), 1.0), shake)
+
+  // Twelve tufts that press alike each bear a twelfth of the weight, which is 1, however hard they
+  // press. As they all draw back the tortoise hops, and each bears only its own pressure.
+  down = min(@tuft.pressure(), 1.0)
+  @tuft.step(@body, down, shake)
   @body = @body.shoved(Shove { force: @tuft.shove.force * F64(tuft_count) })
   if is_near_fence { 0.0 } else { @tuft.tip.x - before }
 }
@@ -77,6 +89,7 @@ fn Spell.is_like(self, other: Spell) -> Bool {
 // stalls.
 pub type Meter {
   pub readonly reading: Reading? = none,
+  // These set off from rest with each scrub, so that nothing before it counts.
   walkers: List<Walker> = Length.all.map(length => Walker(length)),
   seconds: F64 = 0.0,
   pointer: Vector = Vector {},
@@ -101,8 +114,13 @@ pub fn Meter.step(edit self, scrub: Scrub, shake: F64) {
   }
 
   @pointer = scrub.pointer
-  if scrub.has_stalled() { (@reading, @spell, @steady) = (none, none, []) }
+  if has_stalled(scrub) { (@reading, @spell, @steady) = (none, none, []) }
   if scrub.has_just_turned() and @seconds > setting_off_seconds { @turn() }
+}
+
+// Unlike the needle, this allows a stroke of any length, up to twice that of the one before.
+fn has_stalled(scrub: Scrub) -> Bool {
+  scrub.stroke_seconds > max(shortest_stall_seconds, 2.0 * scrub.earlier_seconds.0)
 }
 
 fn Meter.turn(edit self) {
@@ -125,7 +143,7 @@ fn Meter.read(edit self, spell: Spell) {
   if @steady.size == most_spells { _ = @steady.remove(0) }
   @steady.push(spell)
   @reading = Reading {
-    hertz: rhythm_of(@steady, @reading?.hertz),
+    hertz: steady_hertz(@steady, @reading?.hertz),
     stirrings: Length.all.map(
       length => stirring_in(@steady, length, @reading?.stirrings[Int(length)] else :asleep)
     ),
@@ -133,7 +151,7 @@ fn Meter.read(edit self, spell: Spell) {
 }
 
 // To the nearest tenth. The last figure stands while it may still be right.
-fn rhythm_of(spells: [Spell], last: F64?) -> F64 {
+fn steady_hertz(spells: [Spell], last: F64?) -> F64 {
   timed = spells[max(spells.size - timed_spells, 0)..]
   seconds = timed.sum(it => it.seconds)
   hertz = F64(timed.sum(it => it.strokes)) / 2.0 / seconds

@@ -1,4 +1,9 @@
-// Turns a pointer that's rubbing to and fro into a shake, and measures its rhythm.
+// Turns a pointer that's rubbing to and fro into a shake, and times its strokes.
+//
+// Its rhythm is read from those in two ways, which are meant to differ. The needle on the dial has
+// to answer the hand at once, so it goes by `quick_hertz`, from the last two strokes. The sentence
+// under the dial has to hold still, and to tell of scrubs that are far too slow for the dial, so
+// meter.stet takes its rhythm over several seconds, and waits much longer before it gives up.
 import ./flex { step_seconds }
 import ./vector { Vector }
 
@@ -14,8 +19,8 @@ const brisk_speed = 250.0
 // A hard rub is nearly a square wave, which wakes a tuft as much as a taller smooth one would.
 const hardest_shake = 0.85
 
-// A rub that hasn't turned back for this long has no rhythm.
-const longest_stroke_seconds = 0.6
+// The needle goes once a stroke lasts this long, which is well past the slow end of the dial.
+const longest_quick_stroke_seconds = 0.6
 
 pub type Scrub {
   pub pointer: Vector,
@@ -27,8 +32,8 @@ pub type Scrub {
   // The most effort that has gone into this stroke. A fifth of that the other way ends it.
   peak: F64 = 0.0,
   // How long the stroke in progress has lasted, and how long the last two did.
-  stroke_seconds: F64 = 0.0,
-  earlier_seconds: (F64, F64) = (F64.infinity(), F64.infinity()),
+  pub readonly stroke_seconds: F64 = 0.0,
+  pub readonly earlier_seconds: (F64, F64) = (F64.infinity(), F64.infinity()),
 }
 
 pub fn Scrub.new(pointer: Vector) -> Scrub { Scrub { pointer, follower: pointer } }
@@ -55,16 +60,11 @@ fn Scrub.time_strokes(edit self, along: F64) {
   @stroke_seconds = 0.0
 }
 
-// How many times a second it goes there and back, if it's keeping that up.
-pub fn Scrub.hertz(self) -> F64? {
+// How many times a second it's going there and back just now, if its strokes are quick.
+pub fn Scrub.quick_hertz(self) -> F64? {
   (last, before) = @earlier_seconds
-  if max(@stroke_seconds, max(last, before)) > longest_stroke_seconds { return none }
+  if max(@stroke_seconds, max(last, before)) > longest_quick_stroke_seconds { return none }
   1.0 / (last + before)
 }
 
 pub fn Scrub.has_just_turned(self) -> Bool { @stroke_seconds == 0.0 }
-
-// Whether this stroke has gone on too long to be part of a rhythm, even a slow one.
-pub fn Scrub.has_stalled(self) -> Bool {
-  @stroke_seconds > max(longest_stroke_seconds, 2.0 * @earlier_seconds.0)
-}

@@ -20,7 +20,7 @@ test "rubbing in any direction wakes the tufts whose rhythm it has" {
   stroke = Vector.toward(degrees.to_radians()) * 30.0
   var scrub = Scrub(Vector {})
   expect rub(edit scrub, time => stroke * (tau * length.hertz * time).sin()) == [length]
-  expect (scrub.hertz() else 0.0).is_near(length.hertz, length.hertz * 0.1)
+  expect (scrub.quick_hertz() else 0.0).is_near(length.hertz, length.hertz * 0.1)
 }
 
 test "rubbing in circles works too" {
@@ -32,13 +32,13 @@ test "a pointer that's held still or dragged one way has no rhythm, and wakes no
   speed = each(0.0, 300.0, -300.0)
   var scrub = Scrub(Vector {})
   expect rub(edit scrub, time => Vector { x: speed * time }).is_empty()
-  expect scrub.hertz() is none
+  expect scrub.quick_hertz() is none
 }
 
 test "the rhythm is forgotten when the rubbing stops" {
   var scrub = Scrub(Vector {})
   _ = rub(edit scrub, time => Vector { x: 30.0 * (tau * 4.0 * min(time, 2.0)).sin() })
-  expect scrub.hertz() is none
+  expect scrub.quick_hertz() is none
 }
 
 test "a scrub shakes the table alike wherever it is, and never harder than the buzzer" (
