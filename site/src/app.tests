@@ -1,7 +1,7 @@
 import test_tabs { css, role, wait }
 import ./helpers {
-  belly_pixel, damaged_notes, is_warning, point_on_belly, stroke_belly, open_still_workshop,
-  open_workshop, shell_at, table_pixel, tuft_label,
+  belly_pixel, damaged_notes, is_warning, open_still_workshop, open_workshop, point_on_belly,
+  shell_at, store_notes, stroke_belly, table_pixel, tuft_label,
 }
 import ./rules/stages { built_in }
 
@@ -36,7 +36,7 @@ test "My courses is in sight on a laptop, with all six puzzles ticked" {
   tab = open_workshop()
   tab.resize(each(1000, 1241, 1366, 1401), 680)
   bests = built_in[1..].map(it => "\"{it.key}\":2400").join(",")
-  tab.store(:local, "tortoises", "\{\"best_steps\":\{{bests}}}")
+  store_notes(tab, "\{\"best_steps\":\{{bests}}}")
   expect tab.count(css(".solved")) == 6 and not tab.overflows_horizontally(css(".stages"))
 }
 
@@ -45,7 +45,7 @@ test "the warning is in sight and covers nothing, and the belly doesn't jump as 
   (width, height) = each((1366, 680), (1280, 800), (360, 740))
   tab = open_workshop()
   tab.resize(width, height)
-  tab.store(:local, "tortoises", damaged_notes)
+  store_notes(tab, damaged_notes)
   tab.reload()
   expect is_warning(tab) and not tab.overflows_horizontally(css("html"))
   warning = tab.bounding_box(role(:alert))

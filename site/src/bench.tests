@@ -2,7 +2,7 @@
 import json
 import random
 import test_tabs { BrowserTab, css, role }
-import ./helpers { combed_straight, open_course_list, saved_notebook }
+import ./helpers { combed_straight, open_course_list, saved_notebook, store_notes }
 import ./rules/course { Course }
 import ./rules/cut { Cut }
 import ./rules/notebook { Notebook }
@@ -38,7 +38,7 @@ fn notebook_of(trails: [Trail]) -> Notebook {
 }
 
 fn save_elsewhere(tab: BrowserTab, trails: [Trail]) {
-  tab.store(:local, "tortoises", json.encode(notebook_of(trails)))
+  store_notes(tab, json.encode(notebook_of(trails)))
 }
 
 // Checks that Undo is there just when there's a step to take back, and takes it back.

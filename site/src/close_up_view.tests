@@ -1,6 +1,7 @@
 import test_tabs { BrowserTab, css, wait }
 import ./helpers {
-  color_on_belly, hue_of, open_still_workshop, point_on_belly, shell_at, stroke_belly, tuft_label,
+  color_on_belly, hue_of, open_still_workshop, point_on_belly, shell_at, store_notes, stroke_belly,
+  tuft_label,
 }
 
 with test_tabs
@@ -94,7 +95,7 @@ test "whatever changes a hairdo in the middle of a stroke, Undo leads back to wh
     :arrow_key => tab.press_in("Tuft 12: long, upright", "up")
     :another_tab => {
       theirs = List.filled(12, `{"length":"short"}`).join(",")
-      tab.store(:local, "tortoises", `{"hairdos":{"playpen/mabel":[` + theirs + `]}}`)
+      store_notes(tab, `{"hairdos":{"playpen/mabel":[` + theirs + `]}}`)
     }
   }
 

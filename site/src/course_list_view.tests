@@ -1,7 +1,7 @@
 import test_tabs { css, role, wait }
 import ./helpers {
-  comb_fresh_mabel, combed_straight, course_of, damaged_notes, is_warning, listed, notes_of,
-  open_course_list, open_workshop, point_on_table, report, result_of, saved_notebook, shell_at,
+  comb_fresh_mabel, course_of, damaged_notes, is_warning, listed, notes_of, open_course_list,
+  open_workshop, point_on_table, report, result_of, saved_notebook, shell_at, store_notes,
   tuft_label,
 }
 import ./rules/cast { everyone }
@@ -98,7 +98,7 @@ test "the game's keys rest while the list is showing, and the playpen is laid af
 test "work that was saved before there were courses opens, and keeps its time" {
   set_time_limit(120s)
   tab = open_workshop()
-  tab.store(:local, "tortoises", `{"hairdos":{},"best_steps":{"first_steps":2400}}`)
+  store_notes(tab, `{"hairdos":{},"best_steps":{"first_steps":2400}}`)
   tab.reload()
   expect not is_warning(tab) and tab.count(css("[role=tab]:nth-child(2) .solved")) == 1
   expect listed(tab).is_empty() and tab.has_text(css(".empty"), "Press New course")
@@ -111,7 +111,7 @@ test "saved work with a pot on a tortoise is damaged" {
   course = course_of([tortoise_at(:mabel, 260, 300), lettuce_at(680, 300), pot_at(470, 300, 40)])
   tab = open_course_list(courses: [course])
   expect not is_warning(tab) and listed(tab).size == 1
-  tab.store(:local, "tortoises", notes_of([course]).replace("470", "260"))
+  store_notes(tab, notes_of([course]).replace("470", "260"))
   tab.reload()
   expect is_warning(tab) and listed(tab).is_empty() and is_warning(tab)
 }
@@ -132,7 +132,7 @@ test "a course that another tab deletes can be played on, and doesn't come back"
 test "playing a course that has gone, before this tab has heard so, says why it can't be" {
   set_time_limit(120s)
   tab = open_course_list(courses: [Course()])
-  tab.store(:local, "tortoises", notes_of([]), is_heard: false)
+  store_notes(tab, notes_of([]), is_heard: false)
   tab.click("Play My course")
   expect tab.texts(role(:alert)) == ["That course was deleted in another tab."]
   expect tab.count(css("td .name")) == 0
@@ -145,7 +145,7 @@ test "when one of two courses is damaged, the warning names courses, and I'm not
     == ["You have no courses yet. Press New course to lay one out, or open a link from a friend."]
 
   other = course_of([tortoise_at(:mabel, 333, 300), lettuce_at(680, 300)])
-  tab.store(:local, "tortoises", notes_of([Course(), other]).replace("333", "5"))
+  store_notes(tab, notes_of([Course(), other]).replace("333", "5"))
   tab.reload()
   expect listed(tab).is_empty() and not tab.screen().contains("no courses")
   expect tab.texts(role(:alert))
@@ -171,7 +171,7 @@ test "the list says that I have no courses just when what's saved can be read, a
   ]
 
   for (text, has_none) in texts {
-    tab.store(:local, "tortoises", text)
+    store_notes(tab, text)
     if is_reloaded { tab.reload() }
     tab.click(role(:tab, "My courses"))
     expect tab.screen().contains("no courses") == has_none

@@ -1,8 +1,8 @@
 // Editing while another tab is open.
 import test_tabs { BrowserTab, css, role }
 import ./helpers {
-  course_of, enter_text, is_warning, damaged_notes, listed, notes_of, open_course_list, open_editor,
-  pieces_shown, place_at, place_shown, result_of, saved_notebook,
+  course_of, damaged_notes, enter_text, is_warning, listed, notes_of, open_course_list, open_editor,
+  pieces_shown, place_at, place_shown, result_of, saved_notebook, store_notes, unread_notes,
 }
 import ./rules/cast { own_hairdo }
 import ./rules/course { Course }
@@ -36,7 +36,7 @@ test "every edit starts from the newest saved course, and Undo stops at another 
   tab = open_editor()
   tab.press("right")
   theirs = course_of([tortoise_at(:mabel, 100, 100), lettuce_at(500, 500)], name: "Theirs")
-  tab.store(:local, "tortoises", notes_of([theirs]), is_heard: false)
+  store_notes(tab, notes_of([theirs]), is_heard: false)
   match edit_kind {
     :key => tab.press("down")
     :number => enter_text(tab, "Y", "101")
@@ -89,7 +89,7 @@ test "whoever is editing a course that's deleted is told, and goes back to the l
   (is_heard, step) = each((true, ""), (false, "Add a pot"), (false, "Undo"), (false, "Play"))
   tab = open_editor()
   tab.press("right")
-  tab.store(:local, "tortoises", notes_of([]), is_heard: is_heard)
+  store_notes(tab, notes_of([]), is_heard: is_heard)
   if step != "" { tab.click(step) }
   expect tab.texts(role(:alert)) == ["That course was deleted in another tab."]
   expect tab.is_visible("New course") and saved_notebook(tab).courses.is_empty()
@@ -100,10 +100,10 @@ test "whoever is editing a course that's deleted is told, and goes back to the l
 test "if saved work is damaged during an edit, the page warns, and the next change saves the course" {
   set_time_limit(120s)
   tab = open_editor()
-  tab.store(:local, "tortoises", damaged_notes)
+  store_notes(tab, damaged_notes)
   expect is_warning(tab)
   tab.press("right")
-  expect not is_warning(tab) and tab.stored(:local, "tortoises.unread") == damaged_notes
+  expect not is_warning(tab) and unread_notes(tab) == damaged_notes
   expect saved_notebook(tab).course("0")
     == course_of([tortoise_at(:mabel, 261, 300), lettuce_at(680, 300)])
 }

@@ -1,7 +1,7 @@
 import test_tabs { css, role, wait }
 import ./helpers {
   course_of, crowded_pieces, enter_text, fullest_pieces, listed, open_course_list, open_editor,
-  pieces_shown, place_at, place_shown, refusal, result_of, saved_notebook, shell_at,
+  pieces_shown, place_at, place_shown, refusal, result_of, saved_notebook, shell_at, stored_notes,
 }
 import ./rules/course { Course }
 import ./rules/piece { lettuce_at, pot_at, tortoise_at }
@@ -96,7 +96,7 @@ test "edges may just meet, and a change that goes further is refused with its re
 test "what can't be a number or a name is refused, and isn't saved" {
   set_time_limit(120s)
   tab = open_editor()
-  before = tab.stored(:local, "tortoises")
+  before = stored_notes(tab)
   for (field, text, reason, kept) in [
     ("X", "", "Places, facings and sizes are whole numbers.", "260"),
     ("Y", "300.5", "Places, facings and sizes are whole numbers.", "300"),
@@ -109,7 +109,7 @@ test "what can't be a number or a name is refused, and isn't saved" {
     expect refusal(tab) == reason and tab.value(field) == kept
   }
 
-  expect tab.stored(:local, "tortoises") == before and tab.is_disabled("Undo")
+  expect stored_notes(tab) == before and tab.is_disabled("Undo")
   enter_text(tab, "Name", "🐢".repeat(30))
   expect listed(tab) == ["{"🐢".repeat(30)}: None yet"]
 }

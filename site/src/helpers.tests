@@ -19,6 +19,19 @@ pub fn open_workshop(frames_per_second: Int = 5) -> BrowserTab {
   tab
 }
 
+// This is spelled out apart from the page's own, since players' work is already saved under it.
+const notes_key = "tortoises"
+
+// Writes the saved work's text, or with none erases it, as another tab would.
+pub fn store_notes(tab: BrowserTab, notes: Text?, is_heard: Bool = true) {
+  tab.store(:local, notes_key, notes, is_heard: is_heard)
+}
+
+pub fn stored_notes(tab: BrowserTab) -> Text? { tab.stored(:local, notes_key) }
+
+// The damaged text that a save has set aside.
+pub fn unread_notes(tab: BrowserTab) -> Text? { tab.stored(:local, "{notes_key}.unread") }
+
 // Saved work that can't be read, since this hairdo has too few tufts.
 pub const damaged_notes =
   `{"hairdos":{"playpen/mabel":[{"slant":10}]},"best_steps":{"first_steps":2400}}`
@@ -139,13 +152,13 @@ pub fn notes_of(courses: [Course]) -> Text {
 
 pub fn open_course_list(courses: [Course] = []) -> BrowserTab {
   tab = open_workshop()
-  if not courses.is_empty() { tab.store(:local, "tortoises", notes_of(courses)) }
+  if not courses.is_empty() { store_notes(tab, notes_of(courses)) }
   tab.click(role(:tab, "My courses"))
   tab
 }
 
 pub fn saved_notebook(tab: BrowserTab) -> Notebook {
-  json.try_decode<Notebook>(tab.stored(:local, "tortoises") else "\{}") else panic("it's damaged")
+  json.try_decode<Notebook>(stored_notes(tab) else "\{}") else panic("it's damaged")
 }
 
 // Goes to the list, and reads each course's name and best time.

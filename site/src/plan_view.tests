@@ -1,7 +1,8 @@
 import test_tabs { BrowserTab, css, wait }
 import ./helpers {
   click_on_table, color_on_table, course_of, enter_text, hue_of, notes_of, open_editor,
-  pieces_shown, place_shown, point_on_table, refusal, saved_notebook, shell_at, table_pixel,
+  pieces_shown, place_shown, point_on_table, refusal, saved_notebook, shell_at, store_notes,
+  table_pixel,
 }
 import ./rules/course { Course, Name }
 import ./rules/piece { lettuce_at, pot_at, tortoise_at }
@@ -195,18 +196,14 @@ fn interrupt(tab: BrowserTab, interruption: Interruption) {
     :removed => tab.press("delete")
     :pot_added => tab.click("Add a pot")
     :undone => tab.click("Undo")
-    :moved_elsewhere => tab.store(:local, "tortoises", notes_of([with_pot_at(300)]))
-    :moved_elsewhere_unheard =>
-      tab.store(:local, "tortoises", notes_of([with_pot_at(300)]), is_heard: false)
-    :moved_back_elsewhere => for x in [300, 101] {
-      tab.store(:local, "tortoises", notes_of([with_pot_at(x)]))
-    }
+    :moved_elsewhere => store_notes(tab, notes_of([with_pot_at(300)]))
+    :moved_elsewhere_unheard => store_notes(tab, notes_of([with_pot_at(300)]), is_heard: false)
+    :moved_back_elsewhere => for x in [300, 101] { store_notes(tab, notes_of([with_pot_at(x)])) }
     :nothing => {}
     :refused_key => tab.press("right")
     :renamed => enter_text(tab, "Name", "Mine")
-    :renamed_elsewhere =>
-      tab.store(:local, "tortoises", notes_of([with_pot_at(101, name: "Theirs")]))
-    :other_course_added => tab.store(:local, "tortoises", notes_of([with_pot_at(101), Course()]))
+    :renamed_elsewhere => store_notes(tab, notes_of([with_pot_at(101, name: "Theirs")]))
+    :other_course_added => store_notes(tab, notes_of([with_pot_at(101), Course()]))
   }
 }
 

@@ -1,6 +1,7 @@
 import test_tabs { css, wait }
 import ./helpers {
-  damaged_notes, forecast, is_warning, open_still_workshop, stroke_belly, tuft_label,
+  damaged_notes, forecast, is_warning, open_still_workshop, store_notes, stored_notes, stroke_belly,
+  tuft_label, unread_notes,
 }
 
 with test_tabs
@@ -56,7 +57,7 @@ test "the time that's shown and saved doesn't depend on what was played before" 
 
   tab = open_still_workshop()
   to_the_tail = `{"length":"long","bearing":180,"slant":40}`
-  tab.store(:local, "tortoises", notes_with("first_steps/mabel", to_the_tail))
+  store_notes(tab, notes_with("first_steps/mabel", to_the_tail))
   for label in ["First steps", rhythm] { tab.click(label) }
   wait(1400ms)
   for label in ending { tab.click(label) }
@@ -64,7 +65,7 @@ test "the time that's shown and saved doesn't depend on what was played before" 
   tab.click("Slow")
   wait(8s)
   expect tab.is_visible("All eaten in 6.5 s.")
-  kept = tab.stored(:local, "tortoises") else panic("nothing is saved")
+  kept = stored_notes(tab) else panic("nothing is saved")
   expect kept.contains(`"best_steps":{"first_steps":3165}`)
 }
 
@@ -72,7 +73,7 @@ test "a best time from an earlier visit is read in 480ths of a second" {
   set_time_limit(120s)
   (best, verdict) = each((2400, "Your best is 5.0 s."), (3360, "That's your best yet."))
   tab = open_still_workshop()
-  tab.store(:local, "tortoises", "\{\"best_steps\":\{\"first_steps\":{best}}}")
+  store_notes(tab, "\{\"best_steps\":\{\"first_steps\":{best}}}")
   for label in ["First steps", "Flip Mabel over"] { tab.click(label) }
   stroke_belly(tab, [(42.0, 0.0), (-42.0, 0.0)])
   for label in ["Set Mabel down", "Slow"] { tab.click(label) }
@@ -137,11 +138,11 @@ test "starting over stops the buzzer in a puzzle, and leaves it on in the plaype
 
 test "combing a tortoise keeps the best times that an earlier visit saved" {
   tab = open_still_workshop()
-  tab.store(:local, "tortoises", `{"hairdos":{},"best_steps":{"roundabout":4800}}`)
+  store_notes(tab, `{"hairdos":{},"best_steps":{"roundabout":4800}}`)
   tab.reload()
   tab.click("Flip Mabel over")
   tab.click("Fresh tufts")
-  kept = tab.stored(:local, "tortoises") else panic("nothing is saved")
+  kept = stored_notes(tab) else panic("nothing is saved")
   expect kept.contains(`"playpen/mabel":[`) and kept.contains(`"best_steps":{"roundabout":4800}`)
   expect tab.count(css(".solved")) == 1 and tab.count(css("[role=tab]:nth-child(5) .solved")) == 1
 }
@@ -175,7 +176,7 @@ test "whatever a tab was doing, neither its tools nor its Undo go back past anot
   }
 
   their_notes = notes_with("playpen/mabel", `{"length":"medium","bearing":90,"slant":15}`)
-  tab.store(:local, "tortoises", their_notes, is_heard: meanwhile != :frozen)
+  store_notes(tab, their_notes, is_heard: meanwhile != :frozen)
   tab.show()
   tab.click("Playpen")
   if tab.is_visible("Flip Mabel over") { tab.click("Flip Mabel over") }
@@ -184,7 +185,7 @@ test "whatever a tab was doing, neither its tools nor its Undo go back past anot
   stroke_belly(tab, [(11.0, 25.0), (11.0, 45.0)])
   expect tuft_label(tab, 10) == "Tuft 10: medium, 40° to the right"
   tab.click("Undo")
-  expect tab.is_disabled("Undo") and tab.stored(:local, "tortoises") == their_notes
+  expect tab.is_disabled("Undo") and stored_notes(tab) == their_notes
 }
 
 test "a tortoise that's on its back takes another tab's combing even while it's off the bench" {
@@ -192,7 +193,7 @@ test "a tortoise that's on its back takes another tab's combing even while it's 
   tab = open_still_workshop()
   for label in ["Flip Mabel over", "Dizzy", "Flip Dizzy over"] { tab.click(label) }
   theirs = notes_with("playpen/mabel", `{"length":"medium","bearing":90,"slant":15}`)
-  tab.store(:local, "tortoises", theirs, is_heard: each(true, false))
+  store_notes(tab, theirs, is_heard: each(true, false))
   tab.click("Mabel")
   stroke_belly(tab, [(11.0, 25.0), (11.0, 45.0)])
   tab.reload()
@@ -213,7 +214,7 @@ test "every change starts from what's saved, even if this tab hasn't heard of it
   tab.click("Flip Mabel over")
   stroke_belly(tab, [(-42.0, 0.0), (42.0, 0.0)])
   theirs = notes_with("playpen/mabel", `{"length":"medium","bearing":90,"slant":15}`)
-  tab.store(:local, "tortoises", theirs, is_heard: false)
+  store_notes(tab, theirs, is_heard: false)
   match change {
     :stroke => stroke_belly(tab, [(11.0, 25.0), (11.0, 45.0)])
     :arrow_key => tab.press_in(css(".marker:nth-child(10) .tuft"), "up")
@@ -223,16 +224,16 @@ test "every change starts from what's saved, even if this tab hasn't heard of it
 
   if change != :undo {
     kept = if change == :fresh_tufts { "long, upright" } else { "medium, 15° to the right" }
-    expect tuft_label(tab, 1) == "Tuft 1: {kept}" and tab.stored(:local, "tortoises") != theirs
+    expect tuft_label(tab, 1) == "Tuft 1: {kept}" and stored_notes(tab) != theirs
     tab.click("Undo")
   }
 
-  expect tab.is_disabled("Undo") and tab.stored(:local, "tortoises") == theirs
+  expect tab.is_disabled("Undo") and stored_notes(tab) == theirs
 }
 
 test "a saved hairdo with too few tufts is ignored" {
   tab = open_still_workshop()
-  tab.store(:local, "tortoises", `{"hairdos":{"playpen/mabel":[{"slant":10}]}}`)
+  store_notes(tab, `{"hairdos":{"playpen/mabel":[{"slant":10}]}}`)
   tab.reload()
   expect forecast(tab) == mabel_as_new
 }
@@ -243,13 +244,13 @@ test "the page says that saved work can't be read, until readable work has been 
   (width, height) = each((1366, 680), (360, 740))
   tab.resize(width, height)
   expect not is_warning(tab)
-  tab.store(:local, "tortoises", damaged_notes)
+  store_notes(tab, damaged_notes)
   tab.reload()
   expect is_warning(tab) and tab.count(css(".solved")) == 0
   tab.click("Flip Mabel over")
-  expect is_warning(tab) and tab.stored(:local, "tortoises") == damaged_notes
+  expect is_warning(tab) and stored_notes(tab) == damaged_notes
   tab.click("Fresh tufts")
-  expect not is_warning(tab) and tab.stored(:local, "tortoises.unread") == damaged_notes
+  expect not is_warning(tab) and unread_notes(tab) == damaged_notes
   tab.reload()
   expect not is_warning(tab) and forecast(tab) == ["Stands still", "Stands still", "Stands still"]
 }
@@ -274,7 +275,7 @@ test "the page warns just while what's saved can't be read, whatever it is and h
 
   for (text, is_readable) in texts {
     if arrival == :on_thawing { tab.hide() }
-    tab.store(:local, "tortoises", text, is_heard: arrival == :from_another_tab)
+    store_notes(tab, text, is_heard: arrival == :from_another_tab)
     if arrival == :on_thawing { tab.show() }
     if arrival == :on_opening { tab.reload() }
     expect is_warning(tab) == not is_readable
@@ -284,15 +285,15 @@ test "the page warns just while what's saved can't be read, whatever it is and h
 test "the warning outlasts a change of stage and a save that fails, and a win ends it" {
   set_time_limit(120s)
   tab = open_still_workshop()
-  tab.store(:local, "tortoises", damaged_notes)
+  store_notes(tab, damaged_notes)
   tab.set_storage_full(true)
   for label in ["First steps", "Flip Mabel over"] { tab.click(label) }
   stroke_belly(tab, [(42.0, 0.0), (-42.0, 0.0)])
-  expect is_warning(tab) and tab.stored(:local, "tortoises") == damaged_notes
+  expect is_warning(tab) and stored_notes(tab) == damaged_notes
   tab.set_storage_full(false)
   for label in ["Set Mabel down", "Slow"] { tab.click(label) }
   wait(8s)
-  expect not is_warning(tab) and tab.stored(:local, "tortoises.unread") == damaged_notes
+  expect not is_warning(tab) and unread_notes(tab) == damaged_notes
 }
 
 test "combing goes on working when the browser can't save it" {

@@ -1,6 +1,6 @@
 // Getting about by touch, in windows of any shape.
 import test_tabs { BoundingBox, BrowserTab, becomes_true, css, open_blank_tab, role, wait }
-import ./helpers { belly_pixel, notes_of, pieces_shown, saved_notebook, score }
+import ./helpers { belly_pixel, notes_of, pieces_shown, saved_notebook, score, store_notes }
 import ./rules/course { Course }
 import ./rules/link { link_to }
 
@@ -188,10 +188,7 @@ test "sideways, the editor opens in sight from a scrolled page, and a dialog's f
   set_time_limit(120s)
   phone = open_phone(568, 320)
   tab = phone.tab
-  tab.store(:local, "tortoises", notes_of(List.filled_by(9, i => Course {
-    ..Course(),
-    name: "{i}",
-  })))
+  store_notes(tab, notes_of(List.filled_by(9, i => Course { ..Course(), name: "{i}" })))
 
   tab.click(role(:tab, "My courses"))
   phone.reach("Edit 8")

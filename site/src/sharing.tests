@@ -1,8 +1,8 @@
 import test_tabs { BrowserTab, css, open_tab, role, wait }
 import ./helpers {
   color_on_table, comb_fresh_mabel, course_of, enter_text, fullest_pieces, listed, notes_of,
-  open_course_list, open_editor, open_workshop, place_at, report, result_of, saved_notebook,
-  shell_at,
+  open_course_list, open_editor, place_at, report, result_of, saved_notebook, shell_at, store_notes,
+  stored_notes,
 }
 import ./rules/piece { lettuce_at, pot_at, tortoise_at }
 import ./rules/styles { hairdo_of }
@@ -109,15 +109,15 @@ test "a link is offered unless I have both its name and its layout, even if I've
   tab = open_course_list(courses: near_misses)
   tab.visit("/#{link_to(Course())}")
   theirs = notes_of(near_misses + [Course()])
-  tab.store(:local, "tortoises", theirs, is_heard: false)
+  store_notes(tab, theirs, is_heard: false)
   tab.click("Add to my courses")
-  expect tab.stored(:local, "tortoises") == theirs and tab.is_visible("Plods forward")
+  expect stored_notes(tab) == theirs and tab.is_visible("Plods forward")
 }
 
 test "Share gives the newest saved course, even if this tab hasn't heard of it yet" {
   tab = open_course_list(courses: [Course()])
   lunch = course_of([tortoise_at(:mabel, 260, 300), lettuce_at(500, 300)], name: "Lunch")
-  tab.store(:local, "tortoises", notes_of([lunch]), is_heard: false)
+  store_notes(tab, notes_of([lunch]), is_heard: false)
   tab.click("Share My course")
   expect tab.texts(css(".share h2")) == ["Share “Lunch”"]
 

@@ -1,5 +1,5 @@
 import test_tabs { BrowserTab, css, open_blank_tab, role, wait }
-import ./helpers { notes_of }
+import ./helpers { notes_of, store_notes }
 import ./rules/course { Course }
 import ./rules/link { link_to }
 import ./rules/stages { built_in }
@@ -9,7 +9,7 @@ with test_tabs
 fn open_on_phone(address: Str = "/", notes: Text? = none) -> BrowserTab {
   tab = open_blank_tab()
   tab.resize(390, 800)
-  tab.store(:local, "tortoises", notes)
+  store_notes(tab, notes)
   tab.visit(address)
   tab.set_frame_rate(5)
   wait(200ms)
@@ -74,7 +74,7 @@ test "the current tab stays in sight through the arrow keys, new ticks and a nar
   }
 
   bests = built_in[1..].map(it => "\"{it.key}\":2400").join(",")
-  tab.store(:local, "tortoises", "\{\"best_steps\":\{{bests}}}")
+  store_notes(tab, "\{\"best_steps\":\{{bests}}}")
   expect is_current_in_sight(tab, "Dinner for three")
   tab.resize(1280, 800)
   expect arrows(tab) == (false, false)

@@ -4,7 +4,7 @@ import test_tabs { BrowserTab, css, role, wait }
 import ./helpers {
   comb_belly, comb_fresh_mabel, combed_straight, course_of, enter_text, forecast, listed, notes_of,
   open_course_list, open_still_workshop, place_at, result_of, saved_notebook, score, shell_at,
-  stroke_belly, tuft_label,
+  store_notes, stored_notes, stroke_belly, tuft_label,
 }
 import ./rules/cast { Character, everyone, own_hairdo }
 import ./rules/course { Course }
@@ -122,7 +122,7 @@ test "a team wins a course with one hairdo, and only a press that changes one st
   var notebook = Notebook()
   notebook.add_course("a", course_for_two())
   notebook.add_course("b", Course { ..course_for_two(), name: "Its twin" })
-  tab.store(:local, "tortoises", json.encode(notebook))
+  store_notes(tab, json.encode(notebook))
   link = link_shown(tab)
   tab.click("Play My course")
   comb_fresh_mabel(tab)
@@ -186,11 +186,11 @@ test "a press leaves a sleeping Grandpa alone, so it does nothing if my others a
   tab = open_course_list(courses: [course_of(course_for_two().plan.pieces + [grandpa])])
   for label in ["Play My course", "Flip Mabel over", "Fresh tufts", "Frantic"] { tab.click(label) }
   wait(1s)
-  (before, saved) = (score(tab), tab.stored(:local, "tortoises"))
+  (before, saved) = (score(tab), stored_notes(tab))
   tab.click("Comb all alike")
   expect score(tab) == before and before != "0 of 2 · 0.0 s" and is_buzzing(tab)
   expect forecast_for(tab, :grandpa) == ["Plods forward", "Backs away", "Stands still"]
-  expect tab.stored(:local, "tortoises") == saved
+  expect stored_notes(tab) == saved
 }
 
 test "a press is undone to what another tab combed, and no further" {
@@ -213,7 +213,7 @@ test "a press starts from what's saved, even if this tab hasn't heard of it yet"
   theirs.note_hairdos(:playpen, [:mabel, :otto], combed_straight())
   theirs.note_hairdo(:playpen, :dizzy, own_hairdo(:dizzy))
   theirs.note_win(:roundabout, 4800)
-  tab.store(:local, "tortoises", json.encode(theirs), is_heard: false)
+  store_notes(tab, json.encode(theirs), is_heard: false)
   tab.click("Comb all alike")
   for who in Character.all { expect forecast_for(tab, who) == straight }
   expect saved_notebook(tab).best(:roundabout) == 4800
@@ -234,13 +234,13 @@ test "a press that can't be saved still combs them, and brings back no course" {
   for label in ["Play My course", "Flip Mabel over"] { tab.click(label) }
   match each(Hindrance.all) {
     :storage_full => tab.set_storage_full(true)
-    :course_deleted => tab.store(:local, "tortoises", notes_of([]), is_heard: false)
+    :course_deleted => store_notes(tab, notes_of([]), is_heard: false)
   }
 
-  before = tab.stored(:local, "tortoises")
+  before = stored_notes(tab)
   for label in ["Comb all alike", "Comb all alike", "Fig", "Flip Fig over"] { tab.click(label) }
   expect tuft_label(tab, 12) == "Tuft 12: long, 40° to the tail"
-  expect tab.stored(:local, "tortoises") == before
+  expect stored_notes(tab) == before
   tab.click("Undo")
   expect forecast(tab) == upright and tab.is_disabled("Undo")
 }
@@ -251,7 +251,7 @@ test "a press can be undone after the course has been renamed and rearranged" {
   tab = open_course_list()
   var notebook = Notebook()
   notebook.add_course("a", course_of(pair + [lettuce_at(680, 150)]))
-  tab.store(:local, "tortoises", json.encode(notebook))
+  store_notes(tab, json.encode(notebook))
   tab.click("Play My course")
   comb_fresh_mabel(tab)
   for label in ["Flip Mabel over", "Comb all alike", "Edit"] { tab.click(label) }
