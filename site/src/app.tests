@@ -1,9 +1,8 @@
 import test_tabs { css, role, wait }
 import ./helpers {
-  belly_pixel, damaged_notes, is_warning, open_still_workshop, open_workshop, point_on_belly,
-  shell_at, store_notes, stroke_belly, table_pixel, tuft_label,
+  belly_pixel, damaged_notes, is_warning, notes_of, open_still_workshop, open_workshop,
+  point_on_belly, puzzles, shell_at, store_notes, stroke_belly, table_pixel, tuft_label,
 }
-import ./rules/stages { built_in }
 
 with test_tabs
 
@@ -35,8 +34,7 @@ test "the table, the buzzer and the bench are all in sight on a laptop" {
 test "My courses is in sight on a laptop, with all six puzzles ticked" {
   tab = open_workshop()
   tab.resize(each(1000, 1241, 1366, 1401), 680)
-  bests = built_in[1..].map(it => "\"{it.key}\":2400").join(",")
-  store_notes(tab, "\{\"best_steps\":\{{bests}}}")
+  store_notes(tab, notes_of(wins: puzzles))
   expect tab.count(css(".solved")) == 6 and not tab.overflows_horizontally(css(".stages"))
 }
 

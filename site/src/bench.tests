@@ -1,11 +1,12 @@
 // The Undo of the bench and of the editor, against a plain model of both.
-import json
 import random
 import test_tabs { BrowserTab, css, role }
-import ./helpers { combed_straight, open_course_list, saved_notebook, store_notes }
+import ./helpers {
+  combed_straight, mabel_in_course, notes_of, open_course_list, saved_notebook, store_notes,
+  stored_notes,
+}
 import ./rules/course { Course }
 import ./rules/cut { Cut }
-import ./rules/notebook { Notebook }
 import ./rules/piece { lettuce_at }
 
 with test_tabs
@@ -27,18 +28,11 @@ data Trail { id: Text, courses: List<Course>, hairdos: List<Hairdo> }
 fn Trail.course(self) -> Course { @courses[@courses.size - 1] }
 fn Trail.hairdo(self) -> Hairdo { @hairdos[@hairdos.size - 1] }
 
-fn notebook_of(trails: [Trail]) -> Notebook {
-  var notebook = Notebook()
-  for trail in trails {
-    notebook.add_course(trail.id, trail.course())
-    notebook.note_hairdo(:course(trail.id, trail.course()), :mabel, trail.hairdo())
-  }
-
-  notebook
-}
-
-fn save_elsewhere(tab: BrowserTab, trails: [Trail]) {
-  store_notes(tab, json.encode(notebook_of(trails)))
+fn notes_for(trails: [Trail]) -> Text {
+  notes_of(
+    courses: trails.map(it => it.course()),
+    combings: trails.map(it => mabel_in_course(it.id, it.hairdo())),
+  )
 }
 
 // Checks that Undo is there just when there's a step to take back, and takes it back.
@@ -74,35 +68,35 @@ fn carry_out(tab: BrowserTab, edit trails: List<Trail>, index: Int, deed: Deed) 
       lettuce = before.course().plan.pieces.last() else panic("a course has a lettuce")
       plan = before.course().plan.replacing(lettuce, lettuce_at(lettuce.x + 1, lettuce.y))
       trails[index].courses = [Course { ..before.course(), plan }]
-      save_elsewhere(tab, trails)
+      store_notes(tab, notes_for(trails))
       if deed == :their_edit_put_back { trails[index].courses = [before.course()] }
-      save_elsewhere(tab, trails)
+      store_notes(tab, notes_for(trails))
     }
     :their_combing | :their_combing_put_back => {
       var cuts: List<Cut> = before.hairdo()
       cuts[11].bearing = (cuts[11].bearing + 1) % 360
       trails[index].hairdos = [cuts]
-      save_elsewhere(tab, trails)
+      store_notes(tab, notes_for(trails))
       if deed == :their_combing_put_back { trails[index].hairdos = [before.hairdo()] }
-      save_elsewhere(tab, trails)
+      store_notes(tab, notes_for(trails))
     }
   }
 
-  expect saved_notebook(tab) == notebook_of(trails)
+  expect stored_notes(tab) == notes_for(trails)
 }
 
 test "Undo takes back all my own steps in a course, and none of another course's or another tab's" {
   set_time_limit(120s)
   theirs = each(Deed.all[4..])
   var rng = random.new(u64(Int(theirs)))
-  var trails = ["A", "B"].map(id => Trail {
+  var trails = ["0", "1"].map(id => Trail {
     id,
     courses: [Course { ..Course(), name: id }],
     hairdos: [combed_straight()],
   })
 
   tab = open_course_list()
-  save_elsewhere(tab, trails)
+  store_notes(tab, notes_for(trails))
 
   // Both courses are edited and combed, in any order, before another tab changes one and after.
   var steps: List<(Int, Deed)> = [(0, :edit_layout), (0, :comb), (1, :edit_layout), (1, :comb)]

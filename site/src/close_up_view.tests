@@ -1,7 +1,7 @@
 import test_tabs { BrowserTab, css, wait }
 import ./helpers {
-  color_on_belly, hue_of, open_still_workshop, point_on_belly, shell_at, store_notes, stroke_belly,
-  tuft_label,
+  all_tufts, color_on_belly, hue_of, notes_of, open_still_workshop, point_on_belly, shell_at,
+  store_notes, stroke_belly, tuft_label,
 }
 
 with test_tabs
@@ -93,10 +93,8 @@ test "whatever changes a hairdo in the middle of a stroke, Undo leads back to wh
     :undo => tab.press("ctrl+z")
     :undo_twice => for _ in 0..2 { tab.press("ctrl+z") }
     :arrow_key => tab.press_in("Tuft 12: long, upright", "up")
-    :another_tab => {
-      theirs = List.filled(12, `{"length":"short"}`).join(",")
-      store_notes(tab, `{"hairdos":{"playpen/mabel":[` + theirs + `]}}`)
-    }
+    :another_tab =>
+      store_notes(tab, notes_of(combings: [(:playpen, :mabel, all_tufts(Cut { length: :short }))]))
   }
 
   left = tuft_labels(tab)

@@ -2,7 +2,7 @@ import test_tabs { css, role, wait }
 import ./helpers {
   comb_fresh_mabel, course_of, damaged_notes, is_warning, listed, notes_of, open_course_list,
   open_workshop, point_on_table, report, result_of, saved_notebook, shell_at, store_notes,
-  tuft_label,
+  straight_mabel, tuft_label,
 }
 import ./rules/cast { everyone }
 import ./rules/course { Course }
@@ -31,7 +31,7 @@ test "a new course is a puzzle of its own, and its hairdo and time outlast a rel
 
 test "in a course, dragging Mabel scrubs the table, and flipping her starts over" {
   set_time_limit(120s)
-  tab = open_course_list(courses: [Course()])
+  tab = open_course_list(courses: [Course()], combings: [straight_mabel])
   tab.click("Play My course")
   point_on_table(tab, 260.0, 300.0)
   tab.pointer_down()
@@ -111,14 +111,14 @@ test "saved work with a pot on a tortoise is damaged" {
   course = course_of([tortoise_at(:mabel, 260, 300), lettuce_at(680, 300), pot_at(470, 300, 40)])
   tab = open_course_list(courses: [course])
   expect not is_warning(tab) and listed(tab).size == 1
-  store_notes(tab, notes_of([course]).replace("470", "260"))
+  store_notes(tab, notes_of(courses: [course]).replace("470", "260"))
   tab.reload()
   expect is_warning(tab) and listed(tab).is_empty() and is_warning(tab)
 }
 
 test "a course that another tab deletes can be played on, and doesn't come back" {
   set_time_limit(120s)
-  here = open_course_list(courses: [Course()])
+  here = open_course_list(courses: [Course()], combings: [straight_mabel])
   there = open_course_list()
   here.click("Play My course")
   for label in ["Delete My course", "Delete", "New course"] { there.click(label) }
@@ -132,7 +132,7 @@ test "a course that another tab deletes can be played on, and doesn't come back"
 test "playing a course that has gone, before this tab has heard so, says why it can't be" {
   set_time_limit(120s)
   tab = open_course_list(courses: [Course()])
-  store_notes(tab, notes_of([]), is_heard: false)
+  store_notes(tab, notes_of(), is_heard: false)
   tab.click("Play My course")
   expect tab.texts(role(:alert)) == ["That course was deleted in another tab."]
   expect tab.count(css("td .name")) == 0
@@ -145,7 +145,7 @@ test "when one of two courses is damaged, the warning names courses, and I'm not
     == ["You have no courses yet. Press New course to lay one out, or open a link from a friend."]
 
   other = course_of([tortoise_at(:mabel, 333, 300), lettuce_at(680, 300)])
-  store_notes(tab, notes_of([Course(), other]).replace("333", "5"))
+  store_notes(tab, notes_of(courses: [Course(), other]).replace("333", "5"))
   tab.reload()
   expect listed(tab).is_empty() and not tab.screen().contains("no courses")
   expect tab.texts(role(:alert))
@@ -156,13 +156,15 @@ test "the list says that I have no courses just when what's saved can be read, a
   set_time_limit(120s)
   is_reloaded = each(true, false)
   tab = open_course_list()
-  two = notes_of([Course(), Course { ..Course(), name: "Other" }])
+  two = notes_of(courses: [Course(), Course { ..Course(), name: "Other" }], combings: [
+    straight_mabel,
+  ])
   texts: List<(Text?, Bool)> = [
     (two.replace("260", "5"), false),
     (none, true),
     (two.replace("Other", ""), false),
     (two.replace(`"slant":40`, `"slant":46`), false),
-    (notes_of([]), true),
+    (notes_of(), true),
     (two.first_bytes(two.size / 2), false),
     (damaged_notes, false),
     ("", false),

@@ -2,7 +2,8 @@
 import test_tabs { BrowserTab, css, role }
 import ./helpers {
   course_of, damaged_notes, enter_text, is_warning, listed, notes_of, open_course_list, open_editor,
-  pieces_shown, place_at, place_shown, result_of, saved_notebook, store_notes, unread_notes,
+  pieces_shown, place_at, place_shown, result_of, saved_notebook, store_notes, straight_mabel,
+  unread_notes,
 }
 import ./rules/cast { own_hairdo }
 import ./rules/course { Course }
@@ -12,7 +13,7 @@ with test_tabs
 
 test "a course is played as it was entered, and its win counts for that layout" {
   set_time_limit(120s)
-  here = open_course_list(courses: [Course()])
+  here = open_course_list(courses: [Course()], combings: [straight_mabel])
   there = open_course_list()
   here.click("Play My course")
   there.click("Edit My course")
@@ -36,7 +37,7 @@ test "every edit starts from the newest saved course, and Undo stops at another 
   tab = open_editor()
   tab.press("right")
   theirs = course_of([tortoise_at(:mabel, 100, 100), lettuce_at(500, 500)], name: "Theirs")
-  store_notes(tab, notes_of([theirs]), is_heard: false)
+  store_notes(tab, notes_of(courses: [theirs]), is_heard: false)
   match edit_kind {
     :key => tab.press("down")
     :number => enter_text(tab, "Y", "101")
@@ -59,7 +60,7 @@ test "every edit starts from the newest saved course, and Undo stops at another 
 
 test "two tabs edit one course by turns, and each sees the other's work" {
   set_time_limit(120s)
-  here = open_editor()
+  here = open_editor(combings: [straight_mabel])
   there = open_course_list()
   there.click("Edit My course")
   for tab in [here, there] { tab.press("n") }
@@ -89,7 +90,7 @@ test "whoever is editing a course that's deleted is told, and goes back to the l
   (is_heard, step) = each((true, ""), (false, "Add a pot"), (false, "Undo"), (false, "Play"))
   tab = open_editor()
   tab.press("right")
-  store_notes(tab, notes_of([]), is_heard: is_heard)
+  store_notes(tab, notes_of(), is_heard: is_heard)
   if step != "" { tab.click(step) }
   expect tab.texts(role(:alert)) == ["That course was deleted in another tab."]
   expect tab.is_visible("New course") and saved_notebook(tab).courses.is_empty()

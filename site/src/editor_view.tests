@@ -2,6 +2,7 @@ import test_tabs { css, role, wait }
 import ./helpers {
   course_of, crowded_pieces, enter_text, fullest_pieces, listed, open_course_list, open_editor,
   pieces_shown, place_at, place_shown, refusal, result_of, saved_notebook, shell_at, stored_notes,
+  straight_mabel,
 }
 import ./rules/course { Course }
 import ./rules/piece { lettuce_at, pot_at, tortoise_at }
@@ -28,7 +29,7 @@ test "a new course opens for editing, and one press goes to playing and one come
 
 test "a best time goes with a layout and comes back with it, and combing goes with a course" {
   set_time_limit(120s)
-  tab = open_editor()
+  tab = open_editor(combings: [straight_mabel])
   tab.click("Play")
   expect result_of(tab, "Slow") == "Munch, munch! All eaten in 6.5 s."
   tab.click("Edit")

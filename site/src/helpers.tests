@@ -8,8 +8,11 @@ import ./rules/cut { Cut }
 import ./rules/notebook { Notebook }
 import ./rules/piece { Piece, lettuce_at, pot_at, tortoise_at }
 import ./rules/plan { Plan }
+import ./rules/stages { Stage, built_in }
 import ./rules/tortoise { Hairdo, tuft_count }
 import ./rules/vector { Vector }
+
+pub const puzzles: List<Stage> = built_in.filter(it => it.is_puzzle())
 
 // Every frame has to be drawn, so a low rate keeps the tests quick.
 pub fn open_workshop(frames_per_second: Int = 5) -> BrowserTab {
@@ -131,28 +134,41 @@ pub fn tuft_label(tab: BrowserTab, number: Int) -> Text {
   tab.attribute(css(".marker:nth-child({number}) .tuft"), "aria-label") else panic("no such tuft")
 }
 
+pub fn all_tufts(cut: Cut) -> Hairdo { List.filled(tuft_count, cut) }
+
 // All twelve tufts long, and 40° to the tail.
-pub fn combed_straight() -> Hairdo { List.filled(tuft_count, Cut { slant: 40 }) }
+pub fn combed_straight() -> Hairdo { all_tufts(Cut { slant: 40 }) }
 
 pub fn course_of(pieces: [Piece], name: Name = "My course") -> Course {
   Course { name, plan: Plan.of(pieces) catch fault { panic("these pieces break a rule") } }
 }
 
-// Saved work with these courses, whose ids are "0", "1" and so on. Mabel is combed straight in
-// each.
-pub fn notes_of(courses: [Course]) -> Text {
-  var notebook = Notebook()
-  for i, course in courses {
-    notebook.add_course("{i}", course)
-    notebook.note_hairdo(:course("{i}", course), :mabel, combed_straight())
-  }
+// A hairdo that's saved for one tortoise, in one stage or course.
+pub type Combing = (Stage, Character, Hairdo)
 
+// A course's combing goes by its id alone, so any layout will do here.
+pub fn mabel_in_course(id: Str, hairdo: Hairdo) -> Combing {
+  (:course(id, Course()), :mabel, hairdo)
+}
+
+pub const straight_mabel: Combing = mabel_in_course("0", combed_straight())
+
+// The text of saved work that has just these. The courses' ids are "0", "1" and so on, and each win
+// took five seconds.
+pub fn notes_of(courses: [Course] = [], combings: [Combing] = [], wins: [Stage] = []) -> Text {
+  var notebook = Notebook()
+  for i, course in courses { notebook.add_course("{i}", course) }
+  for (stage, character, hairdo) in combings { notebook.note_hairdo(stage, character, hairdo) }
+  for stage in wins { notebook.note_win(stage, 2400) }
   json.encode(notebook)
 }
 
-pub fn open_course_list(courses: [Course] = []) -> BrowserTab {
+pub fn open_course_list(courses: [Course] = [], combings: [Combing] = []) -> BrowserTab {
   tab = open_workshop()
-  if not courses.is_empty() { store_notes(tab, notes_of(courses)) }
+  if not courses.is_empty() {
+    store_notes(tab, notes_of(courses: courses, combings: combings))
+  }
+
   tab.click(role(:tab, "My courses"))
   tab
 }
@@ -198,8 +214,8 @@ pub fn crowded_pieces() -> List<Piece> {
     + [tortoise_at(:mabel, 80, 110), lettuce_at(160, 205)]
 }
 
-pub fn open_editor(course: Course = Course()) -> BrowserTab {
-  tab = open_course_list(courses: [course])
+pub fn open_editor(course: Course = Course(), combings: [Combing] = []) -> BrowserTab {
+  tab = open_course_list(courses: [course], combings: combings)
   tab.click("Edit {course.name}")
   tab
 }

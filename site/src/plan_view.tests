@@ -196,14 +196,17 @@ fn interrupt(tab: BrowserTab, interruption: Interruption) {
     :removed => tab.press("delete")
     :pot_added => tab.click("Add a pot")
     :undone => tab.click("Undo")
-    :moved_elsewhere => store_notes(tab, notes_of([with_pot_at(300)]))
-    :moved_elsewhere_unheard => store_notes(tab, notes_of([with_pot_at(300)]), is_heard: false)
-    :moved_back_elsewhere => for x in [300, 101] { store_notes(tab, notes_of([with_pot_at(x)])) }
+    :moved_elsewhere => store_notes(tab, notes_of(courses: [with_pot_at(300)]))
+    :moved_elsewhere_unheard =>
+      store_notes(tab, notes_of(courses: [with_pot_at(300)]), is_heard: false)
+    :moved_back_elsewhere => for x in [300, 101] {
+      store_notes(tab, notes_of(courses: [with_pot_at(x)]))
+    }
     :nothing => {}
     :refused_key => tab.press("right")
     :renamed => enter_text(tab, "Name", "Mine")
-    :renamed_elsewhere => store_notes(tab, notes_of([with_pot_at(101, name: "Theirs")]))
-    :other_course_added => store_notes(tab, notes_of([with_pot_at(101), Course()]))
+    :renamed_elsewhere => store_notes(tab, notes_of(courses: [with_pot_at(101, name: "Theirs")]))
+    :other_course_added => store_notes(tab, notes_of(courses: [with_pot_at(101), Course()]))
   }
 }
 

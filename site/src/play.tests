@@ -1,8 +1,9 @@
 import test_tabs { css, wait }
 import ./helpers {
-  damaged_notes, forecast, is_warning, open_still_workshop, store_notes, stored_notes, stroke_belly,
-  tuft_label, unread_notes,
+  all_tufts, combed_straight, damaged_notes, forecast, is_warning, notes_of, open_still_workshop,
+  store_notes, stored_notes, stroke_belly, tuft_label, unread_notes,
 }
+import ./rules/cut { Cut }
 
 with test_tabs
 
@@ -44,10 +45,24 @@ test "a solved puzzle is ticked, and a slower win doesn't replace the best time"
   expect tab.count(css(".solved")) == 1 and tab.count(css("[role=tab]:nth-child(2) .solved")) == 1
 }
 
-// What's saved when all twelve tufts of one tortoise have the same cut.
-fn notes_with(whose: Str, cut: Str) -> Text {
-  cuts = List.filled(12, cut).join(",")
-  `{"hairdos":{"` + whose + `":[` + cuts + `]},"best_steps":{},"courses":{},"best_by_plan":[]}`
+// What another tab saves as it combs the playpen's Mabel.
+fn their_combing() -> Text {
+  theirs = all_tufts(Cut { length: :medium, bearing: 90, slant: 15 })
+  notes_of(combings: [(:playpen, :mabel, theirs)])
+}
+
+// This is spelled out, since it's what players have in their browsers.
+test "a hairdo is saved in the form that it always was, and a cut's missing parts are filled in" {
+  cuts = List.filled(12, `{"length":"medium","bearing":90,"slant":15}`).join(",")
+  expect their_combing()
+    == `{"hairdos":{"playpen/mabel":[` + cuts + `]},"best_steps":{},"courses":{},"best_by_plan":[]}`
+
+  tab = open_still_workshop()
+  (cut, label) =
+    each((`{"length":"short"}`, "short, upright"), (`{"slant":45}`, "long, 45° to the tail"))
+  store_notes(tab, `{"hairdos":{"first_steps/mabel":[` + List.filled(12, cut).join(",") + `]}}`)
+  for step in ["First steps", "Flip Mabel over"] { tab.click(step) }
+  expect tuft_label(tab, 12) == "Tuft 12: {label}"
 }
 
 test "the time that's shown and saved doesn't depend on what was played before" {
@@ -56,8 +71,7 @@ test "the time that's shown and saved doesn't depend on what was played before" 
     each(("Slow", List.filled(1, "Start over")), ("Frantic", ["Flip Mabel over", "Set Mabel down"]))
 
   tab = open_still_workshop()
-  to_the_tail = `{"length":"long","bearing":180,"slant":40}`
-  store_notes(tab, notes_with("first_steps/mabel", to_the_tail))
+  store_notes(tab, notes_of(combings: [(:first_steps, :mabel, combed_straight())]))
   for label in ["First steps", rhythm] { tab.click(label) }
   wait(1400ms)
   for label in ending { tab.click(label) }
@@ -175,7 +189,7 @@ test "whatever a tab was doing, neither its tools nor its Undo go back past anot
     :in_a_puzzle => tab.click("Roundabout")
   }
 
-  their_notes = notes_with("playpen/mabel", `{"length":"medium","bearing":90,"slant":15}`)
+  their_notes = their_combing()
   store_notes(tab, their_notes, is_heard: meanwhile != :frozen)
   tab.show()
   tab.click("Playpen")
@@ -192,7 +206,7 @@ test "a tortoise that's on its back takes another tab's combing even while it's 
   set_time_limit(120s)
   tab = open_still_workshop()
   for label in ["Flip Mabel over", "Dizzy", "Flip Dizzy over"] { tab.click(label) }
-  theirs = notes_with("playpen/mabel", `{"length":"medium","bearing":90,"slant":15}`)
+  theirs = their_combing()
   store_notes(tab, theirs, is_heard: each(true, false))
   tab.click("Mabel")
   stroke_belly(tab, [(11.0, 25.0), (11.0, 45.0)])
@@ -213,7 +227,7 @@ test "every change starts from what's saved, even if this tab hasn't heard of it
   tab = open_still_workshop()
   tab.click("Flip Mabel over")
   stroke_belly(tab, [(-42.0, 0.0), (42.0, 0.0)])
-  theirs = notes_with("playpen/mabel", `{"length":"medium","bearing":90,"slant":15}`)
+  theirs = their_combing()
   store_notes(tab, theirs, is_heard: false)
   match change {
     :stroke => stroke_belly(tab, [(11.0, 25.0), (11.0, 45.0)])
@@ -262,10 +276,11 @@ test "the page warns just while what's saved can't be read, whatever it is and h
   set_time_limit(120s)
   arrival = each(Arrival.all)
   tab = open_still_workshop()
+  steepest = notes_of(combings: [(:playpen, :otto, all_tufts(Cut { slant: 45 }))])
   texts: List<(Text?, Bool)> = [
     (damaged_notes, false),
-    (notes_with("playpen/otto", `{"slant":45}`), true),
-    (notes_with("playpen/otto", `{"slant":46}`), false),
+    (steepest, true),
+    (steepest.replace("45", "46"), false),
     (none, true),
     (`{"best_steps":{"first_steps":-1}}`, false),
     (`{"best_steps":{"first_steps":2400}}`, true),

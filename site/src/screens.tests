@@ -188,7 +188,7 @@ test "sideways, the editor opens in sight from a scrolled page, and a dialog's f
   set_time_limit(120s)
   phone = open_phone(568, 320)
   tab = phone.tab
-  store_notes(tab, notes_of(List.filled_by(9, i => Course { ..Course(), name: "{i}" })))
+  store_notes(tab, notes_of(courses: List.filled_by(9, i => Course { ..Course(), name: "{i}" })))
 
   tab.click(role(:tab, "My courses"))
   phone.reach("Edit 8")

@@ -1,8 +1,8 @@
 import test_tabs { BrowserTab, css, open_tab, role, wait }
 import ./helpers {
-  color_on_table, comb_fresh_mabel, course_of, enter_text, fullest_pieces, listed, notes_of,
-  open_course_list, open_editor, place_at, report, result_of, saved_notebook, shell_at, store_notes,
-  stored_notes,
+  color_on_table, comb_fresh_mabel, combed_straight, course_of, enter_text, fullest_pieces, listed,
+  mabel_in_course, notes_of, open_course_list, open_editor, place_at, report, result_of,
+  saved_notebook, shell_at, store_notes, stored_notes, straight_mabel,
 }
 import ./rules/piece { lettuce_at, pot_at, tortoise_at }
 import ./rules/styles { hairdo_of }
@@ -37,7 +37,7 @@ const sorry =
 test "a friend sees a shared course, and gets it only by agreeing, with no combing or time" {
   set_time_limit(120s)
   name = "Pip & Fig's #1 100% 🐢"
-  mine = open_editor()
+  mine = open_editor(combings: [straight_mabel])
   mine.click("Add a pot")
   enter_text(mine, "Radius", "40")
   place_at(mine, 470, 370)
@@ -70,7 +70,7 @@ test "the fullest course comes through a link whole" {
   set_time_limit(120s)
   hairdo = hairdo_of(:spin_left, :circle_right, :sidle_left)
   course = course_of(fullest_pieces(hairdo), name: "🐢".repeat(30))
-  link = shared(open_course_list(courses: [course]), course.name)
+  link = shared(open_course_list(courses: [course], combings: [straight_mabel]), course.name)
   tab = open_as_friend(link)
   tab.click("Add to my courses")
   expect link.size < 1500 and saved_notebook(tab).courses.values().map(it => it.course) == [course]
@@ -108,7 +108,8 @@ test "a link is offered unless I have both its name and its layout, even if I've
   near_misses: List<Course> = [Course { ..Course(), name: "My Course" }, moved]
   tab = open_course_list(courses: near_misses)
   tab.visit("/#{link_to(Course())}")
-  theirs = notes_of(near_misses + [Course()])
+  theirs =
+    notes_of(courses: near_misses + [Course()], combings: [mabel_in_course("2", combed_straight())])
   store_notes(tab, theirs, is_heard: false)
   tab.click("Add to my courses")
   expect stored_notes(tab) == theirs and tab.is_visible("Plods forward")
@@ -117,7 +118,7 @@ test "a link is offered unless I have both its name and its layout, even if I've
 test "Share gives the newest saved course, even if this tab hasn't heard of it yet" {
   tab = open_course_list(courses: [Course()])
   lunch = course_of([tortoise_at(:mabel, 260, 300), lettuce_at(500, 300)], name: "Lunch")
-  store_notes(tab, notes_of([lunch]), is_heard: false)
+  store_notes(tab, notes_of(courses: [lunch]), is_heard: false)
   tab.click("Share My course")
   expect tab.texts(css(".share h2")) == ["Share “Lunch”"]
 

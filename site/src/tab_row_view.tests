@@ -1,8 +1,7 @@
 import test_tabs { BrowserTab, css, open_blank_tab, role, wait }
-import ./helpers { notes_of, store_notes }
+import ./helpers { notes_of, puzzles, store_notes }
 import ./rules/course { Course }
 import ./rules/link { link_to }
-import ./rules/stages { built_in }
 
 with test_tabs
 
@@ -57,7 +56,7 @@ test "a course's link opens on a phone with My courses in sight, whether it's of
   is_known = each(false, true)
   tab = open_on_phone(
     address: "/#{link_to(Course())}",
-    notes: if is_known { notes_of([Course()]) } else { none },
+    notes: if is_known { notes_of(courses: [Course()]) } else { none },
   )
 
   expect tab.is_visible("Flip Mabel over") == is_known
@@ -68,13 +67,12 @@ test "the current tab stays in sight through the arrow keys, new ticks and a nar
   set_time_limit(120s)
   tab = open_on_phone()
   tab.focus("Playpen")
-  for stage in built_in[1..] {
+  for stage in puzzles {
     tab.press("right")
     expect is_current_in_sight(tab, stage.title)
   }
 
-  bests = built_in[1..].map(it => "\"{it.key}\":2400").join(",")
-  store_notes(tab, "\{\"best_steps\":\{{bests}}}")
+  store_notes(tab, notes_of(wins: puzzles))
   expect is_current_in_sight(tab, "Dinner for three")
   tab.resize(1280, 800)
   expect arrows(tab) == (false, false)
@@ -84,7 +82,7 @@ test "the current tab stays in sight through the arrow keys, new ticks and a nar
 
 test "the row can be scrolled by hand, and follows a change of screen without moving the page" {
   set_time_limit(120s)
-  tab = open_on_phone(address: "/#{link_to(Course())}", notes: notes_of([Course()]))
+  tab = open_on_phone(address: "/#{link_to(Course())}", notes: notes_of(courses: [Course()]))
   tab.resize(390, 400)
   tab.scroll_by(css(".stages"), -1000.0, 0.0)
   expect arrows(tab) == (false, true)

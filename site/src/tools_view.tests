@@ -2,17 +2,18 @@
 import json
 import test_tabs { BrowserTab, css, role, wait }
 import ./helpers {
-  comb_belly, comb_fresh_mabel, combed_straight, course_of, enter_text, forecast, listed, notes_of,
-  open_course_list, open_still_workshop, place_at, result_of, saved_notebook, score, shell_at,
-  store_notes, stored_notes, stroke_belly, tuft_label,
+  Combing, comb_belly, comb_fresh_mabel, combed_straight, course_of, enter_text, forecast, listed,
+  notes_of, open_course_list, open_still_workshop, place_at, result_of, saved_notebook, score,
+  shell_at, store_notes, stored_notes, straight_mabel, stroke_belly, tuft_label,
 }
 import ./rules/cast { Character, everyone, own_hairdo }
 import ./rules/course { Course }
-import ./rules/notebook { Notebook }
 import ./rules/piece { lettuce_at, tortoise_at }
 import ./rules/styles { hairdo_of }
 
 with test_tabs
+
+const all_but_mabel: List<Character> = Character.all.filter(it => it != :mabel)
 
 const like_mabel: List<Text> = ["Plods forward", "Spins right", "Backs away"]
 const like_dizzy: List<Text> = ["Spins right", "Circles left", "Spins left"]
@@ -39,14 +40,13 @@ test "one press gives all six Mabel's hairdo, moves nobody, and is saved for the
   for label in ["Flip Mabel over", "Comb all alike"] { tab.click(label) }
   wait(1s)
   expect are_in_ring(tab, [:mabel]) and tab.is_visible("Set Mabel down") and not is_buzzing(tab)
-  for who in Character.all[1..] {
+  for who in all_but_mabel {
     expect forecast_for(tab, who) == like_mabel and tab.is_visible("Flip {who.label} over")
     expect not tab.is_visible("Comb all alike")
   }
 
-  var expected = Notebook()
-  for who in Character.all[1..] { expected.note_hairdo(:playpen, who, own_hairdo(:mabel)) }
-  expect saved_notebook(tab) == expected
+  copies: List<Combing> = all_but_mabel.map(who => (:playpen, who, own_hairdo(:mabel)))
+  expect stored_notes(tab) == notes_of(combings: copies)
   tab.reload()
   for who in Character.all { expect forecast_for(tab, who) == like_mabel }
   tab.click("Remote control")
@@ -68,7 +68,7 @@ test "the buzzer goes on, Pip stays on her back, and the copies don't follow Mab
   expect are_in_ring(tab, [:mabel, :pip])
   tab.click("Fresh tufts")
   expect forecast(tab) == upright
-  for who in Character.all[1..] {
+  for who in all_but_mabel {
     expect forecast_for(tab, who) == like_mabel
     expect tab.is_visible("Set {who.label} down") == (who == :pip)
   }
@@ -118,18 +118,15 @@ fn link_shown(tab: BrowserTab) -> Text {
 
 test "a team wins a course with one hairdo, and only a press that changes one starts it over" {
   set_time_limit(120s)
-  tab = open_course_list()
-  var notebook = Notebook()
-  notebook.add_course("a", course_for_two())
-  notebook.add_course("b", Course { ..course_for_two(), name: "Its twin" })
-  store_notes(tab, json.encode(notebook))
+  twin = Course { ..course_for_two(), name: "Its twin" }
+  tab = open_course_list(courses: [course_for_two(), twin])
   link = link_shown(tab)
   tab.click("Play My course")
   comb_fresh_mabel(tab)
   for label in ["Flip Mabel over", "Comb all alike", "Set Mabel down"] { tab.click(label) }
   expect result_of(tab, "Slow") == "Munch, munch! All eaten in 8.0 s."
-  expect saved_notebook(tab).best(:course("a", course_for_two())) == 3869
-  expect saved_notebook(tab).courses["b"].combing.is_empty()
+  expect saved_notebook(tab).best(:course("0", course_for_two())) == 3869
+  expect saved_notebook(tab).courses["1"].combing.is_empty()
 
   for label in ["Flip Mabel over", "Slow"] { tab.click(label) }
   wait(2s)
@@ -183,7 +180,9 @@ test "there's no such button where the others are all asleep or on loan" {
 test "a press leaves a sleeping Grandpa alone, so it does nothing if my others are alike" {
   set_time_limit(120s)
   grandpa = tortoise_at(:grandpa, 480, 300, part: :asleep(hairdo_of(:forward, :backward, :still)))
-  tab = open_course_list(courses: [course_of(course_for_two().plan.pieces + [grandpa])])
+  tab = open_course_list(courses: [course_of(course_for_two().plan.pieces + [grandpa])], combings: [
+    straight_mabel,
+  ])
   for label in ["Play My course", "Flip Mabel over", "Fresh tufts", "Frantic"] { tab.click(label) }
   wait(1s)
   (before, saved) = (score(tab), stored_notes(tab))
@@ -230,11 +229,11 @@ type Hindrance = storage_full | course_deleted
 
 test "a press that can't be saved still combs them, and brings back no course" {
   set_time_limit(120s)
-  tab = open_course_list(courses: [course_for_two()])
+  tab = open_course_list(courses: [course_for_two()], combings: [straight_mabel])
   for label in ["Play My course", "Flip Mabel over"] { tab.click(label) }
   match each(Hindrance.all) {
     :storage_full => tab.set_storage_full(true)
-    :course_deleted => store_notes(tab, notes_of([]), is_heard: false)
+    :course_deleted => store_notes(tab, notes_of(), is_heard: false)
   }
 
   before = stored_notes(tab)
@@ -248,10 +247,7 @@ test "a press that can't be saved still combs them, and brings back no course" {
 test "a press can be undone after the course has been renamed and rearranged" {
   set_time_limit(120s)
   pair = [tortoise_at(:mabel, 260, 150), tortoise_at(:fig, 700, 450)]
-  tab = open_course_list()
-  var notebook = Notebook()
-  notebook.add_course("a", course_of(pair + [lettuce_at(680, 150)]))
-  store_notes(tab, json.encode(notebook))
+  tab = open_course_list(courses: [course_of(pair + [lettuce_at(680, 150)])])
   tab.click("Play My course")
   comb_fresh_mabel(tab)
   for label in ["Flip Mabel over", "Comb all alike", "Edit"] { tab.click(label) }
@@ -262,5 +258,5 @@ test "a press can be undone after the course has been renamed and rearranged" {
   expect forecast(tab) == straight and tab.is_enabled("Undo")
   tab.click("Undo")
   expect tab.is_disabled("Fresh tufts") and tab.is_disabled("Undo")
-  expect saved_notebook(tab).course("a") == course_of(pair + [lettuce_at(680, 200)], name: "Lunch")
+  expect saved_notebook(tab).course("0") == course_of(pair + [lettuce_at(680, 200)], name: "Lunch")
 }
