@@ -1,6 +1,5 @@
-import math { tau }
-import test_tabs { BrowserTab, css, open_blank_tab, wait }
-import ./helpers { open_workshop, report, shell_at, table_pixel }
+import test_tabs { css, open_blank_tab, wait }
+import ./helpers { open_workshop, report, scrub, shell_at }
 
 with test_tabs
 
@@ -41,18 +40,6 @@ test "the buzzer starts off for someone who prefers less motion" {
   expect tab.attribute("Buzzer", "aria-pressed") == "false"
 }
 
-// Scrubs smoothly from side to side for some seconds, and leaves the button down.
-fn scrub_smoothly(tab: BrowserTab, hertz: F64, stroke: F64, seconds: Int = 3) {
-  (left, y) = table_pixel(tab, 100.0, 560.0)
-  width = table_pixel(tab, 100.0 + stroke, 560.0).0 - left
-  for frame in 0..=25 * seconds {
-    share = (1.0 - (tau * hertz * F64(frame) / 25.0).cos()) / 2.0
-    tab.point_at(css("#table"), left + width * share, y)
-    if frame == 0 { tab.pointer_down() }
-    wait(40ms)
-  }
-}
-
 test "the sentence under the dial goes by a scrub's size as well as its rhythm" {
   set_time_limit(120s)
   (hertz, stroke, effect) =
@@ -60,7 +47,7 @@ test "the sentence under the dial goes by a scrub's size as well as its rhythm" 
 
   tab = open_workshop(frames_per_second: 25)
   tab.click("Nap time")
-  scrub_smoothly(tab, hertz, stroke)
+  scrub(tab, hertz, stroke, 3s)
   expect report(tab) == "Scrubbing {hertz.to_fixed(1)} times a second {effect}."
   tab.pointer_up()
   tab.click("Slow")
@@ -70,7 +57,7 @@ test "the sentence under the dial goes by a scrub's size as well as its rhythm" 
 test "the dial has no needle for a very slow scrub, though the sentence gives its rhythm" {
   set_time_limit(120s)
   tab = open_workshop(frames_per_second: 25)
-  scrub_smoothly(tab, 0.5, 300.0, seconds: 8)
+  scrub(tab, 0.5, 300.0, 8s)
   expect report(tab) == "Scrubbing 0.5 times a second faintly stirs the long tufts."
   expect tab.count(css(".needle")) == 0
 }

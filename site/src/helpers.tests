@@ -1,6 +1,7 @@
 // Ways for a page test to handle the table, and to read back what's drawn on it.
 import json
-import test_tabs { BrowserTab, TestColor, becomes_true, css, open_tab, role }
+import math { tau }
+import test_tabs { BrowserTab, TestColor, becomes_true, css, open_blank_tab, role, wait }
 import ./paint/scenery { margin, picture_width }
 import ./rules/cast { Character }
 import ./rules/course { Course, Name }
@@ -14,10 +15,22 @@ import ./rules/vector { Vector }
 
 pub const puzzles: List<Stage> = built_in.filter(it => it.is_puzzle())
 
-// Every frame has to be drawn, so a low rate keeps the tests quick.
-pub fn open_workshop(frames_per_second: Int = 5) -> BrowserTab {
-  tab = open_tab("/")
-  tab.resize(1280, 800)
+// Opens the page on a laptop, unless it's given another window. `notes` are saved before it loads,
+// and tabs of one `browser` share them. Every frame has to be drawn, so a low rate keeps the tests
+// quick.
+pub fn open_workshop(
+  address: Str = "/",
+  size: (Int, Int) = (1280, 800),
+  has_touch_screen: Bool = false,
+  browser: Str = "tab",
+  notes: Text? = none,
+  frames_per_second: Int = 5,
+) -> BrowserTab {
+  tab = open_blank_tab(browser: browser)
+  if has_touch_screen { tab.add_touch_screen() }
+  tab.resize(size.0, size.1)
+  if notes is not none { store_notes(tab, notes) }
+  tab.visit(address)
   tab.set_frame_rate(frames_per_second)
   tab
 }
@@ -81,9 +94,36 @@ pub fn point_on_table(tab: BrowserTab, x: F64, y: F64) {
   tab.point_at(css("#table"), across, down)
 }
 
+// A stroke slows down toward each end, or keeps one speed and turns at a jerk.
+pub type Turning = smooth | jerky
+
+// Scrubs from side to side along the bare foot of the table, and leaves the button down.
+pub fn scrub(
+  tab: BrowserTab,
+  hertz: F64,
+  stroke: F64,
+  time: Duration,
+  turning: Turning = :smooth,
+  moves_per_second: Int = 25,
+) {
+  (left, y) = table_pixel(tab, 100.0, 560.0)
+  width = table_pixel(tab, 100.0 + stroke, 560.0).0 - left
+  for move in 0..=time.ms() * moves_per_second / 1000 {
+    cycles = hertz * F64(move) / F64(moves_per_second)
+    share = match turning {
+      :smooth => (1.0 - (tau * cycles).cos()) / 2.0
+      :jerky => 2.0 * (cycles - cycles.round()).abs()
+    }
+
+    tab.point_at(css("#table"), left + width * share, y)
+    if move == 0 { tab.pointer_down() }
+    wait(1s / moves_per_second)
+  }
+}
+
 // Opens the page, and stops the buzzer before anyone has moved.
-pub fn open_still_workshop(frames_per_second: Int = 5) -> BrowserTab {
-  tab = open_workshop(frames_per_second: frames_per_second)
+pub fn open_still_workshop() -> BrowserTab {
+  tab = open_workshop()
   tab.click("Buzzer")
   tab
 }

@@ -1,8 +1,8 @@
-import test_tabs { BrowserTab, css, open_tab, role, wait }
+import test_tabs { BrowserTab, css, role, wait }
 import ./helpers {
   color_on_table, comb_fresh_mabel, combed_straight, course_of, enter_text, fullest_pieces, listed,
-  mabel_in_course, notes_of, open_course_list, open_editor, place_at, report, result_of,
-  saved_notebook, shell_at, store_notes, stored_notes, straight_mabel,
+  mabel_in_course, notes_of, open_course_list, open_editor, open_workshop, place_at, report,
+  result_of, saved_notebook, shell_at, store_notes, stored_notes, straight_mabel,
 }
 import ./rules/piece { lettuce_at, pot_at, tortoise_at }
 import ./rules/styles { hairdo_of }
@@ -24,12 +24,7 @@ fn shared(tab: BrowserTab, name: Str) -> Text {
   copied_link(tab)
 }
 
-fn open_as_friend(link: Str) -> BrowserTab {
-  tab = open_tab(link, browser: "friend")
-  tab.resize(1280, 800)
-  tab.set_frame_rate(5)
-  tab
-}
+fn open_as_friend(link: Str) -> BrowserTab { open_workshop(address: link, browser: "friend") }
 
 const sorry =
   "That link's course is cut short, can't be read or breaks a rule, so here's the playpen."

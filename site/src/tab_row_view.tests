@@ -1,19 +1,11 @@
-import test_tabs { BrowserTab, css, open_blank_tab, role, wait }
-import ./helpers { notes_of, puzzles, store_notes }
+import test_tabs { BrowserTab, css, role, wait }
+import ./helpers { notes_of, open_workshop, puzzles, store_notes }
 import ./rules/course { Course }
 import ./rules/link { link_to }
 
 with test_tabs
 
-fn open_on_phone(address: Str = "/", notes: Text? = none) -> BrowserTab {
-  tab = open_blank_tab()
-  tab.resize(390, 800)
-  store_notes(tab, notes)
-  tab.visit(address)
-  tab.set_frame_rate(5)
-  wait(200ms)
-  tab
-}
+const upright_phone = (390, 800)
 
 // Whether there's an arrow at the row's left end, and at its right.
 fn arrows(tab: BrowserTab) -> (Bool, Bool) {
@@ -37,7 +29,7 @@ fn is_current_in_sight(tab: BrowserTab, title: Str) -> Bool {
 
 test "on a phone an arrow shows each way that the row goes on, and leads to My courses" {
   set_time_limit(120s)
-  tab = open_on_phone()
+  tab = open_workshop(size: upright_phone)
   expect arrows(tab) == (false, true) and is_current_in_sight(tab, "Playpen")
   arrow = tab.bounding_box("More tabs")
   expect arrow.overlaps(tab.bounding_box(css(".stages"))) and arrow.x + arrow.width <= 390.0
@@ -54,8 +46,9 @@ test "on a phone an arrow shows each way that the row goes on, and leads to My c
 test "a course's link opens on a phone with My courses in sight, whether it's offered or played" {
   set_time_limit(120s)
   is_known = each(false, true)
-  tab = open_on_phone(
+  tab = open_workshop(
     address: "/#{link_to(Course())}",
+    size: upright_phone,
     notes: if is_known { notes_of(courses: [Course()]) } else { none },
   )
 
@@ -65,7 +58,7 @@ test "a course's link opens on a phone with My courses in sight, whether it's of
 
 test "the current tab stays in sight through the arrow keys, new ticks and a narrower window" {
   set_time_limit(120s)
-  tab = open_on_phone()
+  tab = open_workshop(size: upright_phone)
   tab.focus("Playpen")
   for stage in puzzles {
     tab.press("right")
@@ -82,7 +75,11 @@ test "the current tab stays in sight through the arrow keys, new ticks and a nar
 
 test "the row can be scrolled by hand, and follows a change of screen without moving the page" {
   set_time_limit(120s)
-  tab = open_on_phone(address: "/#{link_to(Course())}", notes: notes_of(courses: [Course()]))
+  tab = open_workshop(
+    address: "/#{link_to(Course())}",
+    size: upright_phone,
+    notes: notes_of(courses: [Course()]),
+  )
   tab.resize(390, 400)
   tab.scroll_by(css(".stages"), -1000.0, 0.0)
   expect arrows(tab) == (false, true)

@@ -1,6 +1,6 @@
-import test_tabs { BrowserTab, css, wait }
+import test_tabs { css, wait }
 import ./helpers {
-  open_still_workshop, open_workshop, point_on_table, report, shell_at, table_pixel,
+  open_still_workshop, open_workshop, point_on_table, report, scrub, shell_at, table_pixel,
 }
 
 with test_tabs
@@ -9,23 +9,11 @@ type Ending = let_go_outside | cancel | start_over | leave
 
 const still = "The table is still. Scrub it, or start the buzzer."
 
-// Rubs an empty corner of the table to and fro, and leaves the button down.
-fn scrub(tab: BrowserTab, stroke: Duration, times: Int) {
-  point_on_table(tab, 100.0, 100.0)
-  tab.pointer_down()
-  for i in 0..2 * times {
-    for part in 1..=5 {
-      point_on_table(tab, 100.0 + 20.0 * F64(if i % 2 == 0 { part } else { 5 - part }), 100.0)
-      wait(stroke / 5)
-    }
-  }
-}
-
 test "a slow scrub takes over from the buzzer, and walks Mabel forward" {
   set_time_limit(120s)
   tab = open_workshop(frames_per_second: 20)
   tab.click("Frantic")
-  scrub(tab, 250ms, 6)
+  scrub(tab, 2.0, 100.0, 3s, turning: :jerky, moves_per_second: 20)
   expect report(tab)
     == "Scrubbing 2.0 times a second fully wakes the long tufts and faintly stirs the medium and short ones."
   expect tab.attribute(css(".needle"), "x1") == "50"
@@ -97,7 +85,7 @@ test "a second finger's tap doesn't make the first let go" {
 
 test "a scrub that the browser cancels is over" {
   tab = open_still_workshop()
-  scrub(tab, 250ms, 1)
+  scrub(tab, 2.0, 100.0, 500ms)
   expect report(tab) != still
   tab.fire_event(css("#table"), "pointercancel")
   expect report(tab) == still

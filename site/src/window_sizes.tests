@@ -1,6 +1,8 @@
 // Getting about by touch, in windows of any shape.
-import test_tabs { BoundingBox, BrowserTab, becomes_true, css, open_blank_tab, role, wait }
-import ./helpers { belly_pixel, notes_of, pieces_shown, saved_notebook, score, store_notes }
+import test_tabs { BoundingBox, BrowserTab, becomes_true, css, role, wait }
+import ./helpers {
+  belly_pixel, notes_of, open_workshop, pieces_shown, saved_notebook, score, store_notes,
+}
 import ./rules/course { Course }
 import ./rules/link { link_to }
 
@@ -8,12 +10,8 @@ with test_tabs
 
 data Phone { tab: BrowserTab, width: F64, height: F64 }
 
-fn open_phone(width: Int, height: Int) -> Phone {
-  tab = open_blank_tab()
-  tab.add_touch_screen()
-  tab.resize(width, height)
-  tab.visit("/")
-  tab.set_frame_rate(5)
+fn Phone.new(width: Int, height: Int) -> Phone {
+  tab = open_workshop(size: (width, height), has_touch_screen: true)
   Phone { tab, width: F64(width), height: F64(height) }
 }
 
@@ -77,7 +75,7 @@ const table_and_heading: List<Text> = [css("#table"), "Play", "Undo"]
 test "on a phone held sideways, a new course can be edited and played with taps and swipes" {
   set_time_limit(120s)
   (width, height) = each((844, 390), (667, 375), (568, 320), (960, 600))
-  phone = open_phone(width, height)
+  phone = Phone(width, height)
   tab = phone.tab
   wait(400ms)
   if tab.is_visible("More tabs") { phone.reach("More tabs") }
@@ -94,7 +92,7 @@ test "on a phone held sideways, a new course can be edited and played with taps 
 
 test "on a phone held sideways, First steps is combed and won with the whole table in sight" {
   set_time_limit(120s)
-  phone = open_phone(844, 390)
+  phone = Phone(844, 390)
   tab = phone.tab
   for label in ["First steps", "Flip Mabel over"] { phone.reach(label) }
   phone.swipe_to([css("#belly")])
@@ -143,7 +141,7 @@ type Sight = playpen | combing | course | editing | offered
 test "in any window, the table fits with its buttons, and there's always a strip to swipe on" {
   set_time_limit(240s)
   sight = each(Sight.all)
-  tab = open_phone(1280, 800).tab
+  tab = open_workshop(has_touch_screen: true)
   steps: List<Text> = match sight {
     :playpen | :offered => []
     :combing => ["Dinner for three", "Flip Mabel over"]
@@ -156,7 +154,7 @@ test "in any window, the table fits with its buttons, and there's always a strip
   together = match sight {
     :playpen | :combing | :course => table_and_pads
     :editing => table_and_heading
-    :offered => table_and_pads[..1]
+    :offered => [css("#table")]
   }
 
   for width in [320, 360, 420, 480, 568, 700, 701, 844, 980, 981, 1060, 1100, 1400] {
@@ -173,7 +171,7 @@ test "in any window, the table fits with its buttons, and there's always a strip
 
 test "on upright phones and laptops, the table takes all the room that it always has" {
   set_time_limit(120s)
-  tab = open_phone(1280, 800).tab
+  tab = open_workshop(has_touch_screen: true)
   tab.click("First steps")
   for (width, height, table_width) in [
     (320, 568, 300), (390, 844, 370), (768, 1024, 748), (1280, 600, 620), (1366, 680, 708),
@@ -186,7 +184,7 @@ test "on upright phones and laptops, the table takes all the room that it always
 
 test "sideways, the editor opens in sight from a scrolled page, and a dialog's foot can be reached" {
   set_time_limit(120s)
-  phone = open_phone(568, 320)
+  phone = Phone(568, 320)
   tab = phone.tab
   store_notes(tab, notes_of(courses: List.filled_by(9, i => Course { ..Course(), name: "{i}" })))
 
