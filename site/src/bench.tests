@@ -11,16 +11,17 @@ import ./rules/piece { lettuce_at }
 
 with test_tabs
 
-// What's done to one course. In the last four, it's another tab that does it.
-type Deed =
-  | edit_layout
-  | undo_edit
-  | comb
-  | undo_combing
-  | their_edit
-  | their_combing
-  | their_edit_put_back
-  | their_combing_put_back
+// What's done to one course, by this tab or by another.
+table Deed               | is_theirs: Bool {
+  edit_layout            | false
+  undo_edit              | false
+  comb                   | false
+  undo_combing           | false
+  their_edit             | true
+  their_combing          | true
+  their_edit_put_back    | true
+  their_combing_put_back | true
+}
 
 // All that a course has been, and that its Mabel has worn, since another tab last changed that.
 data Trail { id: Text, courses: List<Course>, hairdos: List<Hairdo> }
@@ -87,7 +88,8 @@ fn carry_out(tab: BrowserTab, edit trails: List<Trail>, index: Int, deed: Deed) 
 
 test "Undo takes back all my own steps in a course, and none of another course's or another tab's" {
   set_time_limit(120s)
-  theirs = each(Deed.all[4..])
+  theirs = each(Deed.all.filter(it => it.is_theirs))
+  mine = Deed.all.filter(it => not it.is_theirs)
   var rng = random.new(u64(Int(theirs)))
   var trails = ["0", "1"].map(id => Trail {
     id,
@@ -102,7 +104,7 @@ test "Undo takes back all my own steps in a course, and none of another course's
   var steps: List<(Int, Deed)> = [(0, :edit_layout), (0, :comb), (1, :edit_layout), (1, :comb)]
   rng.shuffle(edit steps)
   steps.push((rng.below(2), theirs))
-  for _ in 0..4 { steps.push((rng.below(2), Deed.all[rng.below(4)])) }
+  for _ in 0..4 { steps.push((rng.below(2), mine[rng.below(mine.size)])) }
   for (index, deed) in steps { carry_out(tab, edit trails, index, deed) }
 
   for index in 0..2 {

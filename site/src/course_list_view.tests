@@ -2,9 +2,9 @@ import test_tabs { css, role, wait }
 import ./helpers {
   comb_fresh_mabel, course_of, damaged_notes, is_warning, listed, notes_of, open_course_list,
   open_workshop, point_on_table, report, result_of, saved_notebook, shell_at, store_notes,
-  straight_mabel, tuft_label,
+  straight_mabel, ticked, tuft_label,
 }
-import ./rules/cast { everyone }
+import ./rules/cast { own_hairdo }
 import ./rules/course { Course }
 import ./rules/piece { lettuce_at, pot_at, tortoise_at }
 
@@ -50,7 +50,7 @@ test "in a course, dragging Mabel scrubs the table, and flipping her starts over
 
 test "the card for waking Grandpa leads back to the list too" {
   set_time_limit(120s)
-  grandpa = tortoise_at(:grandpa, 480, 150, part: :asleep(everyone()[5].hairdo))
+  grandpa = tortoise_at(:grandpa, 480, 150, part: :asleep(own_hairdo(:grandpa)))
   course = course_of([grandpa, tortoise_at(:otto, 200, 450), lettuce_at(600, 450)], name: "Hush")
   tab = open_course_list(courses: [course])
   tab.click("Play Hush")
@@ -100,7 +100,7 @@ test "work that was saved before there were courses opens, and keeps its time" {
   tab = open_workshop()
   store_notes(tab, `{"hairdos":{},"best_steps":{"first_steps":2400}}`)
   tab.reload()
-  expect not is_warning(tab) and tab.count(css("[role=tab]:nth-child(2) .solved")) == 1
+  expect not is_warning(tab) and ticked(tab) == ["First steps"]
   expect listed(tab).is_empty() and tab.has_text(css(".empty"), "Press New course")
   tab.click("New course")
   expect listed(tab) == ["My course: None yet"] and saved_notebook(tab).best(:first_steps) == 2400

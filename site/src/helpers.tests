@@ -89,6 +89,9 @@ pub fn report(tab: BrowserTab) -> Text { tab.texts(css(".report")).join("") }
 pub fn forecast(tab: BrowserTab) -> List<Text> { tab.texts(css(".forecast dd")) }
 pub fn score(tab: BrowserTab) -> Text { tab.texts(css(".score")).join("") }
 
+// The puzzles whose tabs are ticked.
+pub fn ticked(tab: BrowserTab) -> List<Text> { tab.texts(css("[role=tab]:has(.solved)")) }
+
 pub fn point_on_table(tab: BrowserTab, x: F64, y: F64) {
   (across, down) = table_pixel(tab, x, y)
   tab.point_at(css("#table"), across, down)

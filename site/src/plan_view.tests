@@ -163,24 +163,25 @@ test "N or Undo in mid-drag calls the drag off, and the next one works" {
   expect pieces_shown(tab)[0] == "Mabel at 260, 300" and is_near(tab, 480, 100, 1)
 }
 
-// What may happen while a piece is in the air. The last five leave the choice and the layout alone.
-type Interruption =
-  | next_chosen
-  | chosen_again
-  | chosen_from_list
-  | nudged
-  | nudged_back
-  | removed
-  | pot_added
-  | undone
-  | moved_elsewhere
-  | moved_elsewhere_unheard
-  | moved_back_elsewhere
-  | nothing
-  | refused_key
-  | renamed
-  | renamed_elsewhere
-  | other_course_added
+// What may happen while a piece is in the air, and whether that changes the choice or the layout.
+table Interruption        | calls_off: Bool {
+  next_chosen             | true
+  chosen_again            | true
+  chosen_from_list        | true
+  nudged                  | true
+  nudged_back             | true
+  removed                 | true
+  pot_added               | true
+  undone                  | true
+  moved_elsewhere         | true
+  moved_elsewhere_unheard | true
+  moved_back_elsewhere    | true
+  nothing                 | false
+  refused_key             | false
+  renamed                 | false
+  renamed_elsewhere       | false
+  other_course_added      | false
+}
 
 fn with_pot_at(x: Int, name: Name = "My course") -> Course {
   course_of(Course().plan.pieces + [lettuce_at(724, 300), pot_at(x, 500, 30)], name: name)
@@ -223,7 +224,7 @@ test "whatever happens in mid-drag, letting go moves just the pressed piece, or 
   tab.finger_move(plan, path[2].0, path[2].1)
   tab.finger_up()
   after = saved_notebook(tab).courses["0"].course
-  if Int(interruption) < Int(Interruption.nothing) {
+  if interruption.calls_off {
     expect after == before and refusal(tab) == ""
   } else {
     moved = before.plan.replacing(lettuce_at(680, 300), lettuce_at(680, 100))

@@ -1,7 +1,7 @@
 import test_tabs { css, wait }
 import ./helpers {
   all_tufts, combed_straight, damaged_notes, forecast, is_warning, notes_of, open_still_workshop,
-  store_notes, stored_notes, stroke_belly, tuft_label, unread_notes,
+  store_notes, stored_notes, stroke_belly, ticked, tuft_label, unread_notes,
 }
 import ./rules/cut { Cut }
 
@@ -42,7 +42,7 @@ test "a solved puzzle is ticked, and a slower win doesn't replace the best time"
   wait(8s)
   expect tab.is_visible("Your best is 6.6 s.")
   tab.reload()
-  expect tab.count(css(".solved")) == 1 and tab.count(css("[role=tab]:nth-child(2) .solved")) == 1
+  expect ticked(tab) == ["First steps"]
 }
 
 // What another tab saves as it combs the playpen's Mabel.
@@ -123,7 +123,7 @@ test "waking Grandpa saves no time, and a win is saved for the puzzle that was w
   for label in ["Set Dizzy down", "Frantic"] { tab.click(label) }
   wait(12s)
   expect tab.is_visible("Munch, munch!")
-  expect tab.count(css(".solved")) == 1 and tab.count(css("[role=tab]:nth-child(6) .solved")) == 1
+  expect ticked(tab) == ["Nap time"]
 }
 
 test "a puzzle's clock waits while its tab is hidden, and isn't reset by choosing it again" {
@@ -158,7 +158,7 @@ test "combing a tortoise keeps the best times that an earlier visit saved" {
   tab.click("Fresh tufts")
   kept = stored_notes(tab) else panic("nothing is saved")
   expect kept.contains(`"playpen/mabel":[`) and kept.contains(`"best_steps":{"roundabout":4800}`)
-  expect tab.count(css(".solved")) == 1 and tab.count(css("[role=tab]:nth-child(5) .solved")) == 1
+  expect ticked(tab) == ["Roundabout"]
 }
 
 test "combing one tuft doesn't wipe out what was combed in another tab" {

@@ -3,7 +3,7 @@ import json
 import ../helpers { combed_straight, course_of }
 import ./attempt { Outcome }
 import ./buzzer { Rhythm }
-import ./cast { Character, everyone }
+import ./cast { Character, own_hairdo }
 import ./cut { Cut }
 import ./flex { steps_per_second }
 import ./game { Game }
@@ -35,9 +35,9 @@ test "Mabel wins a new course, one with a nearer lettuce, and one with a pot to 
 
 test "Otto on loan wins on Brisk, and Slow wakes Grandpa" {
   course = course_of([
-    tortoise_at(:grandpa, 480, 150, part: :asleep(everyone()[5].hairdo)),
+    tortoise_at(:grandpa, 480, 150, part: :asleep(own_hairdo(:grandpa))),
     lettuce_at(600, 450),
-    tortoise_at(:otto, 200, 450, part: :on_loan(everyone()[2].hairdo)),
+    tortoise_at(:otto, 200, 450, part: :on_loan(own_hairdo(:otto))),
   ])
 
   expect played(course, :brisk) == (:solved, 2791)

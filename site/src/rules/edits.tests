@@ -1,4 +1,5 @@
 import ../helpers { combed_straight, course_of, crowded_pieces, fullest_pieces }
+import ./cast { Character }
 import ./course { Course }
 import ./piece { lettuce_at, pot_at, tortoise_at }
 import ./styles { uncombed }
@@ -27,8 +28,10 @@ test "a layout that's put back by another road is the same layout" {
 test "new pieces go to the middle, and then to clear places, until the course is full" {
   var plan = Course().plan
   expect room_for(plan, :lettuce) == lettuce_at(480, 300)
-  for piece in fullest_pieces(uncombed())[1..35] {
-    plan = plan.plus(room_for(plan, piece.kind) else panic("there's no room"))
+  others =
+    Character.all.filter(it => it != :mabel).map(character => Kind.tortoise(Toy { character }))
+  for kind in others + List.filled(20, Kind.pot(30)) + List.filled(9, Kind.lettuce) {
+    plan = plan.plus(room_for(plan, kind) else panic("there's no room"))
   }
 
   expect plan.pieces.size == 36

@@ -11,6 +11,10 @@ import ./tortoise { tuft_count }
 
 fn buzzing_game() -> Game { Game { ..Game(:playpen), buzzer: Buzzer { is_on: true } } }
 
+fn index_of(game: Game, who: Character) -> Int {
+  game.looks.find_where(it => it.character == who) else panic("{who.label} isn't on this table")
+}
+
 test "the tortoises take the same paths at any frame rate" {
   var smooth = buzzing_game(), jerky = buzzing_game()
   for _ in 0..288 { smooth.advance(1.0 / 144.0) }
@@ -38,7 +42,7 @@ test "Fig and Grandpa come to rest when a frantic buzzer is switched off" {
   game.advance(4.0)
   before = game.top.bodies()
   game.step()
-  for i in [4, 5] {
+  for i in [Character.fig, :grandpa].map(who => index_of(game, who)) {
     expect game.top.tortoises[i].body.heading.is_near(before[i].heading, 1e-6)
     expect game.looks[i].footfalls.percents() == [100, 0, 0]
   }
@@ -169,11 +173,10 @@ fn hairdos(game: Game) -> List<Hairdo> { game.top.tortoises.map(it => it.hairdo(
 
 test "combing all alike in the playpen changes the hairdos, and nothing else" {
   var game = buzzing_game()
-  game.flip(2)
-  game.flip(3)
+  for who in [Character.otto, :pip] { game.flip(index_of(game, who)) }
   game.advance(1.3)
   before = copy game
-  replaced = game.comb_all_alike(2, Notebook())
+  replaced = game.comb_all_alike(index_of(game, :otto), Notebook())
   expect hairdos(game) == List.filled(6, own_hairdo(:otto))
   expect game.top.bodies() == before.top.bodies() and game.buzzer == before.buzzer
   expect game.top.tortoises.map(it => it.is_flipped) == [false, false, true, true, false, false]
@@ -187,11 +190,11 @@ test "with Mabel's hairdo, all who are on their feet spin right on Brisk" {
   var game = Game(:playpen)
   game.buzzer.press(:brisk)
   game.advance(0.5)
-  for index in [0, 3] { game.flip(index) }
-  _ = game.comb_all_alike(0, Notebook())
+  for who in [Character.mabel, :pip] { game.flip(index_of(game, who)) }
+  _ = game.comb_all_alike(index_of(game, :mabel), Notebook())
   before = game.top.bodies()
   game.advance(3.0)
-  for i in [1, 2, 4, 5] {
+  for i in [Character.dizzy, :otto, :fig, :grandpa].map(who => index_of(game, who)) {
     body = game.top.tortoises[i].body
     expect body.heading > before[i].heading + 1.0
       and (body.center - before[i].center).length() < 5.0
