@@ -39,7 +39,6 @@ test "My courses is in sight on a laptop, with all six puzzles ticked" {
 }
 
 test "the warning is in sight and covers nothing, and the belly doesn't jump as a stroke ends it" {
-  set_time_limit(120s)
   (width, height) = each((1366, 680), (1280, 800), (360, 740))
   tab = open_workshop()
   tab.resize(width, height)
@@ -65,7 +64,6 @@ type Surface = tabletop | belly
 type Mishap = other_rests | other_slides | other_taps | canceled | window_left
 
 test "on the table and the belly alike, a drag lasts as long as its own finger's touch" {
-  set_time_limit(120s)
   (surface, mishap) = (each(Surface.all), each(Mishap.all))
   tab = open_still_workshop()
   for label in ["Flip Mabel over", "Fresh tufts"] { tab.click(label) }

@@ -83,7 +83,6 @@ type Interruption = undo | undo_twice | arrow_key | another_tab
 fn tuft_labels(tab: BrowserTab) -> List<Text> { List.filled_by(12, i => tuft_label(tab, i + 1)) }
 
 test "whatever changes a hairdo in the middle of a stroke, Undo leads back to what that left" {
-  set_time_limit(120s)
   tab = open_with_fresh_tufts()
   point_on_belly(tab, 45.0, 0.0)
   tab.pointer_down()

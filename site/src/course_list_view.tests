@@ -30,7 +30,6 @@ test "a new course is a puzzle of its own, and its hairdo and time outlast a rel
 }
 
 test "in a course, dragging Mabel scrubs the table, and flipping her starts over" {
-  set_time_limit(120s)
   tab = open_course_list(courses: [Course()], combings: [straight_mabel])
   tab.click("Play My course")
   point_on_table(tab, 260.0, 300.0)
@@ -49,7 +48,6 @@ test "in a course, dragging Mabel scrubs the table, and flipping her starts over
 }
 
 test "the card for waking Grandpa leads back to the list too" {
-  set_time_limit(120s)
   grandpa = tortoise_at(:grandpa, 480, 150, part: :asleep(own_hairdo(:grandpa)))
   course = course_of([grandpa, tortoise_at(:otto, 200, 450), lettuce_at(600, 450)], name: "Hush")
   tab = open_course_list(courses: [course])
@@ -60,7 +58,6 @@ test "the card for waking Grandpa leads back to the list too" {
 }
 
 test "deleting asks first, and leaves the other courses in their order" {
-  set_time_limit(120s)
   tab = open_course_list(courses: ["A", "B", "C"].map(name => Course { ..Course(), name }))
   for label in ["Delete A", "Cancel"] { tab.click(label) }
   expect listed(tab).size == 3
@@ -72,7 +69,6 @@ test "deleting asks first, and leaves the other courses in their order" {
 }
 
 test "a long list goes on to a second page, and fits a phone" {
-  set_time_limit(120s)
   tab = open_course_list(courses: List.filled_by(26, i => Course {
     ..Course(),
     name: "Course {i + 1}",
@@ -87,7 +83,6 @@ test "a long list goes on to a second page, and fits a phone" {
 }
 
 test "the game's keys rest while the list is showing, and the playpen is laid afresh after it" {
-  set_time_limit(120s)
   tab = open_workshop()
   tab.click(role(:tab, "My courses"))
   for key in ["1", "f"] { tab.press(key) }
@@ -96,7 +91,6 @@ test "the game's keys rest while the list is showing, and the playpen is laid af
 }
 
 test "work that was saved before there were courses opens, and keeps its time" {
-  set_time_limit(120s)
   tab = open_workshop()
   store_notes(tab, `{"hairdos":{},"best_steps":{"first_steps":2400}}`)
   tab.reload()
@@ -107,7 +101,6 @@ test "work that was saved before there were courses opens, and keeps its time" {
 }
 
 test "saved work with a pot on a tortoise is damaged" {
-  set_time_limit(120s)
   course = course_of([tortoise_at(:mabel, 260, 300), lettuce_at(680, 300), pot_at(470, 300, 40)])
   tab = open_course_list(courses: [course])
   expect not is_warning(tab) and listed(tab).size == 1
@@ -130,7 +123,6 @@ test "a course that another tab deletes can be played on, and doesn't come back"
 }
 
 test "playing a course that has gone, before this tab has heard so, says why it can't be" {
-  set_time_limit(120s)
   tab = open_course_list(courses: [Course()])
   store_notes(tab, notes_of(), is_heard: false)
   tab.click("Play My course")
@@ -139,7 +131,6 @@ test "playing a course that has gone, before this tab has heard so, says why it 
 }
 
 test "when one of two courses is damaged, the warning names courses, and I'm not told I have none" {
-  set_time_limit(120s)
   tab = open_course_list()
   expect tab.texts(css(".empty"))
     == ["You have no courses yet. Press New course to lay one out, or open a link from a friend."]
@@ -153,7 +144,6 @@ test "when one of two courses is damaged, the warning names courses, and I'm not
 }
 
 test "the list says that I have no courses just when what's saved can be read, and has none" {
-  set_time_limit(120s)
   is_reloaded = each(true, false)
   tab = open_course_list()
   two = notes_of(courses: [Course(), Course { ..Course(), name: "Other" }], combings: [

@@ -32,7 +32,6 @@ test "a course is played as it was entered, and its win counts for that layout" 
 type Edit = key | number | name | new_piece | lending | undo
 
 test "every edit starts from the newest saved course, and Undo stops at another tab's" {
-  set_time_limit(120s)
   edit_kind = each(Edit.all)
   tab = open_editor()
   tab.press("right")
@@ -86,7 +85,6 @@ test "two tabs edit one course by turns, and each sees the other's work" {
 }
 
 test "whoever is editing a course that's deleted is told, and goes back to the list" {
-  set_time_limit(120s)
   (is_heard, step) = each((true, ""), (false, "Add a pot"), (false, "Undo"), (false, "Play"))
   tab = open_editor()
   tab.press("right")
@@ -99,7 +97,6 @@ test "whoever is editing a course that's deleted is told, and goes back to the l
 }
 
 test "if saved work is damaged during an edit, the page warns, and the next change saves the course" {
-  set_time_limit(120s)
   tab = open_editor()
   store_notes(tab, damaged_notes)
   expect is_warning(tab)
@@ -110,7 +107,6 @@ test "if saved work is damaged during an edit, the page warns, and the next chan
 }
 
 test "a course can be made, edited and played while the browser can't save it" {
-  set_time_limit(120s)
   tab = open_course_list()
   tab.set_storage_full(true)
   tab.click("New course")
@@ -129,7 +125,6 @@ fn remove_otto(tab: BrowserTab) {
 }
 
 test "each course keeps its own Undo while another is edited, until another tab changes it" {
-  set_time_limit(120s)
   otto = tortoise_at(:otto, 200, 450, part: :on_loan(own_hairdo(:otto)))
   (a, b) = (course_of(Course().plan.pieces + [otto], name: "A"), Course { ..Course(), name: "B" })
   tab = open_course_list(courses: [a, b])

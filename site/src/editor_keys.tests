@@ -8,7 +8,6 @@ import ./rules/piece { lettuce_at, pot_at, tortoise_at }
 with test_tabs
 
 test "a course is laid out and played by keys alone" {
-  set_time_limit(120s)
   tab = open_course_list()
   tab.press_in("New course", "enter")
   expect tab.is_focused("The layout")
@@ -33,7 +32,6 @@ test "a course is laid out and played by keys alone" {
 }
 
 test "a held arrow goes on moving a piece, and the keys leave a field's typing alone" {
-  set_time_limit(120s)
   tab = open_editor()
   tab.key_down("down")
   for _ in 0..2 { tab.key_repeat("down") }

@@ -11,7 +11,6 @@ import ./rules/styles { uncombed }
 with test_tabs
 
 test "a new course opens for editing, and one press goes to playing and one comes back" {
-  set_time_limit(120s)
   tab = open_course_list()
   tab.click("New course")
   wait(400ms)
@@ -56,7 +55,6 @@ test "a best time goes with a layout and comes back with it, and combing goes wi
 }
 
 test "edges may just meet, and a change that goes further is refused with its reason" {
-  set_time_limit(120s)
   tab = open_editor()
   tab.type("Piece", "Lettuce at 680, 300")
   place_at(tab, 344, 300)
@@ -95,7 +93,6 @@ test "edges may just meet, and a change that goes further is refused with its re
 }
 
 test "what can't be a number or a name is refused, and isn't saved" {
-  set_time_limit(120s)
   tab = open_editor()
   before = stored_notes(tab)
   for (field, text, reason, kept) in [
@@ -116,7 +113,6 @@ test "what can't be a number or a name is refused, and isn't saved" {
 }
 
 test "a name is saved as it's typed, as one step of Undo, and too long a one leaves the old" {
-  set_time_limit(120s)
   tab = open_editor()
   tab.type("Name", "")
   for key in ["H", "i"] { tab.press(key) }
@@ -132,7 +128,6 @@ test "a name is saved as it's typed, as one step of Undo, and too long a one lea
 }
 
 test "a clear place can be typed even if the place halfway is taken" {
-  set_time_limit(120s)
   tab = open_editor()
   place_at(tab, 680, 100)
   expect refusal(tab) == "" and pieces_shown(tab) == ["Mabel at 680, 100", "Lettuce at 680, 300"]
@@ -142,7 +137,6 @@ test "a clear place can be typed even if the place halfway is taken" {
 }
 
 test "a facing can be typed a key at a time, with a minus sign, or stepped with the arrows" {
-  set_time_limit(120s)
   tab = open_editor()
   tab.focus("Facing")
   for key in ["ctrl+a", "backspace", "-", "9", "0", "enter"] { tab.press(key) }
@@ -183,7 +177,6 @@ test "tortoises who are lent or asleep keep their hairdos, whatever happens in t
 }
 
 test "the fullest course takes no more pots or lettuces, and its editor fits a phone" {
-  set_time_limit(120s)
   tab = open_editor(course: course_of(fullest_pieces(uncombed())))
   tab.resize(360, 740)
   tab.click("Add a pot")

@@ -15,7 +15,6 @@ fn is_near(tab: BrowserTab, x: Int, y: Int, slack: Int) -> Bool {
 }
 
 test "a click chooses a piece, even by its head, and moves nothing" {
-  set_time_limit(120s)
   tab = open_editor()
   click_on_table(tab, 690.0, 310.0)
   expect place_shown(tab) == "680, 300"
@@ -26,7 +25,6 @@ test "a click chooses a piece, even by its head, and moves nothing" {
 }
 
 test "a piece is carried over another by the spot that was pressed, as one step of Undo" {
-  set_time_limit(120s)
   tab = open_editor()
   point_on_table(tab, 270.0, 320.0)
   tab.pointer_down()
@@ -44,7 +42,6 @@ test "a piece is carried over another by the spot that was pressed, as one step 
 }
 
 test "a piece that's put down on another, or off the table, stays where it was" {
-  set_time_limit(120s)
   (x, y, reason) = each(
     (260.0, 300.0, "Mabel would overlap a lettuce."),
     (1100.0, 300.0, "The lettuce would cross the fence."),
@@ -80,7 +77,6 @@ test "a right click chooses nothing, and a piece that's carried over the fence i
 type Mishap = nothing | other_finger | canceled | window_left
 
 test "on a phone, a finger near a lettuce carries it for as long as its own touch lasts" {
-  set_time_limit(120s)
   mishap = each(Mishap.all)
   tab = open_editor()
   tab.resize(360, 740)
@@ -120,7 +116,6 @@ test "a finger that rests on the bare table doesn't keep another from carrying a
 }
 
 test "a number that's still being typed goes to its own piece, when another is pressed" {
-  set_time_limit(120s)
   tab = open_editor()
   tab.type("Y", "100")
   (x, y) = table_pixel(tab, 680.0, 300.0)
@@ -144,7 +139,6 @@ fn carry_lettuce(tab: BrowserTab) {
 }
 
 test "N or Undo in mid-drag calls the drag off, and the next one works" {
-  set_time_limit(120s)
   tab = open_editor()
   carry_lettuce(tab)
   tab.press("n")
@@ -212,7 +206,6 @@ fn interrupt(tab: BrowserTab, interruption: Interruption) {
 }
 
 test "whatever happens in mid-drag, letting go moves just the pressed piece, or does nothing" {
-  set_time_limit(120s)
   interruption = each(Interruption.all)
   tab = open_editor(course: with_pot_at(100))
   for key in ["n", "right"] { tab.press(key) }

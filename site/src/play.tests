@@ -66,7 +66,6 @@ test "a hairdo is saved in the form that it always was, and a cut's missing part
 }
 
 test "the time that's shown and saved doesn't depend on what was played before" {
-  set_time_limit(120s)
   (rhythm, ending) =
     each(("Slow", List.filled(1, "Start over")), ("Frantic", ["Flip Mabel over", "Set Mabel down"]))
 
@@ -84,7 +83,6 @@ test "the time that's shown and saved doesn't depend on what was played before" 
 }
 
 test "a best time from an earlier visit is read in 480ths of a second" {
-  set_time_limit(120s)
   (best, verdict) = each((2400, "Your best is 5.0 s."), (3360, "That's your best yet."))
   tab = open_still_workshop()
   store_notes(tab, "\{\"best_steps\":\{\"first_steps\":{best}}}")
@@ -178,7 +176,6 @@ test "combing one tuft doesn't wipe out what was combed in another tab" {
 type Meanwhile = watching | grooming | hidden | frozen | in_a_puzzle
 
 test "whatever a tab was doing, neither its tools nor its Undo go back past another tab's work" {
-  set_time_limit(120s)
   meanwhile = each(Meanwhile.all)
   tab = open_still_workshop()
   for label in ["Flip Mabel over", "Fresh tufts"] { tab.click(label) }
@@ -203,7 +200,6 @@ test "whatever a tab was doing, neither its tools nor its Undo go back past anot
 }
 
 test "a tortoise that's on its back takes another tab's combing even while it's off the bench" {
-  set_time_limit(120s)
   tab = open_still_workshop()
   for label in ["Flip Mabel over", "Dizzy", "Flip Dizzy over"] { tab.click(label) }
   theirs = their_combing()
@@ -222,7 +218,6 @@ test "a tortoise that's on its back takes another tab's combing even while it's 
 type Change = stroke | arrow_key | fresh_tufts | undo
 
 test "every change starts from what's saved, even if this tab hasn't heard of it yet" {
-  set_time_limit(120s)
   change = each(Change.all)
   tab = open_still_workshop()
   tab.click("Flip Mabel over")
@@ -253,7 +248,6 @@ test "a saved hairdo with too few tufts is ignored" {
 }
 
 test "the page says that saved work can't be read, until readable work has been saved" {
-  set_time_limit(120s)
   tab = open_still_workshop()
   (width, height) = each((1366, 680), (360, 740))
   tab.resize(width, height)
@@ -273,7 +267,6 @@ test "the page says that saved work can't be read, until readable work has been 
 type Arrival = on_opening | from_another_tab | on_thawing
 
 test "the page warns just while what's saved can't be read, whatever it is and however it came" {
-  set_time_limit(120s)
   arrival = each(Arrival.all)
   tab = open_still_workshop()
   steepest = notes_of(combings: [(:playpen, :otto, all_tufts(Cut { slant: 45 }))])
@@ -298,7 +291,6 @@ test "the page warns just while what's saved can't be read, whatever it is and h
 }
 
 test "the warning outlasts a change of stage and a save that fails, and a win ends it" {
-  set_time_limit(120s)
   tab = open_still_workshop()
   store_notes(tab, damaged_notes)
   tab.set_storage_full(true)

@@ -62,7 +62,6 @@ test "a friend sees a shared course, and gets it only by agreeing, with no combi
 }
 
 test "the fullest course comes through a link whole" {
-  set_time_limit(120s)
   hairdo = hairdo_of(:spin_left, :circle_right, :sidle_left)
   course = course_of(fullest_pieces(hairdo), name: "🐢".repeat(30))
   link = shared(open_course_list(courses: [course], combings: [straight_mabel]), course.name)
@@ -72,7 +71,6 @@ test "the fullest course comes through a link whole" {
 }
 
 test "a link that can't be opened gives the sentence and the playpen, and saves nothing" {
-  set_time_limit(120s)
   link = link_to(Course())
   tab = open_as_friend("/#{link[..link.size - 1]}")
   expect tab.texts(role(:alert)) == [sorry] and report(tab).starts_with("Buzzing")
@@ -87,7 +85,6 @@ test "a link that can't be opened gives the sentence and the playpen, and saves 
 }
 
 test "an offer can be turned down or left, and is then forgotten" {
-  set_time_limit(120s)
   tab = open_as_friend("/")
   tab.visit("/#{link_to(Course())}")
   expect tab.is_visible("Add to my courses")
@@ -98,7 +95,6 @@ test "an offer can be turned down or left, and is then forgotten" {
 }
 
 test "a link is offered unless I have both its name and its layout, even if I've only just got them" {
-  set_time_limit(120s)
   moved = course_of([tortoise_at(:mabel, 260, 300), lettuce_at(681, 300)])
   near_misses: List<Course> = [Course { ..Course(), name: "My Course" }, moved]
   tab = open_course_list(courses: near_misses)

@@ -33,6 +33,7 @@ test "doing as First steps says wins it, and leads on to the next puzzle" {
 }
 
 test "winning Dinner for three, the last puzzle, leads back to a still playpen" {
+  set_time_limit(120s)
   tab = open_workshop()
   tab.click("Dinner for three")
   for (name, bearing) in [("Mabel", 0.0), ("Otto", 90.0), ("Fig", 225.0)] {

@@ -28,7 +28,6 @@ fn is_current_in_sight(tab: BrowserTab, title: Str) -> Bool {
 }
 
 test "on a phone an arrow shows each way that the row goes on, and leads to My courses" {
-  set_time_limit(120s)
   tab = open_workshop(size: upright_phone)
   expect arrows(tab) == (false, true) and is_current_in_sight(tab, "Playpen")
   arrow = tab.bounding_box("More tabs")
@@ -44,7 +43,6 @@ test "on a phone an arrow shows each way that the row goes on, and leads to My c
 }
 
 test "a course's link opens on a phone with My courses in sight, whether it's offered or played" {
-  set_time_limit(120s)
   is_known = each(false, true)
   tab = open_workshop(
     address: "/#{link_to(Course())}",
@@ -57,7 +55,6 @@ test "a course's link opens on a phone with My courses in sight, whether it's of
 }
 
 test "the current tab stays in sight through the arrow keys, new ticks and a narrower window" {
-  set_time_limit(120s)
   tab = open_workshop(size: upright_phone)
   tab.focus("Playpen")
   for stage in puzzles {
@@ -74,7 +71,6 @@ test "the current tab stays in sight through the arrow keys, new ticks and a nar
 }
 
 test "the row can be scrolled by hand, and follows a change of screen without moving the page" {
-  set_time_limit(120s)
   tab = open_workshop(
     address: "/#{link_to(Course())}",
     size: upright_phone,

@@ -48,7 +48,6 @@ test "a walker that's pressed near her tail is pushed, though she has walked on 
 
 // Mabel walks off the first spot, and onto the second.
 test "a click or a drag is on what was pressed, whatever has walked away or arrived since" {
-  set_time_limit(120s)
   (x, is_drag) = (each(615.0, 720.0), each(false, true))
   tab = open_workshop()
   point_on_table(tab, x, 300.0)

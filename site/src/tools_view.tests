@@ -35,7 +35,6 @@ fn are_in_ring(tab: BrowserTab, but_for: [Character]) -> Bool {
 }
 
 test "one press gives all six Mabel's hairdo, moves nobody, and is saved for the playpen alone" {
-  set_time_limit(120s)
   tab = open_still_workshop()
   for label in ["Flip Mabel over", "Comb all alike"] { tab.click(label) }
   wait(1s)
@@ -57,7 +56,6 @@ test "one press gives all six Mabel's hairdo, moves nobody, and is saved for the
 
 // With their own hairdos, Brisk would walk Otto and Fig out of their places.
 test "the buzzer goes on, Pip stays on her back, and the copies don't follow Mabel's next change" {
-  set_time_limit(120s)
   tab = open_still_workshop()
   for label in ["Pip", "Flip Pip over", "Mabel", "Flip Mabel over", "Brisk", "Comb all alike"] {
     tab.click(label)
@@ -75,7 +73,6 @@ test "the buzzer goes on, Pip stays on her back, and the copies don't follow Mab
 }
 
 test "two presses are one step of each other tortoise's own Undo, and none of Mabel's" {
-  set_time_limit(120s)
   tab = open_still_workshop()
   for label in ["Flip Mabel over", "Comb all alike", "Comb all alike"] { tab.click(label) }
   for label in ["Dizzy", "Flip Dizzy over", "Undo"] { tab.click(label) }
@@ -86,7 +83,6 @@ test "two presses are one step of each other tortoise's own Undo, and none of Ma
 }
 
 test "Undo goes on past a press, to what was combed before it" {
-  set_time_limit(120s)
   tab = open_still_workshop()
   for label in ["Dizzy", "Flip Dizzy over", "Fresh tufts"] { tab.click(label) }
   if each(true, false) { tab.click("Set Dizzy down") }
@@ -144,7 +140,6 @@ test "a team wins a course with one hairdo, and only a press that changes one st
 }
 
 test "a lone tortoise has no such button, and in Dinner for three it combs Otto and Fig" {
-  set_time_limit(120s)
   tab = open_course_list()
   for label in ["New course", "Play", "Flip Mabel over"] { tab.click(label) }
   expect tab.is_visible("Fresh tufts") and not tab.is_visible("Comb all alike")
@@ -168,7 +163,6 @@ test "a press in Dinner for three outlasts a reload, and leaves the playpen's Ot
 }
 
 test "there's no such button where the others are all asleep or on loan" {
-  set_time_limit(120s)
   lent = tortoise_at(:otto, 260, 150, part: :on_loan(own_hairdo(:otto)))
   tab = open_course_list(courses: [course_of(Course().plan.pieces + [lent])])
   for label in ["Play My course", "Flip Mabel over"] { tab.click(label) }
@@ -178,7 +172,6 @@ test "there's no such button where the others are all asleep or on loan" {
 }
 
 test "a press leaves a sleeping Grandpa alone, so it does nothing if my others are alike" {
-  set_time_limit(120s)
   grandpa = tortoise_at(:grandpa, 480, 300, part: :asleep(hairdo_of(:forward, :backward, :still)))
   tab = open_course_list(courses: [course_of(course_for_two().plan.pieces + [grandpa])], combings: [
     straight_mabel,
@@ -193,7 +186,6 @@ test "a press leaves a sleeping Grandpa alone, so it does nothing if my others a
 }
 
 test "a press is undone to what another tab combed, and no further" {
-  set_time_limit(120s)
   (here, there) = (open_still_workshop(), open_still_workshop())
   here.click("Flip Mabel over")
   for label in ["Dizzy", "Flip Dizzy over", "Fresh tufts"] { there.click(label) }
@@ -205,7 +197,6 @@ test "a press is undone to what another tab combed, and no further" {
 }
 
 test "a press starts from what's saved, even if this tab hasn't heard of it yet" {
-  set_time_limit(120s)
   tab = open_still_workshop()
   for label in ["Flip Mabel over", "Comb all alike"] { tab.click(label) }
   var theirs = saved_notebook(tab)
@@ -228,7 +219,6 @@ test "a press starts from what's saved, even if this tab hasn't heard of it yet"
 type Hindrance = storage_full | course_deleted
 
 test "a press that can't be saved still combs them, and brings back no course" {
-  set_time_limit(120s)
   tab = open_course_list(courses: [course_for_two()], combings: [straight_mabel])
   for label in ["Play My course", "Flip Mabel over"] { tab.click(label) }
   match each(Hindrance.all) {
@@ -245,7 +235,6 @@ test "a press that can't be saved still combs them, and brings back no course" {
 }
 
 test "a press can be undone after the course has been renamed and rearranged" {
-  set_time_limit(120s)
   pair = [tortoise_at(:mabel, 260, 150), tortoise_at(:fig, 700, 450)]
   tab = open_course_list(courses: [course_of(pair + [lettuce_at(680, 150)])])
   tab.click("Play My course")

@@ -73,7 +73,6 @@ const table_and_pads: List<Text> = [css("#table"), "Slow", "Brisk", "Frantic"]
 const table_and_heading: List<Text> = [css("#table"), "Play", "Undo"]
 
 test "on a phone held sideways, a new course can be edited and played with taps and swipes" {
-  set_time_limit(120s)
   (width, height) = each((844, 390), (667, 375), (568, 320), (960, 600))
   phone = Phone(width, height)
   tab = phone.tab
@@ -170,7 +169,6 @@ test "in any window, the table fits with its buttons, and there's always a strip
 }
 
 test "on upright phones and laptops, the table takes all the room that it always has" {
-  set_time_limit(120s)
   tab = open_workshop(has_touch_screen: true)
   tab.click("First steps")
   for (width, height, table_width) in [
@@ -183,7 +181,6 @@ test "on upright phones and laptops, the table takes all the room that it always
 }
 
 test "sideways, the editor opens in sight from a scrolled page, and a dialog's foot can be reached" {
-  set_time_limit(120s)
   phone = Phone(568, 320)
   tab = phone.tab
   store_notes(tab, notes_of(courses: List.filled_by(9, i => Course { ..Course(), name: "{i}" })))
