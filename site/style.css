@@ -5,12 +5,21 @@
 :root, .dark {
   --font-heading: "Iowan Old Style", "Palatino Linotype", Palatino, Georgia, serif;
   --radius: 10px;
+
+  --workshop-green: #14241d;
+  --title-color: #f6ecd0;
+  --ivory: #e9dfc4;
+  --on-ivory: #101a14;
+  --lettuce: #b9e58a;
+
+  /* The shape of the table's picture, which is picture_width by picture_height in scenery.stet. */
+  --table-ratio: 1028 / 668;
 }
 
-html, body { background: #14241d }
+html, body { background: var(--workshop-green) }
 
 .workshop {
-  --background: #14241d;
+  --background: var(--workshop-green);
   --card: #1d3329;
   --muted: #274135;
   --secondary: #274135;
@@ -20,14 +29,17 @@ html, body { background: #14241d }
   --border: #35543f;
   --muted-foreground: #b3c7b6;
 
-  /* The table is as wide as it can be while the buzzer below it stays in the window. */
-  --table-width: max(620px, (100dvh - 220px - var(--warning-height, 0px)) * 1028 / 668);
+  /* The table is as wide as it can be while the buzzer below it stays in the window. With their
+     gaps, the header takes 60px, the brief 50px, and the buzzer and the page's foot 101px. The
+     other 9px are spare. */
+  --height-around-table: 220px;
+  --table-width: max(620px, (100dvh - var(--height-around-table) - var(--warning-height, 0px)) * var(--table-ratio));
   --bench-width: clamp(340px, 46dvh, 460px);
 
   /* The table and the belly take every swipe, so however short the window is, they leave this much
      of it. That's room for a row of buttons, and for a finger to scroll above or below. */
   --tallest-picture: calc(100svh - 112px);
-  --widest-table: calc(var(--tallest-picture) * 1028 / 668);
+  --widest-table: calc(var(--tallest-picture) * var(--table-ratio));
 
   display: grid;
   grid-template-columns: minmax(0, 1fr);
@@ -40,7 +52,7 @@ html, body { background: #14241d }
 
 .workshop:has(.warning) { --warning-height: 40px }
 .workshop > header { display: flex; flex-wrap: wrap; gap: 2px 20px; align-items: center; min-width: 0 }
-.workshop h1 { margin: 0; color: #f6ecd0; font-size: 26px; white-space: nowrap }
+.workshop h1 { margin: 0; color: var(--title-color); font-size: 26px; white-space: nowrap }
 
 .panel { margin: 0; padding: 0 }
 
@@ -53,6 +65,12 @@ html, body { background: #14241d }
 
 .play-area { display: grid; grid-template-columns: minmax(0, 1fr); gap: 10px; align-content: start }
 .stage { position: relative; margin-bottom: 10px }
+
+/* The bench's tools and a tortoise's roles are each a row of choices, with advice below it. */
+.segmented { display: grid; grid-auto-columns: 1fr; grid-auto-flow: column; width: 100% }
+.segmented button { justify-content: center }
+.segmented [aria-pressed="true"] { background: var(--ivory); color: var(--on-ivory) }
+.advice { margin: 0; color: var(--muted-foreground); font-size: 13px; line-height: 1.3; text-align: center }
 
 @media (max-width: 1400px) {
   .workshop h1 { font-size: 22px }
@@ -67,7 +85,8 @@ html, body { background: #14241d }
   .bench { width: min(100%, 480px); margin-inline: auto }
 }
 
-/* On a phone that's held sideways, a thumb can scroll at either edge. */
+/* In one column that's much wider than it's tall, the table can lie across the whole window, so a
+   strip of 44px is kept at each edge for a thumb to scroll on. The page's padding is 10px of it. */
 @media (max-width: 980px) and (max-height: 640px) and (min-aspect-ratio: 3 / 2) {
-  .floor { margin-inline: 34px }
+  .floor { margin-inline: calc(44px - 10px) }
 }

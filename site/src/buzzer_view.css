@@ -13,7 +13,7 @@
 }
 
 .pad {
-  --tuft: #e9dfc4;
+  --tuft: var(--ivory);
   position: relative;
   display: flex;
   flex-direction: column;
@@ -54,14 +54,14 @@
   translate: 0 3px;
   background: color-mix(in srgb, var(--tuft) 85%, white);
   box-shadow: 0 1px 0 color-mix(in srgb, var(--tuft) 45%, black), 0 0 18px -2px var(--tuft);
-  color: #101a14;
+  color: var(--on-ivory);
 }
 
 .dial { display: grid }
 
 /* The slider's thumb stops half its width from each end, and the humps line up with that. */
 .dial svg { width: calc(100% - 16px); height: 32px; margin: 0 8px -6px }
-.dial input { position: relative; width: 100%; height: 18px; min-height: 0; margin: 0; accent-color: #e9dfc4 }
+.dial input { position: relative; width: 100%; height: 18px; min-height: 0; margin: 0; accent-color: var(--ivory) }
 
 .needle { stroke: white; stroke-width: 3px; vector-effect: non-scaling-stroke }
 
@@ -72,7 +72,8 @@
   .pads { grid-row: auto; grid-template-columns: repeat(4, minmax(0, 1fr)) }
 }
 
-/* On a phone that's held sideways, the dial and its sentence stay in sight beside the pads. */
+/* A very short window has no room for the dial and its sentence below the pads, so they go beside
+   them, if it's wide enough for both. */
 @media (min-width: 540px) and (max-height: 480px) {
   .buzzer { grid-template-columns: auto minmax(0, 1fr); gap: 4px 14px; align-items: start }
   .pads { grid-row: span 2; grid-template-columns: repeat(4, clamp(72px, 9vw, 92px)); gap: 6px }

@@ -2,9 +2,9 @@
 .courses:focus { outline: none }
 
 header { display: flex; gap: 12px; align-items: center; justify-content: space-between }
-h2 { margin: 0; color: #f6ecd0; font: 700 22px var(--font-heading) }
+h2 { margin: 0; color: var(--title-color); font: 700 22px var(--font-heading) }
 
-.courses :global(:is(table, th, td)) { --row-background: #14241d; background: none }
+.courses :global(:is(table, th, td)) { --row-background: var(--workshop-green); background: none }
 
 .name { font-weight: 600; overflow-wrap: anywhere }
 .actions { display: flex; gap: 6px; align-items: center; justify-content: end }

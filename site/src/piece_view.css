@@ -15,11 +15,5 @@ select, input { width: 100% }
 
 .numbers { display: grid; grid-template-columns: repeat(3, minmax(0, 1fr)); gap: 8px }
 
-.segmented { display: flex; width: 100% }
-.segmented button { flex: 1; justify-content: center }
-.segmented [aria-pressed="true"] { background: #e9dfc4; color: #101a14 }
-
-.advice { margin: 0; color: var(--muted-foreground); font-size: 13px; line-height: 1.3; text-align: center }
-
 .buttons { display: flex; flex-wrap: wrap; gap: 6px }
 .buttons > :last-child { margin-left: auto }

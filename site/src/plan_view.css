@@ -9,7 +9,8 @@
 
 .carrying { cursor: grabbing }
 
-/* The page scrolls to the layout as that takes the focus, and must bring Play and Undo along. */
+/* The page scrolls to the layout as that takes the focus. In any window that's wider than it's tall,
+   that could hide Play and Undo above it, or a refusal below it, so these margins bring them along. */
 @media (orientation: landscape) {
   .plan { scroll-margin-block: 56px 36px }
 }

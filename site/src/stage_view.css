@@ -2,11 +2,11 @@
 .stages :global([role="tab"]) { position: relative; flex: none; gap: 4px; padding-inline: 10px; font-size: 13.5px }
 .whole-tab::after { content: ""; position: absolute; inset: 0 }
 
-.solved { display: flex; color: #b9e58a }
+.solved { display: flex; color: var(--lettuce) }
 
 .brief { display: flex; gap: 6px 14px; align-items: center; min-height: 40px }
 .brief p { flex: 1; margin: 0; line-height: 1.35 }
-.name { display: block; color: #f6ecd0; overflow-wrap: anywhere }
+.name { display: block; color: var(--title-color); overflow-wrap: anywhere }
 .brief button { flex: none }
 
 .score {
@@ -14,7 +14,7 @@
   flex: none;
   gap: 5px;
   align-items: center;
-  color: #b9e58a;
+  color: var(--lettuce);
   font-weight: 600;
   font-variant-numeric: tabular-nums;
 }
@@ -44,7 +44,7 @@
   pointer-events: auto;
 }
 
-.card h2 { margin: 0; color: #f6ecd0; font: 700 24px var(--font-heading) }
+.card h2 { margin: 0; color: var(--title-color); font: 700 24px var(--font-heading) }
 .card p { margin: 0 }
 .card .row { justify-content: center }
 

@@ -12,7 +12,7 @@
 
 .boards {
   position: relative;
-  aspect-ratio: 1028 / 668;
+  aspect-ratio: var(--table-ratio);
   overflow: hidden;
   border-radius: 18px;
   background: #4d8555;

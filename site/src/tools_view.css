@@ -1,17 +1,7 @@
 .tools { display: grid; gap: 6px }
 
-.segmented { display: grid; grid-template-columns: repeat(3, 1fr); width: 100% }
-.segmented button { justify-content: center }
-.segmented [aria-pressed="true"] { background: #e9dfc4; color: #101a14 }
-
-.advice {
-  min-height: 2.6em;
-  margin: 0;
-  color: var(--muted-foreground);
-  font-size: 13px;
-  line-height: 1.3;
-  text-align: center;
-}
+/* There's room for two lines, so that nothing moves when the tool changes. */
+.advice { min-height: 2.6em }
 
 .extras {
   display: grid;
