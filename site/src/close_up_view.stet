@@ -1,12 +1,12 @@
 // The chosen tortoise's belly, close up.
 import browser
 import ./bench
+import ./one_pointer { one_pointer }
 import ./paint/bench_picture {
   body_to_close_up, close_up_height, close_up_to_body, close_up_width, mirrored, paint_close_up,
 }
 import ./paint/shapes { Pen, keep_painting }
 import ./play
-import ./one_pointer { one_pointer }
 import ./rules/cut { Cut, bearing_of }
 import ./rules/grooming { Stroke, tool_reach }
 import ./rules/tortoise { roots }

@@ -1,5 +1,5 @@
 // Editing while another tab is open.
-import test_tabs { BrowserTab, css, role }
+import test_tabs { BrowserTab, role }
 import ./helpers {
   course_of, damaged_notes, enter_text, is_warning, listed, notes_of, open_course_list, open_editor,
   pieces_shown, place_at, place_shown, result_of, saved_notebook, store_notes, straight_mabel,
@@ -7,7 +7,7 @@ import ./helpers {
 }
 import ./rules/cast { own_hairdo }
 import ./rules/course { Course }
-import ./rules/piece { lettuce_at, pot_at, tortoise_at }
+import ./rules/piece { lettuce_at, tortoise_at }
 
 with test_tabs
 

@@ -1,4 +1,4 @@
-import test_tabs { css, role, wait }
+import test_tabs { css, wait }
 import ./helpers {
   course_of, crowded_pieces, enter_text, fullest_pieces, listed, open_course_list, open_editor,
   pieces_shown, place_at, place_shown, refusal, result_of, saved_notebook, shell_at, stored_notes,

@@ -3,10 +3,10 @@ import browser
 import ./carry { Carry, pick_up }
 import ./drafts
 import ./editor
+import ./one_pointer { one_pointer }
 import ./paint/plan_picture { paint_carried, paint_plan }
 import ./paint/scenery { picture_height, picture_width }
 import ./paint/shapes { Pen, keep_painting }
-import ./one_pointer { one_pointer }
 import ./rules/edits { is_clear_for, piece_near }
 import ./table_view { Boards, table_spot }
 

@@ -1,11 +1,11 @@
 // The table, as two canvases: the scenery, and all that moves over it.
 import browser
+import ./one_pointer { one_pointer }
 import ./options
 import ./paint/shapes { Pen, fresh_pen, keep_painting }
 import ./paint/scenery { margin, paint_scenery, picture_height, picture_width }
 import ./paint/table_picture { paint_table }
 import ./play
-import ./one_pointer { one_pointer }
 import ./rules/vector { Vector }
 
 fn keep_scenery_painted(canvas: HTMLCanvasElement) {

@@ -1,6 +1,6 @@
 // Comb all alike.
 import json
-import test_tabs { BrowserTab, css, role, wait }
+import test_tabs { BrowserTab, role, wait }
 import ./helpers {
   Combing, comb_belly, comb_fresh_mabel, combed_straight, course_of, enter_text, forecast, listed,
   notes_of, open_course_list, open_still_workshop, place_at, result_of, saved_notebook, score,

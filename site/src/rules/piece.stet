@@ -1,6 +1,6 @@
 // One of the things that a player lays out on a course, and the room that it takes up.
 import ./attempt { leaf_radius }
-import ./body { Body, shell_radius, table_height, table_width }
+import ./body { Body, shell_radius }
 import ./cast { Character, Entrant, Role }
 import ./pushes { Disc, head_of, is_inside_fence, shell_of }
 import ./styles { uncombed }

@@ -1,4 +1,4 @@
-import ./piece { Part, lettuce_at, pot_at, tortoise_at }
+import ./piece { lettuce_at, pot_at, tortoise_at }
 import ./styles { uncombed }
 
 fn mabel(x: Int, y: Int, facing: Int = 0) -> Piece { tortoise_at(:mabel, x, y, facing: facing) }

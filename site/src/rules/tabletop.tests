@@ -3,7 +3,7 @@ import random
 import ./body { shell_radius, table_width }
 import ./cut { Cut, Length }
 import ./flex { step_seconds, steps_per_second }
-import ./styles { hairdo_of, uncombed }
+import ./styles { uncombed }
 import ./tortoise { Hairdo, tuft_count }
 
 fn standing(x: F64, y: F64, heading: F64, hairdo: Hairdo) -> Tortoise {

@@ -6,7 +6,6 @@ import ./tuft { Tuft }
 import ./vector { Vector }
 
 pub const tuft_count = 12
-pub type TuftIndex = Int where 0 <= it < tuft_count
 
 // A cut for each tuft, in the order of `roots`.
 pub type Hairdo = List<Cut> where it.size == tuft_count
