@@ -32,6 +32,22 @@ test "doing as First steps says wins it, and leads on to the next puzzle" {
   expect score(tab) == "0 of 3 · 0.0 s" and tab.is_visible("Otto is on loan, so no combing.")
 }
 
+test "README.md's example wins First steps in the time that it gives, by dragging or by keys" {
+  set_time_limit(120s)
+  tab = open_workshop()
+  for label in ["First steps", "Flip Mabel over"] { tab.click(label) }
+  if each(true, false) {
+    comb_belly(tab, 180.0)
+  } else {
+    for _ in 0..12 {
+      for key in ["tab", "down"] { tab.press(key) }
+    }
+  }
+
+  tab.click("Set Mabel down")
+  expect result_of(tab, "Slow") == "Munch, munch! All eaten in 6.5 s."
+}
+
 test "winning Dinner for three, the last puzzle, leads back to a still playpen" {
   set_time_limit(120s)
   tab = open_workshop()
