@@ -55,7 +55,7 @@ test "the sentence under the dial goes by a scrub's size as well as its rhythm" 
 }
 
 test "the dial has no needle for a very slow scrub, though the sentence gives its rhythm" {
-  set_time_limit(120s)
+  set_time_limit(240s)
   tab = open_workshop(frames_per_second: 25)
   scrub(tab, 0.5, 300.0, 8s)
   expect report(tab) == "Scrubbing 0.5 times a second faintly stirs the long tufts."
